@@ -31,6 +31,13 @@ pub fn Slab.new(id: SlabId, class: Class, size: SlabSize) -> Slab {
 
 pub fn Slab.has_room(self) -> Bool { @used + @block_size <= @size }
 
+// The size is a power of two, so this divides by shifting.
+pub fn Slab.whole_eighths_used(self) -> Int {
+  claim result == 8 * @used / @size
+
+  (8 * @used) >> u32(@size).trailing_zeros()
+}
+
 // Returns the offset of a block that wasn't in use.
 pub fn Slab.allocate(edit self) -> u32 {
   require @has_room()

@@ -1,0 +1,79 @@
+// Slabs of 512 bytes hold blocks of 16, 32, 48 and 64.
+const small = Options { slab_size: 512 }
+
+// Puts a slab with some live blocks on the shelves.
+fn Shelves.stock(edit self, id: SlabId, class: Class, blocks: Int) -> Slot {
+  var slab = Slab.new(id, class, @options.slab_size)
+  for _ in 0..blocks { _ = slab.allocate() }
+  @insert(slab)
+}
+
+test "the fullest slab with room is chosen, and an empty one comes last" {
+  var shelves = Shelves.new(small)
+  expect shelves.fullest_with_room(3) is none
+
+  empty = shelves.stock(0, 3, 0)
+  half = shelves.stock(1, 3, 4)
+  nearly_full = shelves.stock(2, 3, 7)
+  _ = shelves.stock(3, 3, 8)
+  sparse = shelves.stock(4, 3, 1)
+  for slot in [nearly_full, half, sparse, empty] {
+    expect shelves.fullest_with_room(3) == slot
+    _ = shelves.remove(slot)
+  }
+
+  expect shelves.fullest_with_room(3) is none and shelves.fullest_with_room(2) is none
+}
+
+// The model keeps each slab's live blocks in a plain list, and searches all of the slabs.
+data ModelSlab { id: SlabId, slot: Slot, class: Class, live: List<u32> = [] }
+
+fn ModelSlab.used(self) -> Int { 16 * (@class + 1) * @live.size }
+
+fn ModelSlab.has_room(self) -> Bool { @live.size < 512 / (16 * (@class + 1)) }
+
+fn ModelSlab.rank(self) -> Int {
+  if @live.is_empty() { -1 } else { @used() / 64 }
+}
+
+type SmallClass = Int where 1 <= it <= 3
+type Count = Int where 1 <= it <= 12
+type Step = insert(SmallClass) | remove(u8) | allocate(SmallClass, Count) | free(u8, Count)
+
+test "the shelves agree with a plain list of slabs" (steps: List<Step>) {
+  var shelves = Shelves.new(small), model = List<ModelSlab>()
+  for number, step in steps {
+    match step {
+      :insert(class) => {
+        id = SlabId(number)
+        model.push(ModelSlab { id, slot: shelves.stock(id, class, 0), class })
+      }
+      :remove(pick) => if not model.is_empty() {
+        gone = model.swap_remove(Int(pick) % model.size)
+        slab = shelves.remove(gone.slot)
+        expect slab.id == gone.id and slab.used == gone.used()
+        expect not shelves.has(gone.slot, gone.id)
+      }
+      :allocate(class, count) => for _ in 0..count {
+        best =
+          model.filter(slab => slab.class == class and slab.has_room()).map(ModelSlab.rank).max()
+        slot = shelves.fullest_with_room(class) else {
+          expect best is none
+          break
+        }
+
+        (id, offset) = shelves.allocate(slot)
+        edit chosen = model.first_where(slab => slab.id == id) else panic("an unknown slab")
+        expect chosen.class == class and chosen.has_room() and best == chosen.rank()
+        chosen.live.push(offset)
+      }
+      :free(pick, count) => if not model.is_empty() {
+        edit slab = model[Int(pick) % model.size]
+        for _ in 0..count { shelves.free(slab.slot, slab.live.pop() else break) }
+      }
+    }
+
+    expect shelves.usage == Usage { held: 512 * model.size, used: model.sum(ModelSlab.used) }
+    expect model.all(slab => shelves.has(slab.slot, slab.id))
+  }
+}
