@@ -13,6 +13,7 @@ pub module
 part locked_heap
 
 import tasks
+import ./directory { Directory, Place }
 import ./limits
 import ./shelves { Shelves, Slot }
 import ./size_class { Class }
@@ -21,6 +22,7 @@ import ./slab { Slab, SlabId }
 pub type Options = limits.Options
 pub type SlabSize = limits.SlabSize
 pub type Eighths = limits.Eighths
+pub type Usage = limits.Usage
 
 // Some bytes that belong to whoever holds this. Any thread may use it or free it. It can't be
 // copied, so it can't be freed twice or used afterward. If it's dropped without being freed, its
@@ -49,25 +51,42 @@ pub fn new(threads: Size, options: Options = Options {}) -> List<LockedHeap> use
 pub fn allocate(thread: Size, size: Size) -> Block fails NoSuchThread uses Heaps {
   heap = thread + 1
   class = size_class.of(size)
-  loop {
-    match Heaps.allocate(heap, class) {
-      :done(address) => return Block { size, address }
-      :no_room => Heaps.receive(heap, Heaps.supply(common, class))
-      :no_such_heap => fail NoSuchThread { thread }
-    }
+  address = match Heaps.allocate(heap, class) {
+    :done(found) => found
+    :no_room => atomic Heaps[common, heap] { restock_and_allocate(heap, class) }
+    :no_such_heap => fail NoSuchThread { thread }
   }
+
+  Block { size, address }
 }
 
+// Gives the block's memory back to the heap that now owns its slab.
 pub fn Block.free(take self) uses Heaps {
-  if Heaps.free(@address.place.heap, @address) is :other_allocator { panic(wrong_allocator) }
+  // Only a heap that owns the slab acts, and it looks under its own lock. So if the slab moves on
+  // between two steps, the free just goes around again.
+  var address = copy @address
+  loop {
+    heap = address.place.heap
+    var reply = Heaps.free(heap, address, :alone)
+    if reply is :needs_common {
+      reply = atomic Heaps[common, heap] { free_and_surrender(heap, address) }
+    }
+
+    if reply is :done { return }
+    address.follow(reply)
+  }
 }
 
 // Fills `into` with the block's bytes from `at` on.
 pub fn Block.read(self, at: Size, edit into: [u8]) uses Heaps {
   require at + into.size <= @size
 
-  reply = Heaps.read(@address.place.heap, @address, at, edit into)
-  if reply is :other_allocator { panic(wrong_allocator) }
+  var address = copy @address
+  loop {
+    reply = Heaps.read(address.place.heap, address, at, edit into)
+    if reply is :done { return }
+    address.follow(reply)
+  }
 }
 
 // Returns a copy of all of the block's bytes.
@@ -81,8 +100,37 @@ pub fn Block.contents(self) -> List<u8> uses Heaps {
 pub fn Block.write(edit self, at: Size, bytes: [u8]) uses Heaps {
   require at + bytes.size <= @size
 
-  reply = Heaps.write(@address.place.heap, @address, at, bytes)
-  if reply is :other_allocator { panic(wrong_allocator) }
+  loop {
+    reply = Heaps.write(@address.place.heap, @address, at, bytes)
+    if reply is :done { return }
+    @address.follow(reply)
+  }
 }
 
-const wrong_allocator = "the block came from another allocator"
+// The functions below run while their caller holds both the common heap and the thread's. So no
+// other thread ever sees a slab between owners, or a heap that's over its limits.
+
+fn restock_and_allocate(heap: Int, class: Class) -> Address {
+  // Another thread may have freed a block since the first try, so this tries again first.
+  loop {
+    if Heaps.allocate(heap, class) is :done(address) {
+      surrender_excess(heap)
+      return address
+    }
+
+    slab = Heaps.supply(common, class)
+    id = slab.id
+    Heaps.record_adoption(common, id, Heaps.adopt(heap, slab))
+  }
+}
+
+fn free_and_surrender(heap: Int, address: Address) -> Reply {
+  reply = Heaps.free(heap, address, :with_common)
+  surrender_excess(heap)
+  reply
+}
+
+// One slab isn't always enough, as it may be only just over the permitted fraction itself.
+fn surrender_excess(heap: Int) {
+  while Heaps.give_up_excess(heap) is some(slab) { Heaps.accept(common, slab) }
+}

@@ -41,3 +41,57 @@ test "a block can't be freed into another allocator" with Heaps = new(1) {
     block.free()
   }) fails tasks.StopReport { .. }
 }
+
+// A slab holds eight blocks of 16 bytes, and a thread may leave one slab's worth unused.
+const tiny = Options { slab_size: 128, allowance: 128 }
+
+fn allocate_marked(thread: Size, size: Size, mark: u8) -> Block {
+  var block = allocate(thread, size)
+  block.write(0, List.filled(size, mark))
+  block
+}
+
+fn Block.is_marked(self, mark: u8) -> Bool { @contents() == List.filled(@size, mark) }
+
+// Fills some slabs with blocks of 16 bytes, and frees all but the first block in each.
+fn leave_one_block_in_each(thread: Size, slabs: Size) -> List<Block> {
+  var kept = List<Block>()
+  for n, block in take List.filled_by(8 * slabs, n => allocate_marked(thread, 16, u8(n / 8))) {
+    if n % 8 == 0 { kept.push(block) } else { block.free() }
+  }
+
+  kept
+}
+
+test "a sparse slab goes to the common heap, and on to another thread, with its live block" {
+  with Heaps = new(2, tiny) {
+    var kept = leave_one_block_in_each(0, 3)
+    expect Heaps.usage(1) == Usage { held: 128, used: 16 }
+    expect Heaps.usage(common) == Usage { held: 256, used: 32 }
+    for n, block in kept { expect block.is_marked(u8(n)) }
+
+    // Thread 1 fills the gaps, and needs no new memory.
+    others = List.filled_by(14, _ => allocate_marked(1, 16, 9))
+    expect Heaps.usage(2) == Usage { held: 256, used: 256 } and Heaps.usage(common).held == 0
+    for n, block in kept { expect block.is_marked(u8(n)) }
+
+    for edit block in kept { block.write(0, [7; 16]) }
+    expect kept.all(block => block.is_marked(7)) and others.all(block => block.is_marked(9))
+    for block in take kept { block.free() }
+    expect Heaps.usage(1).used == 0 and Heaps.usage(2).used == 14 * 16
+  }
+}
+
+test "the common heap lets a slab go with its last block" with Heaps = new(1, tiny) {
+  for block in take leave_one_block_in_each(0, 5) { block.free() }
+  expect Heaps.usage(common).held == 0 and Heaps.usage(1) == Usage { held: 128, used: 0 }
+}
+
+test "allocating many sizes doesn't take a thread over its allowance" {
+  with Heaps = new(1, Options { slab_size: 1024, allowance: 2048 }) {
+    for size in 16..=128 by 16 {
+      _ = allocate(0, size)
+      expect Heaps.usage(1).unused() <= 2048
+    }
+  }
+}

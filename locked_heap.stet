@@ -10,32 +10,47 @@ const common = 0
 pub port Heaps {
   // An operation's first argument is the position in the list of the heap that answers it.
   internal allocate(heap: Int, class: Class) -> Allocation
-  internal free(heap: Int, address: Address) -> Reply
+  internal free(heap: Int, address: Address, attempt: Attempt) -> Reply
   internal read(heap: Int, address: Address, at: Size, edit into: [u8]) -> Reply
   internal write(heap: Int, address: Address, at: Size, bytes: [u8]) -> Reply
-  internal receive(heap: Int, take slab: Slab)
+  internal usage(heap: Int) -> Usage
+
+  // These are for a thread's heap alone.
+  internal adopt(heap: Int, take slab: Slab) -> Place
+  internal give_up_excess(heap: Int) -> Slab?
 
   // These are for the common heap alone.
   internal supply(heap: Int, class: Class) -> Slab
+  internal record_adoption(heap: Int, slab: SlabId, place: Place)
+  internal accept(heap: Int, take slab: Slab)
 }
 
-// Where a slab is.
-internal data Place { heap: u32, slot: Slot }
-
-// Where a block is.
+// Where a block is. The slab and offset never change, but `place` is only where it was last seen.
 internal data Address { allocator: tasks.Notify, place: Place, slab: SlabId, offset: u32 }
 
 internal type Allocation = done(Address) | no_room | no_such_heap
 
-// The answer to a request about a block.
-internal type Reply = done | other_allocator
+// The answer to a request about a block. Nothing has changed unless it's `done`.
+internal type Reply =
+  | done
+  // The slab has left this thread's heap, and the common heap knows where it is now.
+  | ask_common
+  // The common heap's answer, when a thread's heap has the slab.
+  | ask(Place)
+  // The free would leave this heap too empty, so try again while holding the common heap too.
+  | needs_common
+  | other_allocator
+
+// Which locks a call holds, besides that of the heap that it's asking.
+internal type Attempt = alone | with_common
 
 pub locked type LockedHeap {
   // The same in all of one allocator's heaps, and different in every other allocator's.
   allocator: tasks.Notify,
   number: u32,
   shelves: Shelves,
-  slabs_made: SlabId = 0,
+  // Only the common heap uses this.
+  directory: Directory = Directory.new(),
 }
 
 pub LockedHeap is Heaps {
@@ -47,28 +62,78 @@ pub LockedHeap is Heaps {
     :done(Address { allocator: @allocator, place: Place { heap: @number, slot }, slab, offset })
   }
 
-  fn free(edit self, _heap: Int, address: Address) -> Reply {
-    if address.allocator != @allocator { return :other_allocator }
-    @shelves.free(address.place.slot, address.offset)
+  fn free(edit self, _heap: Int, address: Address, attempt: Attempt) -> Reply {
+    slot = @find(address) else return @redirect(address)
+    if @number == common {
+      @shelves.free(slot, address.offset)
+      if @shelves.slab(slot).used == 0 { @release(@shelves.remove(slot)) }
+    } else if attempt is :with_common or @shelves.is_within_limits(@shelves.slab(slot).block_size) {
+      @shelves.free(slot, address.offset)
+    } else {
+      return :needs_common
+    }
+
     :done
   }
 
   fn read(self, _heap: Int, address: Address, at: Size, edit into: [u8]) -> Reply {
-    if address.allocator != @allocator { return :other_allocator }
-    @shelves.read(address.place.slot, address.offset + at, edit into)
+    slot = @find(address) else return @redirect(address)
+    @shelves.read(slot, address.offset + at, edit into)
     :done
   }
 
   fn write(edit self, _heap: Int, address: Address, at: Size, bytes: [u8]) -> Reply {
-    if address.allocator != @allocator { return :other_allocator }
-    @shelves.write(address.place.slot, address.offset + at, bytes)
+    slot = @find(address) else return @redirect(address)
+    @shelves.write(slot, address.offset + at, bytes)
     :done
   }
 
-  fn receive(edit self, _heap: Int, take slab: Slab) { _ = @shelves.insert(slab) }
+  fn usage(self, _heap: Int) -> Usage { @shelves.usage }
+
+  fn adopt(edit self, _heap: Int, take slab: Slab) -> Place {
+    Place { heap: @number, slot: @shelves.insert(slab) }
+  }
+
+  fn give_up_excess(edit self, _heap: Int) -> Slab? { @shelves.remove(try @shelves.excess()) }
 
   fn supply(edit self, _heap: Int, class: Class) -> Slab {
-    @slabs_made += 1
-    Slab.new(@slabs_made, class, @shelves.options.slab_size)
+    if @shelves.fullest_with_room(class) is some(slot) { return @shelves.remove(slot) }
+    Slab.new(@directory.add(), class, @shelves.options.slab_size)
+  }
+
+  fn record_adoption(edit self, _heap: Int, slab: SlabId, place: Place) {
+    @directory.set_place(slab, place)
+  }
+
+  fn accept(edit self, _heap: Int, take slab: Slab) {
+    if slab.used == 0 { return @release(slab) }
+    id = slab.id
+    @directory.set_place(id, Place { heap: common, slot: @shelves.insert(slab) })
+  }
+}
+
+// Returns the slot of the block's slab, if this heap owns it.
+fn LockedHeap.find(self, address: Address) -> Slot? {
+  if address.allocator != @allocator { return none }
+  place = if @number == common { @directory.place(address.slab) } else { address.place }
+  if place.heap == @number and @shelves.has(place.slot, address.slab) { place.slot } else { none }
+}
+
+// The reply about a block that this heap doesn't own.
+fn LockedHeap.redirect(self, address: Address) -> Reply {
+  if address.allocator != @allocator { return :other_allocator }
+  if @number == common { :ask(@directory.place(address.slab)) } else { :ask_common }
+}
+
+// Returns an empty slab's memory to the runtime.
+fn LockedHeap.release(edit self, take slab: Slab) { @directory.remove(slab.id) }
+
+// Points the address at the heap to ask next.
+fn Address.follow(edit self, reply: Reply) {
+  match reply {
+    :ask_common => @place.heap = common
+    :ask(place) => @place = place
+    :other_allocator => panic("the block came from another allocator")
+    :done | :needs_common => {}
   }
 }

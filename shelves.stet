@@ -40,6 +40,8 @@ pub fn Shelves.has(self, slot: Slot, id: SlabId) -> Bool {
   @entries[slot] is some(entry) and entry.slab.id == id
 }
 
+pub fn Shelves.slab(self, slot: Slot) -> read Slab { @entry(slot).slab }
+
 pub fn Shelves.read(self, slot: Slot, at: Size, edit into: [u8]) {
   @entry(slot).slab.read(at, edit into)
 }
@@ -53,6 +55,29 @@ pub fn Shelves.fullest_with_room(self, class: Class) -> Slot? {
   shelf = @shelves[class]
   with_room = shelf.occupied & ((1 << full) - 1)
   if with_room == 0 { none } else { shelf.firsts[with_room.bit_width() - 1] }
+}
+
+// Whether a thread's heap would be within its limits with this many fewer bytes in use.
+pub fn Shelves.is_within_limits(self, after_freeing: Size = 0) -> Bool {
+  usage = Usage { held: @usage.held, used: @usage.used - after_freeing }
+  usage.is_within(@options.allowance, @options.unused_eighths)
+}
+
+// Returns the slab to give up next, or none if a thread's heap may keep them all.
+//
+// It comes from the class with the most unused space. The emptiest slab of all is often the only
+// one of a class that's seldom used, and the next such allocation would just fetch it back.
+pub fn Shelves.excess(self) -> Slot? {
+  if @is_within_limits() { return none }
+
+  var choice: Slot? = none, most_unused = 0
+  for shelf in @shelves {
+    if shelf.usage.unused() > most_unused and shelf.sparsest(@options) is some(slot) {
+      (choice, most_unused) = (some(slot), shelf.usage.unused())
+    }
+  }
+
+  choice else panic("a heap that's over its fraction has a slab that's over it too")
 }
 
 // Takes a block from a slab that has room, and returns the slab's id and the block's offset.
@@ -88,6 +113,12 @@ pub fn Shelves.remove(edit self, slot: Slot) -> Slab {
   @vacant.push(slot)
   @count(entry.slab.class, -@options.slab_size, -entry.slab.used)
   take entry.slab
+}
+
+// Returns a slab from the emptiest group, if more than the permitted fraction of it is unused.
+fn Shelf.sparsest(self, options: Options) -> Slot? {
+  group = Int(@occupied.trailing_zeros())
+  if group <= 8 - options.unused_eighths { @firsts[group] } else { none }
 }
 
 fn group_of(slab: Slab) -> Group {

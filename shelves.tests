@@ -25,6 +25,25 @@ test "the fullest slab with room is chosen, and an empty one comes last" {
   expect shelves.fullest_with_room(3) is none and shelves.fullest_with_room(2) is none
 }
 
+test "the slab to give up is the emptiest of the class with the most unused space" {
+  var shelves = Shelves.new(Options { ..small, allowance: 1024 })
+  _ = shelves.stock(0, 0, 1)
+  _ = shelves.stock(1, 3, 4)
+  expect shelves.excess() is none
+
+  sparse = shelves.stock(2, 3, 2)
+  expect shelves.excess() == sparse
+}
+
+test "a heap that's exactly at its fraction keeps its slabs" {
+  var shelves = Shelves.new(Options { ..small, allowance: 0 })
+  slot = shelves.stock(0, 3, 6)
+  expect shelves.excess() is none and not shelves.is_within_limits(after_freeing: 64)
+
+  shelves.free(slot, 0)
+  expect shelves.excess() == slot
+}
+
 // The model keeps each slab's live blocks in a plain list, and searches all of the slabs.
 data ModelSlab { id: SlabId, slot: Slot, class: Class, live: List<u32> = [] }
 
