@@ -14,7 +14,9 @@ part locked_heap
 
 import tasks
 import ./directory { Directory, Place }
+import ./ledger { Ledger }
 import ./limits
+import ./report as reports
 import ./shelves { Shelves, Slot }
 import ./size_class { Class }
 import ./slab { Slab, SlabId }
@@ -23,6 +25,7 @@ pub type Options = limits.Options
 pub type SlabSize = limits.SlabSize
 pub type Eighths = limits.Eighths
 pub type Usage = limits.Usage
+pub type Report = reports.Report
 
 // Some bytes that belong to whoever holds this. Any thread may use it or free it. It can't be
 // copied, so it can't be freed twice or used afterward. If it's dropped without being freed, its
@@ -42,7 +45,12 @@ pub fn new(threads: Size, options: Options = Options {}) -> List<LockedHeap> use
 
   allocator = tasks.Notify.new()
   List.filled_by(threads + 1, number => {
-    LockedHeap { allocator, number: u32(number), shelves: Shelves.new(options) }
+    LockedHeap {
+      allocator,
+      number: u32(number),
+      shelves: Shelves.new(options),
+      ledger: Ledger.new(threads, options),
+    }
   })
 }
 
@@ -53,7 +61,7 @@ pub fn allocate(thread: Size, size: Size) -> Block fails NoSuchThread uses Heaps
   class = size_class.of(size)
   address = match Heaps.allocate(heap, class) {
     :done(found) => found
-    :no_room => atomic Heaps[common, heap] { restock_and_allocate(heap, class) }
+    :no_room => allocate_with_more_locks(heap, class)
     :no_such_heap => fail NoSuchThread { thread }
   }
 
@@ -107,10 +115,51 @@ pub fn Block.write(edit self, at: Size, bytes: [u8]) uses Heaps {
   }
 }
 
-// The functions below run while their caller holds both the common heap and the thread's. So no
-// other thread ever sees a slab between owners, or a heap that's over its limits.
+// Counts what's held and used. It holds every heap's lock meanwhile, so its numbers agree.
+pub fn report() -> Report uses Heaps {
+  atomic Heaps {
+    for class in 0..Heaps.ledger(common).accounts.size { count_use(class) }
+    ledger = Heaps.ledger(common)
+    Report {
+      threads: List.filled_by(ledger.threads, thread => Heaps.usage(thread + 1)),
+      common: Heaps.usage(common),
+      peak_used: ledger.accounts.sum(account => account.peak_used),
+      bound: ledger.bound(),
+    }
+  }
+}
 
-fn restock_and_allocate(heap: Int, class: Class) -> Address {
+fn allocate_with_more_locks(heap: Int, class: Class) -> Address {
+  found = atomic Heaps[common, heap] { restock_and_allocate(heap, class) }
+  if found is some(address) { return address }
+
+  // The class is at its bound. Either its use has grown, or other threads are sitting on its slabs.
+  atomic Heaps {
+    count_use(class)
+    if not Heaps.can_supply(common, class) { cut_back(class) }
+    restock_and_allocate(heap, class) else panic("see ledger.cutting_back_makes_room")
+  }
+}
+
+// The caller of these two holds every heap.
+
+fn count_use(class: Class) {
+  var used = 0
+  for heap in 0..=Heaps.thread_count(common) { used += Heaps.used_in_class(heap, class) }
+  Heaps.record_use(common, class, used)
+}
+
+fn cut_back(class: Class) {
+  for heap in 1..=Heaps.thread_count(common) {
+    while Heaps.give_up_excess_in_class(heap, class) is some(slab) { Heaps.accept(common, slab) }
+  }
+}
+
+// The caller of the functions below holds both the common heap and the thread's. So no other thread
+// ever sees a slab between owners, or a heap that's over its limits.
+
+// Returns none if it would take a new slab, and the bound has no room for one.
+fn restock_and_allocate(heap: Int, class: Class) -> Address? {
   // Another thread may have freed a block since the first try, so this tries again first.
   loop {
     if Heaps.allocate(heap, class) is :done(address) {
@@ -118,7 +167,7 @@ fn restock_and_allocate(heap: Int, class: Class) -> Address {
       return address
     }
 
-    slab = Heaps.supply(common, class)
+    slab = try Heaps.supply(common, class)
     id = slab.id
     Heaps.record_adoption(common, id, Heaps.adopt(heap, slab))
   }

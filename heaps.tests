@@ -95,3 +95,21 @@ test "allocating many sizes doesn't take a thread over its allowance" {
     }
   }
 }
+
+test "threads that take turns at a big job don't each keep a job's worth" {
+  // With the larger allowance, only the bound on the total stands in the way.
+  with Heaps = new(8, Options { ..tiny, allowance: each(128, 1 << 20) }) {
+    for thread in 0..8 {
+      job = List.filled_by(30 * 8, _ => allocate(thread, 16))
+      now = report()
+      expect now.used() == 30 * 128 and now.peak_used == 30 * 128
+      expect now.bound == (40 + 8) * 128 and now.is_within_bound()
+      for block in take job { block.free() }
+    }
+  }
+}
+
+test "a new allocator holds nothing" with Heaps = new(2) {
+  expect report()
+    == Report { threads: [Usage {}, Usage {}], common: Usage {}, peak_used: 0, bound: 0 }
+}

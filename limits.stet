@@ -1,4 +1,5 @@
 // The allocator's options, and the arithmetic of the limits that they set.
+import ./size_class
 
 // The size of each slab, which is a power of two.
 pub type SlabSize = Int where 128 <= it <= 1 << 30 and it.is_power_of_two()
@@ -40,3 +41,5 @@ pub fn Usage.is_within(self, allowance: Size, unused_eighths: Eighths) -> Bool {
 // The largest block that goes in a slab. A slab has room for at least eight, so the end of a full
 // one that's too short for a block is less than any permitted fraction.
 pub fn Options.largest_small_block(self) -> Size { @slab_size / 8 }
+
+pub fn Options.class_count(self) -> Size { size_class.of(@largest_small_block()) + 1 }

@@ -14,15 +14,21 @@ pub port Heaps {
   internal read(heap: Int, address: Address, at: Size, edit into: [u8]) -> Reply
   internal write(heap: Int, address: Address, at: Size, bytes: [u8]) -> Reply
   internal usage(heap: Int) -> Usage
+  internal used_in_class(heap: Int, class: Class) -> Size
 
   // These are for a thread's heap alone.
   internal adopt(heap: Int, take slab: Slab) -> Place
   internal give_up_excess(heap: Int) -> Slab?
+  internal give_up_excess_in_class(heap: Int, class: Class) -> Slab?
 
   // These are for the common heap alone.
-  internal supply(heap: Int, class: Class) -> Slab
+  internal can_supply(heap: Int, class: Class) -> Bool
+  internal supply(heap: Int, class: Class) -> Slab?
   internal record_adoption(heap: Int, slab: SlabId, place: Place)
   internal accept(heap: Int, take slab: Slab)
+  internal record_use(heap: Int, class: Class, used: Size)
+  internal thread_count(heap: Int) -> Size
+  internal ledger(heap: Int) -> Ledger
 }
 
 // Where a block is. The slab and offset never change, but `place` is only where it was last seen.
@@ -49,7 +55,8 @@ pub locked type LockedHeap {
   allocator: tasks.Notify,
   number: u32,
   shelves: Shelves,
-  // Only the common heap uses this.
+  // Only the common heap uses these two.
+  ledger: Ledger,
   directory: Directory = Directory.new(),
 }
 
@@ -90,14 +97,25 @@ pub LockedHeap is Heaps {
 
   fn usage(self, _heap: Int) -> Usage { @shelves.usage }
 
+  fn used_in_class(self, _heap: Int, class: Class) -> Size { @shelves.used_in_class(class) }
+
   fn adopt(edit self, _heap: Int, take slab: Slab) -> Place {
     Place { heap: @number, slot: @shelves.insert(slab) }
   }
 
   fn give_up_excess(edit self, _heap: Int) -> Slab? { @shelves.remove(try @shelves.excess()) }
 
-  fn supply(edit self, _heap: Int, class: Class) -> Slab {
+  fn give_up_excess_in_class(edit self, _heap: Int, class: Class) -> Slab? {
+    @shelves.remove(try @shelves.excess_in_class(class))
+  }
+
+  fn can_supply(self, _heap: Int, class: Class) -> Bool {
+    @shelves.fullest_with_room(class) is not none or @ledger.has_room(class)
+  }
+
+  fn supply(edit self, _heap: Int, class: Class) -> Slab? {
     if @shelves.fullest_with_room(class) is some(slot) { return @shelves.remove(slot) }
+    if not @ledger.add_slab(class) { return none }
     Slab.new(@directory.add(), class, @shelves.options.slab_size)
   }
 
@@ -110,6 +128,12 @@ pub LockedHeap is Heaps {
     id = slab.id
     @directory.set_place(id, Place { heap: common, slot: @shelves.insert(slab) })
   }
+
+  fn record_use(edit self, _heap: Int, class: Class, used: Size) { @ledger.record_use(class, used) }
+
+  fn thread_count(self, _heap: Int) -> Size { @ledger.threads }
+
+  fn ledger(self, _heap: Int) -> Ledger { @ledger }
 }
 
 // Returns the slot of the block's slab, if this heap owns it.
@@ -126,7 +150,10 @@ fn LockedHeap.redirect(self, address: Address) -> Reply {
 }
 
 // Returns an empty slab's memory to the runtime.
-fn LockedHeap.release(edit self, take slab: Slab) { @directory.remove(slab.id) }
+fn LockedHeap.release(edit self, take slab: Slab) {
+  @directory.remove(slab.id)
+  @ledger.remove_slab(slab.class)
+}
 
 // Points the address at the heap to ask next.
 fn Address.follow(edit self, reply: Reply) {

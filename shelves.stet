@@ -31,8 +31,7 @@ pub type Shelves {
 }
 
 pub fn Shelves.new(options: Options) -> Shelves {
-  class_count = size_class.of(options.largest_small_block()) + 1
-  Shelves { options, shelves: List.filled(class_count, Shelf {}) }
+  Shelves { options, shelves: List.filled(options.class_count(), Shelf {}) }
 }
 
 // Whether that slab is still in that slot.
@@ -79,6 +78,16 @@ pub fn Shelves.excess(self) -> Slot? {
 
   choice else panic("a heap that's over its fraction has a slab that's over it too")
 }
+
+// Like `excess`, for a class that has reached its bound. A thread may then keep only one slab's
+// worth of that class unused, or the permitted fraction.
+pub fn Shelves.excess_in_class(self, class: Class) -> Slot? {
+  shelf = @shelves[class]
+  if shelf.usage.is_within(@options.slab_size, @options.unused_eighths) { return none }
+  shelf.sparsest(@options) else panic("a class that's over its fraction has a slab that's over it")
+}
+
+pub fn Shelves.used_in_class(self, class: Class) -> Size { @shelves[class].usage.used }
 
 // Takes a block from a slab that has room, and returns the slab's id and the block's offset.
 pub fn Shelves.allocate(edit self, slot: Slot) -> (SlabId, u32) {

@@ -1,0 +1,88 @@
+// Decides whether another slab may be made, and so keeps the total within the bound.
+//
+// Each class has its own bound, since a slab with a live block can't serve any other size. That
+// bound comes from the most that all the threads together were ever counted using. Counting takes
+// every lock, so it's only done when a class reaches its bound, and for a report. The counts may
+// miss the true peak, but that only makes the bound tighter.
+import ./limits { Options, Usage }
+import ./size_class { Class }
+
+pub data Account { held: Size = 0, peak_used: Size = 0 }
+
+pub type Ledger {
+  pub readonly options: Options,
+  pub readonly threads: Size,
+  pub readonly accounts: List<Account>,
+}
+  // The bound, without rounding: held <= peak / (1 - fraction) + a slab for each thread.
+  claim every account in @accounts {
+    (account.held - @threads * @options.slab_size) * (8 - @options.unused_eighths)
+      <= 8 * account.peak_used
+  }
+
+pub fn Ledger.new(threads: Size, options: Options) -> Ledger {
+  Ledger { options, threads, accounts: List.filled(options.class_count(), Account {}) }
+}
+
+pub fn Ledger.has_room(self, class: Class) -> Bool {
+  account = @accounts[class]
+  account.held + @options.slab_size <= class_bound(account.peak_used, @threads, @options)
+}
+
+// Counts a new slab, or returns false if the bound has no room for one.
+pub fn Ledger.add_slab(edit self, class: Class) -> Bool {
+  claim result == (old self).has_room(class)
+  claim @accounts[class].held
+    == old @accounts[class].held + if result { @options.slab_size } else { 0 }
+
+  if not @has_room(class) { return false }
+  @accounts[class].held += @options.slab_size
+  true
+}
+
+pub fn Ledger.remove_slab(edit self, class: Class) { @accounts[class].held -= @options.slab_size }
+
+// `used` has to have been counted in all the heaps at one moment.
+pub fn Ledger.record_use(edit self, class: Class, used: Size) {
+  claim @accounts[class].peak_used == max(old @accounts[class].peak_used, used)
+
+  @accounts[class].peak_used = max(@accounts[class].peak_used, used)
+}
+
+// The most that all the slabs may come to. A class that's not been used adds nothing.
+pub fn Ledger.bound(self) -> Int {
+  claim @accounts.sum(account => account.held) <= result
+
+  @accounts.sum(account => {
+    if account == Account {} { 0 } else { class_bound(account.peak_used, @threads, @options) }
+  })
+}
+
+fn class_bound(peak_used: Size, threads: Size, options: Options) -> Int {
+  peak_used * 8 / (8 - options.unused_eighths) + threads * options.slab_size
+}
+
+// Why the bound never turns an allocation away. The caller's slabs of the class are all full, the
+// common heap has none, and each other thread has been cut back to one unused slab or its fraction.
+pub proof fn cutting_back_makes_room(ledger: Ledger, class: Class, caller: Usage, others: [Usage]) {
+  require class < ledger.accounts.size, ledger.threads == others.size + 1
+  require 8 * (caller.held - caller.used) <= caller.held
+  require every other in others {
+    other.is_within(ledger.options.slab_size, ledger.options.unused_eighths)
+  }
+
+  require ledger.accounts[class].held == caller.held + others.sum(other => other.held)
+  require ledger.accounts[class].peak_used >= caller.used + others.sum(other => other.used)
+  claim ledger.has_room(class)
+
+  limits_add_up(others, ledger.options)
+}
+
+proof fn limits_add_up(heaps: [Usage], options: Options) {
+  require every heap in heaps { heap.is_within(options.slab_size, options.unused_eighths) }
+  claim (heaps.sum(heap => heap.held) - heaps.size * options.slab_size)
+      * (8 - options.unused_eighths)
+    <= 8 * heaps.sum(heap => heap.used)
+
+  if not heaps.is_empty() { limits_add_up(heaps[..heaps.size - 1], options) }
+}

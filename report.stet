@@ -1,0 +1,38 @@
+// What an allocator holds and uses at one moment, beside its bound. All amounts are in bytes.
+import ./limits { Usage }
+
+pub data Report {
+  // Each thread's heap, by the thread's number.
+  threads: List<Usage>,
+  common: Usage,
+  // The sum over the block sizes of the most that was ever counted in use, in all threads together.
+  peak_used: Size,
+  // The most that `held` may be.
+  bound: Size,
+}
+
+pub fn Report.held(self) -> Int { @threads.sum(heap => heap.held) + @common.held }
+
+pub fn Report.used(self) -> Int { @threads.sum(heap => heap.used) + @common.used }
+
+pub fn Report.is_within_bound(self) -> Bool { @held() <= @bound }
+
+Report is Shown {
+  fn text(self) -> Text {
+    var lines: List<Text> = [row("", "held", "used")]
+    for number, heap in @threads { lines.push(usage_row("thread {number}", heap)) }
+    lines.push(usage_row("common", @common))
+    lines.push(usage_row("total", Usage { held: @held(), used: @used() }))
+    lines.push(row("bound, from peak", @bound.with_commas(), @peak_used.with_commas()))
+    lines.push(if @is_within_bound() { "within the bound" } else { "OVER THE BOUND" })
+    lines.join("\n")
+  }
+}
+
+fn usage_row(name: Str, usage: Usage) -> Text {
+  row(name, usage.held.with_commas(), usage.used.with_commas())
+}
+
+fn row(name: Str, held: Str, used: Str) -> Text {
+  "{name.pad_end(16)} {held.pad_start(15)} {used.pad_start(15)}"
+}
