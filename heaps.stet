@@ -14,6 +14,7 @@ part locked_heap
 
 import tasks
 import ./directory { Directory, Place }
+import ./large_blocks { LargeBlocks }
 import ./ledger { Ledger }
 import ./limits
 import ./report as reports
@@ -58,10 +59,10 @@ pub fn new(threads: Size, options: Options = Options {}) -> List<LockedHeap> use
 // those of a block that was freed.
 pub fn allocate(thread: Size, size: Size) -> Block fails NoSuchThread uses Heaps {
   heap = thread + 1
-  class = size_class.of(size)
-  address = match Heaps.allocate(heap, class) {
+  address = match Heaps.allocate(heap, size) {
     :done(found) => found
-    :no_room => allocate_with_more_locks(heap, class)
+    :no_room => allocate_with_more_locks(heap, size)
+    :too_large_for_a_slab => Heaps.keep_large(heap, List.filled(size, 0))
     :no_such_heap => fail NoSuchThread { thread }
   }
 
@@ -120,24 +121,27 @@ pub fn report() -> Report uses Heaps {
   atomic Heaps {
     for class in 0..Heaps.ledger(common).accounts.size { count_use(class) }
     ledger = Heaps.ledger(common)
+    large = List.filled_by(ledger.threads, thread => Heaps.large_size(thread + 1)).sum()
     Report {
       threads: List.filled_by(ledger.threads, thread => Heaps.usage(thread + 1)),
       common: Heaps.usage(common),
+      large,
       peak_used: ledger.accounts.sum(account => account.peak_used),
-      bound: ledger.bound(),
+      bound: ledger.bound() + large,
     }
   }
 }
 
-fn allocate_with_more_locks(heap: Int, class: Class) -> Address {
-  found = atomic Heaps[common, heap] { restock_and_allocate(heap, class) }
+fn allocate_with_more_locks(heap: Int, size: Size) -> Address {
+  found = atomic Heaps[common, heap] { restock_and_allocate(heap, size) }
   if found is some(address) { return address }
 
   // The class is at its bound. Either its use has grown, or other threads are sitting on its slabs.
+  class = size_class.of(size)
   atomic Heaps {
     count_use(class)
     if not Heaps.can_supply(common, class) { cut_back(class) }
-    restock_and_allocate(heap, class) else panic("see ledger.cutting_back_makes_room")
+    restock_and_allocate(heap, size) else panic("see ledger.cutting_back_makes_room")
   }
 }
 
@@ -159,15 +163,15 @@ fn cut_back(class: Class) {
 // ever sees a slab between owners, or a heap that's over its limits.
 
 // Returns none if it would take a new slab, and the bound has no room for one.
-fn restock_and_allocate(heap: Int, class: Class) -> Address? {
+fn restock_and_allocate(heap: Int, size: Size) -> Address? {
   // Another thread may have freed a block since the first try, so this tries again first.
   loop {
-    if Heaps.allocate(heap, class) is :done(address) {
+    if Heaps.allocate(heap, size) is :done(address) {
       surrender_excess(heap)
       return address
     }
 
-    slab = try Heaps.supply(common, class)
+    slab = try Heaps.supply(common, size_class.of(size))
     id = slab.id
     Heaps.record_adoption(common, id, Heaps.adopt(heap, slab))
   }

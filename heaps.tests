@@ -111,5 +111,22 @@ test "threads that take turns at a big job don't each keep a job's worth" {
 
 test "a new allocator holds nothing" with Heaps = new(2) {
   expect report()
-    == Report { threads: [Usage {}, Usage {}], common: Usage {}, peak_used: 0, bound: 0 }
+    == Report { threads: [Usage {}, Usage {}], common: Usage {}, large: 0, peak_used: 0, bound: 0 }
+}
+
+test "a large block holds just its size, until it's freed" with Heaps = new(2, tiny) {
+  first = allocate_marked(0, 17, 1)
+  var second = allocate_marked(1, 5000, 2)
+  expect report().held() == 5017 and report().used() == 5017 and report().bound == 5017
+
+  first.free()
+  third = allocate_marked(0, 300, 3)
+  second.write(4998, "ok")
+  var end = [u8(0); 3]
+  second.read(4997, edit end)
+  expect end == [2, 'o', 'k'] and third.is_marked(3)
+
+  second.free()
+  third.free()
+  expect report().held() == 0
 }

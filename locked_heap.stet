@@ -9,7 +9,7 @@ const common = 0
 // starts the threads.
 pub port Heaps {
   // An operation's first argument is the position in the list of the heap that answers it.
-  internal allocate(heap: Int, class: Class) -> Allocation
+  internal allocate(heap: Int, size: Size) -> Allocation
   internal free(heap: Int, address: Address, attempt: Attempt) -> Reply
   internal read(heap: Int, address: Address, at: Size, edit into: [u8]) -> Reply
   internal write(heap: Int, address: Address, at: Size, bytes: [u8]) -> Reply
@@ -17,6 +17,8 @@ pub port Heaps {
   internal used_in_class(heap: Int, class: Class) -> Size
 
   // These are for a thread's heap alone.
+  internal keep_large(heap: Int, take bytes: List<u8>) -> Address
+  internal large_size(heap: Int) -> Size
   internal adopt(heap: Int, take slab: Slab) -> Place
   internal give_up_excess(heap: Int) -> Slab?
   internal give_up_excess_in_class(heap: Int, class: Class) -> Slab?
@@ -34,7 +36,10 @@ pub port Heaps {
 // Where a block is. The slab and offset never change, but `place` is only where it was last seen.
 internal data Address { allocator: tasks.Notify, place: Place, slab: SlabId, offset: u32 }
 
-internal type Allocation = done(Address) | no_room | no_such_heap
+// The `slab` of a large block, whose place is in its heap's LargeBlocks.
+const no_slab: SlabId = 0xffff_ffff
+
+internal type Allocation = done(Address) | no_room | too_large_for_a_slab | no_such_heap
 
 // The answer to a request about a block. Nothing has changed unless it's `done`.
 internal type Reply =
@@ -55,23 +60,27 @@ pub locked type LockedHeap {
   allocator: tasks.Notify,
   number: u32,
   shelves: Shelves,
+  large: LargeBlocks = LargeBlocks.new(),
   // Only the common heap uses these two.
   ledger: Ledger,
   directory: Directory = Directory.new(),
 }
 
 pub LockedHeap is Heaps {
-  fn allocate(edit self, heap: Int, class: Class) -> Allocation {
+  fn allocate(edit self, heap: Int, size: Size) -> Allocation {
     // A position that's past the end of the list wraps around to another heap.
     if heap != @number { return :no_such_heap }
-    slot = @shelves.fullest_with_room(class) else return :no_room
+    if size > @shelves.options.largest_small_block() { return :too_large_for_a_slab }
+    slot = @shelves.fullest_with_room(size_class.of(size)) else return :no_room
     (slab, offset) = @shelves.allocate(slot)
     :done(Address { allocator: @allocator, place: Place { heap: @number, slot }, slab, offset })
   }
 
   fn free(edit self, _heap: Int, address: Address, attempt: Attempt) -> Reply {
     slot = @find(address) else return @redirect(address)
-    if @number == common {
+    if address.is_large() {
+      @large.free(slot)
+    } else if @number == common {
       @shelves.free(slot, address.offset)
       if @shelves.slab(slot).used == 0 { @release(@shelves.remove(slot)) }
     } else if attempt is :with_common or @shelves.is_within_limits(@shelves.slab(slot).block_size) {
@@ -85,19 +94,36 @@ pub LockedHeap is Heaps {
 
   fn read(self, _heap: Int, address: Address, at: Size, edit into: [u8]) -> Reply {
     slot = @find(address) else return @redirect(address)
-    @shelves.read(slot, address.offset + at, edit into)
+    if address.is_large() {
+      @large.read(slot, at, edit into)
+    } else {
+      @shelves.read(slot, address.offset + at, edit into)
+    }
+
     :done
   }
 
   fn write(edit self, _heap: Int, address: Address, at: Size, bytes: [u8]) -> Reply {
     slot = @find(address) else return @redirect(address)
-    @shelves.write(slot, address.offset + at, bytes)
+    if address.is_large() {
+      @large.write(slot, at, bytes)
+    } else {
+      @shelves.write(slot, address.offset + at, bytes)
+    }
+
     :done
   }
 
   fn usage(self, _heap: Int) -> Usage { @shelves.usage }
 
   fn used_in_class(self, _heap: Int, class: Class) -> Size { @shelves.used_in_class(class) }
+
+  fn keep_large(edit self, _heap: Int, take bytes: List<u8>) -> Address {
+    place = Place { heap: @number, slot: @large.insert(bytes) }
+    Address { allocator: @allocator, place, slab: no_slab, offset: 0 }
+  }
+
+  fn large_size(self, _heap: Int) -> Size { @large.total_size }
 
   fn adopt(edit self, _heap: Int, take slab: Slab) -> Place {
     Place { heap: @number, slot: @shelves.insert(slab) }
@@ -136,9 +162,10 @@ pub LockedHeap is Heaps {
   fn ledger(self, _heap: Int) -> Ledger { @ledger }
 }
 
-// Returns the slot of the block's slab, if this heap owns it.
+// Returns the slot of the block's slab, or of the large block, if this heap owns it.
 fn LockedHeap.find(self, address: Address) -> Slot? {
   if address.allocator != @allocator { return none }
+  if address.is_large() { return address.place.slot }
   place = if @number == common { @directory.place(address.slab) } else { address.place }
   if place.heap == @number and @shelves.has(place.slot, address.slab) { place.slot } else { none }
 }
@@ -154,6 +181,8 @@ fn LockedHeap.release(edit self, take slab: Slab) {
   @directory.remove(slab.id)
   @ledger.remove_slab(slab.class)
 }
+
+fn Address.is_large(self) -> Bool { @slab == no_slab }
 
 // Points the address at the heap to ask next.
 fn Address.follow(edit self, reply: Reply) {

@@ -2,18 +2,21 @@
 import ./limits { Usage }
 
 pub data Report {
-  // Each thread's heap, by the thread's number.
+  // Each thread's slabs, by the thread's number.
   threads: List<Usage>,
   common: Usage,
-  // The sum over the block sizes of the most that was ever counted in use, in all threads together.
+  // The blocks that are too large for a slab. They hold just what they use.
+  large: Size,
+  // The sum over slabs' block sizes of the most that was ever counted in use, in all threads
+  // together.
   peak_used: Size,
   // The most that `held` may be.
   bound: Size,
 }
 
-pub fn Report.held(self) -> Int { @threads.sum(heap => heap.held) + @common.held }
+pub fn Report.held(self) -> Int { @threads.sum(heap => heap.held) + @common.held + @large }
 
-pub fn Report.used(self) -> Int { @threads.sum(heap => heap.used) + @common.used }
+pub fn Report.used(self) -> Int { @threads.sum(heap => heap.used) + @common.used + @large }
 
 pub fn Report.is_within_bound(self) -> Bool { @held() <= @bound }
 
@@ -22,6 +25,7 @@ Report is Shown {
     var lines: List<Text> = [row("", "held", "used")]
     for number, heap in @threads { lines.push(usage_row("thread {number}", heap)) }
     lines.push(usage_row("common", @common))
+    lines.push(usage_row("large blocks", Usage { held: @large, used: @large }))
     lines.push(usage_row("total", Usage { held: @held(), used: @used() }))
     lines.push(row("bound, from peak", @bound.with_commas(), @peak_used.with_commas()))
     lines.push(if @is_within_bound() { "within the bound" } else { "OVER THE BOUND" })

@@ -2,8 +2,9 @@ test "a report compares what's held with the bound" {
   report = Report {
     threads: [Usage { held: 2048, used: 1600 }, Usage {}],
     common: Usage { held: 1024, used: 16 },
+    large: 500,
     peak_used: 3000,
-    bound: 6048,
+    bound: 6548,
   }
 
   expect "{report}" == """
@@ -11,10 +12,11 @@ test "a report compares what's held with the bound" {
     thread 0                   2,048           1,600
     thread 1                       0               0
     common                     1,024              16
-    total                      3,072           1,616
-    bound, from peak           6,048           3,000
+    large blocks                 500             500
+    total                      3,572           2,116
+    bound, from peak           6,548           3,000
     within the bound
     """
-  expect Report { ..report, bound: 3072 }.is_within_bound()
-  expect "{Report { ..report, bound: 3071 }}".contains("OVER THE BOUND")
+  expect Report { ..report, bound: 3572 }.is_within_bound()
+  expect "{Report { ..report, bound: 3571 }}".contains("OVER THE BOUND")
 }
