@@ -26,6 +26,7 @@ pub type Options = limits.Options
 pub type SlabSize = limits.SlabSize
 pub type Eighths = limits.Eighths
 pub type Usage = limits.Usage
+pub type Calls = reports.Calls
 pub type Report = reports.Report
 
 // Some bytes that belong to whoever holds this. Any thread may use it or free it. It can't be
@@ -59,7 +60,7 @@ pub fn new(threads: Size, options: Options = Options {}) -> List<LockedHeap> use
 // those of a block that was freed.
 pub fn allocate(thread: Size, size: Size) -> Block fails NoSuchThread uses Heaps {
   heap = thread + 1
-  address = match Heaps.allocate(heap, size) {
+  address = match Heaps.allocate(heap, size, :first) {
     :done(found) => found
     :no_room => allocate_with_more_locks(heap, size)
     :too_large_for_a_slab => Heaps.keep_large(heap, List.filled(size, 0))
@@ -73,16 +74,17 @@ pub fn allocate(thread: Size, size: Size) -> Block fails NoSuchThread uses Heaps
 pub fn Block.free(take self) uses Heaps {
   // Only a heap that owns the slab acts, and it looks under its own lock. So if the slab moves on
   // between two steps, the free just goes around again.
-  var address = copy @address
+  var address = copy @address, attempt = Attempt.first
   loop {
     heap = address.place.heap
-    var reply = Heaps.free(heap, address, :alone)
+    var reply = Heaps.free(heap, address, attempt)
     if reply is :needs_common {
       reply = atomic Heaps[common, heap] { free_and_surrender(heap, address) }
     }
 
     if reply is :done { return }
     address.follow(reply)
+    attempt = :later
   }
 }
 
@@ -122,12 +124,17 @@ pub fn report() -> Report uses Heaps {
     for class in 0..Heaps.ledger(common).accounts.size { count_use(class) }
     ledger = Heaps.ledger(common)
     large = List.filled_by(ledger.threads, thread => Heaps.large_size(thread + 1)).sum()
+    calls = List.filled_by(ledger.threads + 1, heap => Heaps.calls(heap))
     Report {
       threads: List.filled_by(ledger.threads, thread => Heaps.usage(thread + 1)),
       common: Heaps.usage(common),
       large,
       peak_used: ledger.accounts.sum(account => account.peak_used),
       bound: ledger.bound() + large,
+      calls: Calls {
+        one_lock: calls.sum(count => count.one_lock),
+        more_locks: calls.sum(count => count.more_locks),
+      },
     }
   }
 }
@@ -166,7 +173,7 @@ fn cut_back(class: Class) {
 fn restock_and_allocate(heap: Int, size: Size) -> Address? {
   // Another thread may have freed a block since the first try, so this tries again first.
   loop {
-    if Heaps.allocate(heap, size) is :done(address) {
+    if Heaps.allocate(heap, size, :with_common) is :done(address) {
       surrender_excess(heap)
       return address
     }

@@ -110,8 +110,14 @@ test "threads that take turns at a big job don't each keep a job's worth" {
 }
 
 test "a new allocator holds nothing" with Heaps = new(2) {
-  expect report()
-    == Report { threads: [Usage {}, Usage {}], common: Usage {}, large: 0, peak_used: 0, bound: 0 }
+  expect report() == Report {
+    threads: [Usage {}, Usage {}],
+    common: Usage {},
+    large: 0,
+    peak_used: 0,
+    bound: 0,
+    calls: Calls {},
+  }
 }
 
 test "a large block holds just its size, until it's freed" with Heaps = new(2, tiny) {
@@ -129,4 +135,28 @@ test "a large block holds just its size, until it's freed" with Heaps = new(2, t
   second.free()
   third.free()
   expect report().held() == 0
+}
+
+test "a thread that stays within its allowance soon needs only its own lock" with Heaps = new(2) {
+  for round in 0..3 {
+    (before, asked_before) = (report().calls, Heaps.allocate.calls.size + Heaps.free.calls.size)
+    for block in take List.filled_by(400, n => allocate(1, 20 * n)) { block.free() }
+    after = report().calls
+    expect after.one_lock + after.more_locks == 800 * (round + 1)
+    if round > 0 {
+      expect after.more_locks == before.more_locks
+      expect Heaps.allocate.calls.size + Heaps.free.calls.size == asked_before + 800
+    }
+  }
+
+  expect Heaps.allocate.calls.all(call => call.args.heap == 2)
+  expect Heaps.free.calls.all(call => call.args.heap == 2)
+}
+
+test "a free that has to find its slab is counted as taking more locks" with Heaps = new(1, tiny) {
+  var kept = leave_one_block_in_each(0, 2)
+  before = report().calls
+  for block in take kept { block.free() }
+  expect report().calls
+    == Calls { one_lock: before.one_lock + 1, more_locks: before.more_locks + 1 }
 }

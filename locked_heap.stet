@@ -9,11 +9,12 @@ const common = 0
 // starts the threads.
 pub port Heaps {
   // An operation's first argument is the position in the list of the heap that answers it.
-  internal allocate(heap: Int, size: Size) -> Allocation
+  internal allocate(heap: Int, size: Size, attempt: Attempt) -> Allocation
   internal free(heap: Int, address: Address, attempt: Attempt) -> Reply
   internal read(heap: Int, address: Address, at: Size, edit into: [u8]) -> Reply
   internal write(heap: Int, address: Address, at: Size, bytes: [u8]) -> Reply
   internal usage(heap: Int) -> Usage
+  internal calls(heap: Int) -> Calls
   internal used_in_class(heap: Int, class: Class) -> Size
 
   // These are for a thread's heap alone.
@@ -52,8 +53,9 @@ internal type Reply =
   | needs_common
   | other_allocator
 
-// Which locks a call holds, besides that of the heap that it's asking.
-internal type Attempt = alone | with_common
+// Whether this is the first lock that a call has taken, a later one, or a later one that's held
+// together with the common heap's.
+internal type Attempt = first | later | with_common
 
 pub locked type LockedHeap {
   // The same in all of one allocator's heaps, and different in every other allocator's.
@@ -61,18 +63,20 @@ pub locked type LockedHeap {
   number: u32,
   shelves: Shelves,
   large: LargeBlocks = LargeBlocks.new(),
+  calls: Calls = Calls {},
   // Only the common heap uses these two.
   ledger: Ledger,
   directory: Directory = Directory.new(),
 }
 
 pub LockedHeap is Heaps {
-  fn allocate(edit self, heap: Int, size: Size) -> Allocation {
+  fn allocate(edit self, heap: Int, size: Size, attempt: Attempt) -> Allocation {
     // A position that's past the end of the list wraps around to another heap.
     if heap != @number { return :no_such_heap }
     if size > @shelves.options.largest_small_block() { return :too_large_for_a_slab }
     slot = @shelves.fullest_with_room(size_class.of(size)) else return :no_room
     (slab, offset) = @shelves.allocate(slot)
+    @count_call(attempt)
     :done(Address { allocator: @allocator, place: Place { heap: @number, slot }, slab, offset })
   }
 
@@ -89,6 +93,7 @@ pub LockedHeap is Heaps {
       return :needs_common
     }
 
+    @count_call(attempt)
     :done
   }
 
@@ -116,9 +121,12 @@ pub LockedHeap is Heaps {
 
   fn usage(self, _heap: Int) -> Usage { @shelves.usage }
 
+  fn calls(self, _heap: Int) -> Calls { @calls }
+
   fn used_in_class(self, _heap: Int, class: Class) -> Size { @shelves.used_in_class(class) }
 
   fn keep_large(edit self, _heap: Int, take bytes: List<u8>) -> Address {
+    @count_call(:later)
     place = Place { heap: @number, slot: @large.insert(bytes) }
     Address { allocator: @allocator, place, slab: no_slab, offset: 0 }
   }
@@ -174,6 +182,10 @@ fn LockedHeap.find(self, address: Address) -> Slot? {
 fn LockedHeap.redirect(self, address: Address) -> Reply {
   if address.allocator != @allocator { return :other_allocator }
   if @number == common { :ask(@directory.place(address.slab)) } else { :ask_common }
+}
+
+fn LockedHeap.count_call(edit self, attempt: Attempt) {
+  if attempt is :first { @calls.one_lock += 1 } else { @calls.more_locks += 1 }
 }
 
 // Returns an empty slab's memory to the runtime.

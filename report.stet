@@ -12,7 +12,11 @@ pub data Report {
   peak_used: Size,
   // The most that `held` may be.
   bound: Size,
+  calls: Calls,
 }
+
+// The allocations and frees so far, by how many times they took a lock.
+pub data Calls { one_lock: Int = 0, more_locks: Int = 0 }
 
 pub fn Report.held(self) -> Int { @threads.sum(heap => heap.held) + @common.held + @large }
 
@@ -29,6 +33,8 @@ Report is Shown {
     lines.push(usage_row("total", Usage { held: @held(), used: @used() }))
     lines.push(row("bound, from peak", @bound.with_commas(), @peak_used.with_commas()))
     lines.push(if @is_within_bound() { "within the bound" } else { "OVER THE BOUND" })
+    all_calls = @calls.one_lock + @calls.more_locks
+    lines.push("{@calls.one_lock.with_commas()} of {all_calls.with_commas()} calls took one lock")
     lines.join("\n")
   }
 }

@@ -5,6 +5,7 @@ test "a report compares what's held with the bound" {
     large: 500,
     peak_used: 3000,
     bound: 6548,
+    calls: Calls { one_lock: 1990, more_locks: 10 },
   }
 
   expect "{report}" == """
@@ -16,6 +17,7 @@ test "a report compares what's held with the bound" {
     total                      3,572           2,116
     bound, from peak           6,548           3,000
     within the bound
+    1,990 of 2,000 calls took one lock
     """
   expect Report { ..report, bound: 3572 }.is_within_bound()
   expect "{Report { ..report, bound: 3571 }}".contains("OVER THE BOUND")
