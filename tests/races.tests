@@ -1,0 +1,112 @@
+// Has several threads act at once. A simulation may switch between them at every lock.
+import cores
+import heaps { Block, Heaps, Options }
+
+// A slab holds eight blocks of 16 bytes. With no allowance, slabs change owners all the time.
+const restless = Options { slab_size: 128, allowance: 0 }
+
+type Job { block: Block, mark: u8 }
+type JobPile { jobs: Deque<Job> = Deque() }
+
+fn JobPile.put(edit self, take job: Job) { @jobs.push_back(job) }
+
+fn JobPile.next(edit self) -> Job? { @jobs.pop_front() }
+
+locked port Pile = JobPile { put, next }
+
+fn start_job(thread: Size, mark: u8) {
+  var block = heaps.allocate(thread, 16)
+  block.write(0, [mark; 16])
+  Pile.put(Job { block, mark })
+}
+
+// Returns false if there was no job to finish.
+fn finish_job() -> Bool {
+  Job { block, mark } = Pile.next() else return false
+  expect block.contents() == List.filled(16, mark)
+  block.free()
+  true
+}
+
+fn expect_limits(options: Options) {
+  report = heaps.report()
+  expect report.held() <= report.bound
+  for heap in report.threads {
+    unused = heap.held - heap.used
+    expect unused <= options.allowance or unused * 4 <= heap.held
+  }
+}
+
+fn finish_all_and_expect(jobs_left: Int) {
+  expect heaps.report().used() == 16 * jobs_left
+  for _ in 0..jobs_left { expect finish_job() }
+  expect not finish_job() and heaps.report().used() == 0 and heaps.report().common.held == 0
+}
+
+test "a free reaches its slab while other threads adopt and surrender it" {
+  with Heaps = heaps.new(3, restless), Pile = JobPile {} {
+    // With six blocks, thread 0 owns the slab. One free surrenders it, and one more block adopts
+    // it.
+    for mark in 0..6 { start_job(0, u8(mark)) }
+    _ = simulate(only: [], () => cores.map([0, 1, 2], thread => {
+      if thread > 0 { start_job(thread, u8(10 + thread)) }
+      expect finish_job()
+      expect_limits(restless)
+    }))
+
+    finish_all_and_expect(5)
+  }
+}
+
+test "threads that reach the bound together all get their blocks" {
+  options = Options { slab_size: 128, allowance: 1 << 20 }
+  with Heaps = heaps.new(3, options), Pile = JobPile {} {
+    // Thread 0 sits on most of the slabs that the bound allows, and the others each need one more.
+    for _ in 0..8 * 3 { start_job(0, 0) }
+    for _ in 0..8 * 3 { _ = finish_job() }
+    for mark in 0..16 { start_job(1 + mark % 2, u8(mark)) }
+    _ = simulate(only: [], () => cores.map([0, 1, 2], thread => {
+      for n in 0..9 { start_job(thread, u8(20 + 10 * thread + n)) }
+      expect finish_job()
+      expect_limits(options)
+    }))
+
+    finish_all_and_expect(16 + 27 - 3)
+  }
+}
+
+type Action = start | finish | look
+type Script = List<Action> where it.size <= 12
+type Stock = Int where 0 <= it <= 24
+
+test "any mix of calls at once keeps every block and limit" (
+  stock: Stock,
+  has_allowance: Bool,
+  first: Script,
+  second: Script,
+  third: Script,
+) {
+  options = Options { slab_size: 128, allowance: if has_allowance { 256 } else { 0 } }
+  scripts = [first, second, third]
+  with Heaps = heaps.new(3, options), Pile = JobPile {} {
+    for mark in 0..stock { start_job(mark / 12, u8(mark)) }
+    changes = simulate(only: [], () => cores.map([0, 1, 2], thread => {
+      var change = 0
+      for n, action in scripts[thread] {
+        match action {
+          :start => {
+            start_job(thread, u8(100 + 20 * thread + n))
+            change += 1
+          }
+          :finish => if finish_job() { change -= 1 }
+          :look => expect_limits(options)
+        }
+      }
+
+      change
+    }))
+
+    expect_limits(options)
+    finish_all_and_expect(stock + changes.sum())
+  }
+}
