@@ -22,7 +22,8 @@ test "a block can be empty" with Heaps = new(1) {
 
 test "a thread without a heap is refused" with Heaps = new(2) {
   thread = each(2, 3, 4, 1 << 40)
-  expect allocate(thread, 8) fails NoSuchThread { thread }
+  expect allocate(thread, each(8, 100_000)) fails NoSuchThread { thread }
+  expect "{NoSuchThread { thread }}" == "the allocator has no heap for thread {thread}"
 }
 
 test "a block can't be written past its end" with Heaps = new(1) {

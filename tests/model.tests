@@ -56,6 +56,7 @@ fn Model.expect_limits(self) {
   for _, peak in @peaks { bound += peak * 8 / (8 - eighths) + threads * slab_size }
   expect report.used() == @used.values().sum()
   expect report.used() <= report.held() <= report.bound <= bound
+  expect report.used() - report.large <= report.peak_used <= @peaks.values().sum()
 }
 
 // A report also updates the allocator's peaks, so some runs only ask for one after each step.
