@@ -1,0 +1,89 @@
+// Runs the allocator on real threads and at full size, which the simulated tests can't.
+import cores
+import heaps { Block, Heaps, Options }
+import random
+
+type Job { block: Block, mark: u8 }
+type JobPile { jobs: List<Job> = [] }
+
+fn JobPile.put(edit self, _pile: Int, take job: Job) { @jobs.push(job) }
+
+fn JobPile.pick(edit self, _pile: Int, choice: Size) -> Job? {
+  if @jobs.is_empty() { none } else { @jobs.swap_remove(choice % @jobs.size) }
+}
+
+locked port Piles = JobPile { put, pick }
+
+fn start_job(thread: Size, size: Size, mark: u8) -> Job {
+  var block = heaps.allocate(thread, size)
+  block.write(0, List.filled(size, mark))
+  Job { block, mark }
+}
+
+fn Job.finish(take self) {
+  if @block.contents().any(byte => byte != @mark) { panic("a block lost its bytes") }
+  (take @block).free()
+}
+
+fn check_limits(options: Options) {
+  report = heaps.report()
+  if report.held() > report.bound { panic("the total is over its bound") }
+  for heap in report.threads {
+    unused = heap.held - heap.used
+    if unused > options.allowance and unused * 8 > heap.held * options.unused_eighths {
+      panic("a thread is over its limits")
+    }
+  }
+}
+
+fn check_nothing_is_used() {
+  report = heaps.report()
+  if report.used() != 0 or report.common.held != 0 { panic("a free was lost") }
+}
+
+// Each thread has spells of mostly starting jobs, and of mostly finishing anyone's.
+fn pass_jobs_around(threads: Size, steps: Size, options: Options) {
+  with Heaps = heaps.new(threads, options), Piles = List.filled_by(threads, _ => JobPile {}) {
+    cores.each(threads, thread => {
+      var rng = random.new(u64(thread))
+      for step in 0..steps {
+        is_busy = (step * 10 / steps + thread) % 2 == 0
+        pile = rng.below(threads)
+        if rng.below(10) < if is_busy { 8 } else { 1 } {
+          Piles.put(pile, start_job(thread, rng.below(140), u8(rng.below(256))))
+        } else if take Piles.pick(pile, rng.below(1 << 30)) is some(job) {
+          job.finish()
+        }
+
+        if step % 500 == 0 { check_limits(options) }
+      }
+    })
+
+    for pile in 0..threads {
+      while take Piles.pick(pile, 0) is some(job) { job.finish() }
+    }
+
+    check_nothing_is_used()
+  }
+}
+
+// The largest slab, with its largest block, and the smallest block that it can't take.
+fn use_largest_slabs() {
+  options = Options { slab_size: 1 << 30 }
+  with Heaps = heaps.new(1, options) {
+    var jobs = List.filled_by(2, n => start_job(0, (1 << 27) + n, u8(1 + n)))
+    check_limits(options)
+    for job in take jobs { job.finish() }
+    check_nothing_is_used()
+  }
+}
+
+fn main() {
+  pass_jobs_around(4, 300_000, Options {})
+  pass_jobs_around(4, 300_000, Options { slab_size: 1024, allowance: 0 })
+  pass_jobs_around(4, 300_000, Options { slab_size: 1024, allowance: 1 << 30, unused_eighths: 1 })
+
+  // Past 128 heaps, some of them share a lock.
+  pass_jobs_around(140, 2000, Options { slab_size: 1024, allowance: 2048 })
+  use_largest_slabs()
+}
