@@ -110,6 +110,16 @@ test "threads that take turns at a big job don't each keep a job's worth" {
   }
 }
 
+test "blocks keep their bytes when an isolated call moves their slabs" with Heaps = new(2, tiny) {
+  kept = leave_one_block_in_each(0, 4)
+  tasks.isolated(() => {
+    for block in take leave_one_block_in_each(1, 4) { block.free() }
+  })
+
+  for n, block in kept { expect block.is_marked(u8(n)) }
+  expect report().used() == 4 * 16
+}
+
 test "a new allocator holds nothing" with Heaps = new(2) {
   expect report() == Report {
     threads: [Usage {}, Usage {}],

@@ -23,10 +23,8 @@ pub unique type Slab {
 }
 
 pub fn Slab.new(id: SlabId, class: Class, size: SlabSize) -> Slab {
-  var bytes = List<u8>()
-  bytes.reserve(size)
   block_size = size_class.block_size(class)
-  Slab { id, class, block_size, used: 0, size, first_free: no_block, bytes }
+  Slab { id, class, block_size, used: 0, size, first_free: no_block, bytes: [] }
 }
 
 pub fn Slab.has_room(self) -> Bool { @used + @block_size <= @size }
@@ -45,6 +43,9 @@ pub fn Slab.allocate(edit self) -> u32 {
   @used += @block_size
   offset = @first_free
   if offset == no_block {
+    // The runtime may copy a slab as it changes owners, without its spare capacity. So that's
+    // reserved each time, or the list could double to more than a slab's size.
+    @bytes.reserve_exact(@size - @bytes.size)
     @bytes.grow_by(@block_size, 0)
     return u32(@bytes.size - @block_size)
   }
