@@ -4,6 +4,7 @@
 - **Is "actual use" the use now, or at its peak?** Blocks never move, so one live block keeps a whole slab, and no useful bound on the total can follow the present use. So each thread's limit is on its present use, and the bound on the total is on each block size's peak across all threads together. It never adds up the threads' separate peaks.
 - **Is a thread's limit on its whole heap, or on each block size?** The spec says "each thread's unused space", so it's on the whole heap.
 - **Is rounding "use"?** A block counts as used at its rounded size. The end of a slab that's too short for a block counts as unused.
+- **May the package need `trusted`?** Stet only lets a trusted package hold two locks at once. That is what keeps a slab from ever being between owners, and makes a report exact, so it was chosen over a design that needs no trust.
 
 ## Rules that must always hold
 1. My block is mine alone. It's as large as I asked, and keeps what I wrote until I free it, whoever owns its slab.
@@ -11,4 +12,16 @@
 3. All the memory that's held stays within the stated bound, however work moves between threads.
 4. An allocation comes from the fullest group of slabs that has room.
 5. A free reaches the right slab, exactly once, even while that slab is changing owners.
-6. Most calls take one lock, which is a thread's own heap's.
+6. Most calls take one lock, that of a single thread's heap.
+
+## Other rules that a user would notice
+- A block that's dropped without `free` stays in use until the allocator's `with` ends.
+- A block may have no bytes. It still takes 16.
+- Several threads may use one thread number. They then share that heap, its lock and its limits.
+- A heap that's over its limits gives up the emptiest slab of the block size with the most unused space, and repeats that until it's within them. An allocation can cause this, as well as a free.
+- A thread adopts the common heap's fullest slab of the size before any new one is made.
+- When a block size is at its bound, other threads lose sparse slabs of that size even if they're within their allowance. Each may keep one slab's worth unused, or its fraction.
+- The common heap keeps no empty slab. Its memory goes straight back to the runtime.
+- Large blocks don't count toward a thread's fraction, and allocating one counts as a call with more than one lock.
+- A report records the present use as a peak if it's the highest yet, so asking for one can raise the bound toward the true one.
+- The report's counts of calls cover allocations and frees, and not reads or writes.
