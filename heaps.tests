@@ -34,6 +34,14 @@ test "a block can't be written past its end" with Heaps = new(1) {
   }) fails tasks.StopReport { .. }
 }
 
+test "a block can't be read past its end" with Heaps = new(1) {
+  sim.allow_panics(1)
+  expect tasks.isolated(() => {
+    var bytes = [u8(0); 5]
+    allocate(0, 5).read(1, edit bytes)
+  }) fails tasks.StopReport { .. }
+}
+
 test "a block can't be freed into another allocator" with Heaps = new(1) {
   _ = allocate(0, 8)
   sim.allow_panics(1)

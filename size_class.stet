@@ -12,7 +12,7 @@ pub type Class = Int where 0 <= it < 88
 pub fn of(size: Size) -> Class {
   require size <= max_block_size
   claim size <= block_size(result)
-  claim result == 0 or block_size(result - 1) < size
+  claim every smaller in 0..result { block_size(smaller) < size }
 
   // Rounding adds at most 16 bytes, or else less than a quarter.
   claim block_size(result) <= size + 16 or 4 * block_size(result) < 5 * size
