@@ -54,15 +54,15 @@ Here `peak` is the most of that size that was ever in use at one moment, in all 
 `held` counts slabs and large blocks. It leaves out your Block handles, about 100 bytes of records for each slab at a heap's largest, and whatever Stet's runtime keeps of the memory that's handed back to it.
 
 ## Speed
-From bench/main.stet on four cores, as the time that one thread takes for one allocation or free:
+From bench/main.stet on four cores, this is roughly the time that one thread takes for one allocation or free:
 
 | Workload | 1 thread | 4 threads | Calls that took one lock |
 |-|-:|-:|-:|
-| Allocate and free at once | 14 ns | 25 ns | 100% |
-| Replace blocks at random, among 10,000 | 24 ns | 34 ns | 100% |
-| The same, with all threads in one heap, for comparison | 26 ns | 800 ns | 100% |
-| Every block is freed by the next thread | 16 ns | 210 ns | 100% |
-| Grow to a million blocks each, and free them all in no order | 150 ns | 830 ns | 67% |
+| Allocate and free at once | 15 ns | 29 ns | over 99% |
+| Replace blocks at random, among 10,000 | 26 ns | 38 ns | over 99% |
+| The same, with all threads in one heap, for comparison | 26 ns | 700 ns | over 99% |
+| Every block is freed by the next thread | 17 ns | 250 ns | over 99% |
+| Grow to a million blocks each, and free them all in no order | 130 ns | 800 ns | 65% |
 
 A free locks the heap that owns the slab. So it can wait for a thread that's allocating there at that moment, as in the fourth row, and frees into surrendered slabs all share the common heap's lock, as in the fifth.
 
