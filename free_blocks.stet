@@ -1,0 +1,59 @@
+// Says which of a slab's blocks are free, without touching the blocks themselves.
+//
+// There's a bit for each block. Blocks are handed out a word at a time, in the order of their
+// addresses, so those that a caller gets one after another lie side by side, however they were
+// freed. The words that have a free block are linked, so no call searches.
+
+const no_word: u32 = 0xffff_ffff
+const word_size = 32
+
+type Word { bits: u32, next: u32 }
+
+pub type FreeBlocks {
+  // The word that blocks are being taken from, whose bits are here and not in `words`.
+  current: u32 = no_word,
+  bits: u32 = 0,
+  // The first of the other words that have a free block.
+  first: u32 = no_word,
+  count: u32,
+  // This grows as the blocks are first handed out.
+  words: List<Word> = [],
+}
+
+pub fn FreeBlocks.new(count: u32) -> FreeBlocks { FreeBlocks { count } }
+
+// Returns the number of a free block. There has to be one.
+pub inline fn FreeBlocks.remove_one(edit self) -> u32 {
+  if @bits == 0 { @move_on() }
+  number = @current * word_size + u32(@bits.trailing_zeros())
+  @bits &= @bits - 1
+  number
+}
+
+// The block mustn't be free already.
+pub inline fn FreeBlocks.add(edit self, number: u32) {
+  (index, bit) = (number / word_size, u32(1) << (number % word_size))
+  if index == @current {
+    @bits |= bit
+    return
+  }
+
+  edit word = @words[index]
+  if word.bits == 0 { word.next = replace(edit @first, index) }
+  word.bits |= bit
+}
+
+fn FreeBlocks.move_on(edit self) {
+  if @first != no_word {
+    @current = @first
+    edit word = @words[@current]
+    (@bits, @first) = (replace(edit word.bits, 0), word.next)
+    return
+  }
+
+  @current = u32(@words.size)
+  left = Int(@count) - @words.size * word_size
+  if left <= 0 { panic("the slab has a free block") }
+  @bits = u32((1 << min(left, word_size)) - 1)
+  @words.push(Word { bits: 0, next: no_word })
+}
