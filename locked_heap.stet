@@ -10,9 +10,9 @@ const common = 0
 pub port Heaps {
   // An operation's first argument is the position in the list of the heap that answers it.
   internal allocate(heap: Int, size: Size, attempt: Attempt) -> Allocation
-  internal free(heap: Int, address: Address, attempt: Attempt) -> Reply
-  internal read(heap: Int, address: Address, at: Size, edit into: [u8]) -> Reply
-  internal write(heap: Int, address: Address, at: Size, bytes: [u8]) -> Reply
+  internal free(heap: Int, class: Class, address: Address, attempt: Attempt) -> Reply
+  internal read(heap: Int, class: Class, address: Address, at: Size, edit into: [u8]) -> Reply
+  internal write(heap: Int, class: Class, address: Address, at: Size, bytes: [u8]) -> Reply
   internal usage(heap: Int) -> Usage
   internal calls(heap: Int) -> Calls
   internal used_in_class(heap: Int, class: Class) -> Size
@@ -34,8 +34,9 @@ pub port Heaps {
   internal ledger(heap: Int) -> Ledger
 }
 
-// Where a block is. The slab and offset never change, but `place` is only where it was last seen.
-internal data Address { allocator: tasks.Notify, place: Place, slab: SlabId, offset: u32 }
+// Where a block is. The slab and the block's number never change, but `place` is only where it was
+// last seen.
+internal data Address { allocator: tasks.Notify, place: Place, slab: SlabId, block: u32 }
 
 // The `slab` of a large block, whose place is in its heap's LargeBlocks.
 const no_slab: SlabId = 0xffff_ffff
@@ -74,21 +75,23 @@ pub LockedHeap is Heaps {
     // A position that's past the end of the list wraps around to another heap.
     if heap != @number { return :no_such_heap }
     if size > @shelves.options.largest_small_block() { return :too_large_for_a_slab }
-    slot = @shelves.fullest_with_room(size_class.of(size)) else return :no_room
-    (slab, offset) = @shelves.allocate(slot)
+    class = size_class.of(size)
+    slot = @shelves.shelves[class].fullest_with_room() else return :no_room
+    (slab, block) = @shelves.allocate(class, slot)
     @count_call(attempt)
-    :done(Address { allocator: @allocator, place: Place { heap: @number, slot }, slab, offset })
+    :done(Address { allocator: @allocator, place: Place { heap: @number, slot }, slab, block })
   }
 
-  fn free(edit self, _heap: Int, address: Address, attempt: Attempt) -> Reply {
-    slot = @find(address) else return @redirect(address)
+  fn free(edit self, _heap: Int, class: Class, address: Address, attempt: Attempt) -> Reply {
+    slot = @find(class, address) else return @redirect(address)
     if address.is_large() {
       @large.free(slot)
     } else if @number == common {
-      @shelves.free(slot, address.offset)
-      if @shelves.slab(slot).used == 0 { @release(@shelves.remove(slot)) }
-    } else if attempt is :with_common or @shelves.is_within_limits(@shelves.slab(slot).block_size) {
-      @shelves.free(slot, address.offset)
+      @shelves.free(class, slot, address.block)
+      if @shelves.shelves[class].slab(slot).used == 0 { @release(@shelves.remove(class, slot)) }
+    } else if attempt is :with_common
+        or @shelves.is_within_limits(@shelves.shelves[class].slab(slot).block_size) {
+      @shelves.free(class, slot, address.block)
     } else {
       return :needs_common
     }
@@ -97,23 +100,23 @@ pub LockedHeap is Heaps {
     :done
   }
 
-  fn read(self, _heap: Int, address: Address, at: Size, edit into: [u8]) -> Reply {
-    slot = @find(address) else return @redirect(address)
+  fn read(self, _heap: Int, class: Class, address: Address, at: Size, edit into: [u8]) -> Reply {
+    slot = @find(class, address) else return @redirect(address)
     if address.is_large() {
       @large.read(slot, at, edit into)
     } else {
-      @shelves.read(slot, address.offset + at, edit into)
+      @shelves.shelves[class].read(slot, address.block, at, edit into)
     }
 
     :done
   }
 
-  fn write(edit self, _heap: Int, address: Address, at: Size, bytes: [u8]) -> Reply {
-    slot = @find(address) else return @redirect(address)
+  fn write(edit self, _heap: Int, class: Class, address: Address, at: Size, bytes: [u8]) -> Reply {
+    slot = @find(class, address) else return @redirect(address)
     if address.is_large() {
       @large.write(slot, at, bytes)
     } else {
-      @shelves.write(slot, address.offset + at, bytes)
+      @shelves.write(class, slot, address.block, at, bytes)
     }
 
     :done
@@ -123,12 +126,12 @@ pub LockedHeap is Heaps {
 
   fn calls(self, _heap: Int) -> Calls { @calls }
 
-  fn used_in_class(self, _heap: Int, class: Class) -> Size { @shelves.used_in_class(class) }
+  fn used_in_class(self, _heap: Int, class: Class) -> Size { @shelves.shelves[class].usage.used }
 
   fn keep_large(edit self, _heap: Int, take bytes: List<u8>) -> Address {
     @count_call(:later)
     place = Place { heap: @number, slot: @large.insert(bytes) }
-    Address { allocator: @allocator, place, slab: no_slab, offset: 0 }
+    Address { allocator: @allocator, place, slab: no_slab, block: 0 }
   }
 
   fn large_size(self, _heap: Int) -> Size { @large.total_size }
@@ -137,18 +140,24 @@ pub LockedHeap is Heaps {
     Place { heap: @number, slot: @shelves.insert(slab) }
   }
 
-  fn give_up_excess(edit self, _heap: Int) -> Slab? { @shelves.remove(try @shelves.excess()) }
+  fn give_up_excess(edit self, _heap: Int) -> Slab? {
+    (class, slot) = try @shelves.excess()
+    @shelves.remove(class, slot)
+  }
 
   fn give_up_excess_in_class(edit self, _heap: Int, class: Class) -> Slab? {
-    @shelves.remove(try @shelves.excess_in_class(class))
+    @shelves.remove(class, try @shelves.excess_in_class(class))
   }
 
   fn can_supply(self, _heap: Int, class: Class) -> Bool {
-    @shelves.fullest_with_room(class) is not none or @ledger.has_room(class)
+    @shelves.shelves[class].fullest_with_room() is not none or @ledger.has_room(class)
   }
 
   fn supply(edit self, _heap: Int, class: Class) -> Slab? {
-    if @shelves.fullest_with_room(class) is some(slot) { return @shelves.remove(slot) }
+    if @shelves.shelves[class].fullest_with_room() is some(slot) {
+      return @shelves.remove(class, slot)
+    }
+
     if not @ledger.add_slab(class) { return none }
     Slab.new(@directory.add(), class, @shelves.options.slab_size)
   }
@@ -171,11 +180,15 @@ pub LockedHeap is Heaps {
 }
 
 // Returns the slot of the block's slab, or of the large block, if this heap owns it.
-fn LockedHeap.find(self, address: Address) -> Slot? {
+inline fn LockedHeap.find(self, class: Class, address: Address) -> Slot? {
   if address.allocator != @allocator { return none }
   if address.is_large() { return address.place.slot }
   place = if @number == common { @directory.place(address.slab) } else { address.place }
-  if place.heap == @number and @shelves.has(place.slot, address.slab) { place.slot } else { none }
+  if place.heap == @number and @shelves.shelves[class].has(place.slot, address.slab) {
+    place.slot
+  } else {
+    none
+  }
 }
 
 // The reply about a block that this heap doesn't own.
@@ -191,7 +204,7 @@ fn LockedHeap.count_call(edit self, attempt: Attempt) {
 // Returns an empty slab's memory to the runtime.
 fn LockedHeap.release(edit self, take slab: Slab) {
   @directory.remove(slab.id)
-  @ledger.remove_slab(slab.class)
+  @ledger.remove_slab(slab.class())
 }
 
 fn Address.is_large(self) -> Bool { @slab == no_slab }

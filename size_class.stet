@@ -11,17 +11,17 @@ pub type Class = Int where 0 <= it < 88
 // Returns the class of the smallest blocks that can hold `size` bytes.
 pub fn of(size: Size) -> Class {
   require size <= max_block_size
-  claim size <= block_size(result)
-  claim every smaller in 0..result { block_size(smaller) < size }
+  tested claim size <= block_size(result)
+  tested claim every smaller in 0..result { block_size(smaller) < size }
 
   // Rounding adds at most 16 bytes, or else less than a quarter.
-  claim block_size(result) <= size + 16 or 4 * block_size(result) < 5 * size
+  tested claim block_size(result) <= size + 16 or 4 * block_size(result) < 5 * size
 
-  if size <= 128 { return max(size - 1, 0) >> 4 }
-
-  // The top three bits of `size - 1` are from 4 to 7, and pick the step.
-  shift = Int(u32(size - 1).bit_width()) - 3
-  4 * (shift - 4) + ((size - 1) >> shift)
+  // Above 128, the top three bits of `last` are from 4 to 7, and pick the step. Sizes are hard to
+  // predict, so the smaller ones get their shift of 4 without a branch.
+  last = max(size - 1, 0)
+  shift = Int((u32(last) | 64).bit_width()) - 3
+  4 * (shift - 4) + (last >> shift)
 }
 
 pub fn block_size(class: Class) -> BlockSize {

@@ -2,7 +2,7 @@ test "a slab is full once no whole block fits" {
   var slab = Slab.new(0, size_class.of(48), 512)
   for n in 0..10 {
     expect slab.has_room()
-    expect Int(slab.allocate()) == 48 * n
+    expect Int(slab.allocate()) == n
   }
 
   expect not slab.has_room() and slab.used == 480
@@ -15,18 +15,18 @@ test "live blocks never overlap, and keep their bytes" (steps: List<Step>) {
   for number, step in steps {
     match step {
       :allocate => if live.size < 8 {
-        offset = slab.allocate()
-        expect offset + 16 <= 128
-        slab.write(offset, [u8.wrap(number); 16])
-        live.push((offset, u8.wrap(number)))
+        block = slab.allocate()
+        expect block < 8
+        slab.write(block, 0, [u8.wrap(number); 16])
+        live.push((block, u8.wrap(number)))
       }
       :free(pick) => if not live.is_empty() { slab.free(live.swap_remove(Int(pick) % live.size).0) }
     }
 
     expect slab.used == 16 * live.size and slab.has_room() == (live.size < 8)
-    for (offset, mark) in live {
+    for (block, mark) in live {
       var bytes = [u8(0); 16]
-      slab.read(offset, edit bytes)
+      slab.read(block, 0, edit bytes)
       expect bytes == [mark; 16]
     }
   }
