@@ -1,5 +1,5 @@
 // Says where every slab is. The common heap keeps it, since every change of owners holds its lock.
-import ./shelf { Slot }
+import ./shelves { Slot }
 import ./slab { SlabId }
 
 // Where a slab is.

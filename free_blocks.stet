@@ -10,28 +10,36 @@ const word_size = 32
 type Word { bits: u32, next: u32 }
 
 pub type FreeBlocks {
+  // This grows as the blocks are first handed out.
+  words: List<Word> = [],
   // The word that blocks are being taken from, whose bits are here and not in `words`.
   current: u32 = no_word,
   bits: u32 = 0,
   // The first of the other words that have a free block.
   first: u32 = no_word,
   count: u32,
-  // This grows as the blocks are first handed out.
-  words: List<Word> = [],
+  // The blocks that aren't free.
+  pub readonly live: u32 = 0,
+  pub readonly last_added: u32 = 0,
 }
 
 pub fn FreeBlocks.new(count: u32) -> FreeBlocks { FreeBlocks { count } }
+
+pub fn FreeBlocks.is_empty(self) -> Bool { @live == @count }
 
 // Returns the number of a free block. There has to be one.
 pub inline fn FreeBlocks.remove_one(edit self) -> u32 {
   if @bits == 0 { @move_on() }
   number = @current * word_size + u32(@bits.trailing_zeros())
   @bits &= @bits - 1
+  @live += 1
   number
 }
 
 // The block mustn't be free already.
 pub inline fn FreeBlocks.add(edit self, number: u32) {
+  @live -= 1
+  @last_added = number
   (index, bit) = (number / word_size, u32(1) << (number % word_size))
   if index == @current {
     @bits |= bit

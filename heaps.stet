@@ -18,8 +18,7 @@ import ./large_blocks { LargeBlocks }
 import ./ledger { Ledger }
 import ./limits
 import ./report as reports
-import ./shelf { Slot }
-import ./shelves { Shelves }
+import ./shelves { Shelves, Slot }
 import ./size_class { Class }
 import ./slab { Slab, SlabId }
 
@@ -75,13 +74,12 @@ pub fn allocate(thread: Size, size: Size) -> Block fails NoSuchThread uses Heaps
 pub fn Block.free(take self) uses Heaps {
   // Only a heap that owns the slab acts, and it looks under its own lock. So if the slab moves on
   // between two steps, the free just goes around again.
-  class = class_of(@size)
   var address = copy @address, attempt = Attempt.first
   loop {
     heap = address.place.heap
-    var reply = Heaps.free(heap, class, address, attempt)
+    var reply = Heaps.free(heap, address, attempt)
     if reply is :needs_common {
-      reply = atomic Heaps[common, heap] { free_and_surrender(heap, class, address) }
+      reply = atomic Heaps[common, heap] { free_and_surrender(heap, address) }
     }
 
     if reply is :done { return }
@@ -96,7 +94,7 @@ pub fn Block.read(self, at: Size, edit into: [u8]) uses Heaps {
 
   var address = copy @address
   loop {
-    reply = Heaps.read(address.place.heap, class_of(@size), address, at, edit into)
+    reply = Heaps.read(address.place.heap, address, at, edit into)
     if reply is :done { return }
     address.follow(reply)
   }
@@ -114,7 +112,7 @@ pub fn Block.write(edit self, at: Size, bytes: [u8]) uses Heaps {
   require at + bytes.size <= @size
 
   loop {
-    reply = Heaps.write(@address.place.heap, class_of(@size), @address, at, bytes)
+    reply = Heaps.write(@address.place.heap, @address, at, bytes)
     if reply is :done { return }
     @address.follow(reply)
   }
@@ -140,9 +138,6 @@ pub fn report() -> Report uses Heaps {
     }
   }
 }
-
-// A large block has no use for its class.
-inline fn class_of(size: Size) -> Class { size_class.of(min(size, size_class.max_block_size)) }
 
 fn allocate_with_more_locks(heap: Int, size: Size) -> Address {
   found = atomic Heaps[common, heap] { restock_and_allocate(heap, size) }
@@ -189,8 +184,8 @@ fn restock_and_allocate(heap: Int, size: Size) -> Address? {
   }
 }
 
-fn free_and_surrender(heap: Int, class: Class, address: Address) -> Reply {
-  reply = Heaps.free(heap, class, address, :with_common)
+fn free_and_surrender(heap: Int, address: Address) -> Reply {
+  reply = Heaps.free(heap, address, :with_common)
   surrender_excess(heap)
   reply
 }

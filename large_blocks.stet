@@ -1,6 +1,6 @@
 // One heap's blocks that are too large for a slab. Each has memory of exactly its size, which goes
 // back to the runtime when it's freed. So none of it is ever unused, and it never changes owners.
-import ./shelf { Slot }
+import ./shelves { Slot }
 
 pub type LargeBlocks {
   pub readonly total_size: Size = 0,

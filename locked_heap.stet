@@ -10,9 +10,9 @@ const common = 0
 pub port Heaps {
   // An operation's first argument is the position in the list of the heap that answers it.
   internal allocate(heap: Int, size: Size, attempt: Attempt) -> Allocation
-  internal free(heap: Int, class: Class, address: Address, attempt: Attempt) -> Reply
-  internal read(heap: Int, class: Class, address: Address, at: Size, edit into: [u8]) -> Reply
-  internal write(heap: Int, class: Class, address: Address, at: Size, bytes: [u8]) -> Reply
+  internal free(heap: Int, address: Address, attempt: Attempt) -> Reply
+  internal read(heap: Int, address: Address, at: Size, edit into: [u8]) -> Reply
+  internal write(heap: Int, address: Address, at: Size, bytes: [u8]) -> Reply
   internal usage(heap: Int) -> Usage
   internal calls(heap: Int) -> Calls
   internal used_in_class(heap: Int, class: Class) -> Size
@@ -63,8 +63,9 @@ pub locked type LockedHeap {
   allocator: tasks.Notify,
   number: u32,
   shelves: Shelves,
-  large: LargeBlocks = LargeBlocks.new(),
+  // This shares a cache line with the shelves' usage, which changes whenever it does.
   calls: Calls = Calls {},
+  large: LargeBlocks = LargeBlocks.new(),
   // Only the common heap uses these two.
   ledger: Ledger,
   directory: Directory = Directory.new(),
@@ -75,23 +76,21 @@ pub LockedHeap is Heaps {
     // A position that's past the end of the list wraps around to another heap.
     if heap != @number { return :no_such_heap }
     if size > @shelves.options.largest_small_block() { return :too_large_for_a_slab }
-    class = size_class.of(size)
-    slot = @shelves.shelves[class].fullest_with_room() else return :no_room
-    (slab, block) = @shelves.allocate(class, slot)
+    slot = @shelves.fullest_with_room(size_class.of(size)) else return :no_room
+    (slab, block) = @shelves.allocate(slot)
     @count_call(attempt)
     :done(Address { allocator: @allocator, place: Place { heap: @number, slot }, slab, block })
   }
 
-  fn free(edit self, _heap: Int, class: Class, address: Address, attempt: Attempt) -> Reply {
-    slot = @find(class, address) else return @redirect(address)
+  fn free(edit self, _heap: Int, address: Address, attempt: Attempt) -> Reply {
+    slot = @find(address) else return @redirect(address)
     if address.is_large() {
       @large.free(slot)
     } else if @number == common {
-      @shelves.free(class, slot, address.block)
-      if @shelves.shelves[class].slab(slot).used == 0 { @release(@shelves.remove(class, slot)) }
-    } else if attempt is :with_common
-        or @shelves.is_within_limits(@shelves.shelves[class].slab(slot).block_size) {
-      @shelves.free(class, slot, address.block)
+      @shelves.free(slot, address.block)
+      if @shelves.slab(slot).used() == 0 { @release(@shelves.remove(slot)) }
+    } else if attempt is :with_common or @shelves.is_within_limits(@shelves.slab(slot).block_size) {
+      @shelves.free(slot, address.block)
     } else {
       return :needs_common
     }
@@ -100,23 +99,23 @@ pub LockedHeap is Heaps {
     :done
   }
 
-  fn read(self, _heap: Int, class: Class, address: Address, at: Size, edit into: [u8]) -> Reply {
-    slot = @find(class, address) else return @redirect(address)
+  fn read(self, _heap: Int, address: Address, at: Size, edit into: [u8]) -> Reply {
+    slot = @find(address) else return @redirect(address)
     if address.is_large() {
       @large.read(slot, at, edit into)
     } else {
-      @shelves.shelves[class].read(slot, address.block, at, edit into)
+      @shelves.read(slot, address.block, at, edit into)
     }
 
     :done
   }
 
-  fn write(edit self, _heap: Int, class: Class, address: Address, at: Size, bytes: [u8]) -> Reply {
-    slot = @find(class, address) else return @redirect(address)
+  fn write(edit self, _heap: Int, address: Address, at: Size, bytes: [u8]) -> Reply {
+    slot = @find(address) else return @redirect(address)
     if address.is_large() {
       @large.write(slot, at, bytes)
     } else {
-      @shelves.write(class, slot, address.block, at, bytes)
+      @shelves.write(slot, address.block, at, bytes)
     }
 
     :done
@@ -126,7 +125,7 @@ pub LockedHeap is Heaps {
 
   fn calls(self, _heap: Int) -> Calls { @calls }
 
-  fn used_in_class(self, _heap: Int, class: Class) -> Size { @shelves.shelves[class].usage.used }
+  fn used_in_class(self, _heap: Int, class: Class) -> Size { @shelves.used_in_class(class) }
 
   fn keep_large(edit self, _heap: Int, take bytes: List<u8>) -> Address {
     @count_call(:later)
@@ -140,24 +139,18 @@ pub LockedHeap is Heaps {
     Place { heap: @number, slot: @shelves.insert(slab) }
   }
 
-  fn give_up_excess(edit self, _heap: Int) -> Slab? {
-    (class, slot) = try @shelves.excess()
-    @shelves.remove(class, slot)
-  }
+  fn give_up_excess(edit self, _heap: Int) -> Slab? { @shelves.remove(try @shelves.excess()) }
 
   fn give_up_excess_in_class(edit self, _heap: Int, class: Class) -> Slab? {
-    @shelves.remove(class, try @shelves.excess_in_class(class))
+    @shelves.remove(try @shelves.excess_in_class(class))
   }
 
   fn can_supply(self, _heap: Int, class: Class) -> Bool {
-    @shelves.shelves[class].fullest_with_room() is not none or @ledger.has_room(class)
+    @shelves.fullest_with_room(class) is not none or @ledger.has_room(class)
   }
 
   fn supply(edit self, _heap: Int, class: Class) -> Slab? {
-    if @shelves.shelves[class].fullest_with_room() is some(slot) {
-      return @shelves.remove(class, slot)
-    }
-
+    if @shelves.fullest_with_room(class) is some(slot) { return @shelves.remove(slot) }
     if not @ledger.add_slab(class) { return none }
     Slab.new(@directory.add(), class, @shelves.options.slab_size)
   }
@@ -167,7 +160,7 @@ pub LockedHeap is Heaps {
   }
 
   fn accept(edit self, _heap: Int, take slab: Slab) {
-    if slab.used == 0 { return @release(slab) }
+    if slab.used() == 0 { return @release(slab) }
     id = slab.id
     @directory.set_place(id, Place { heap: common, slot: @shelves.insert(slab) })
   }
@@ -180,15 +173,11 @@ pub LockedHeap is Heaps {
 }
 
 // Returns the slot of the block's slab, or of the large block, if this heap owns it.
-inline fn LockedHeap.find(self, class: Class, address: Address) -> Slot? {
+inline fn LockedHeap.find(self, address: Address) -> Slot? {
   if address.allocator != @allocator { return none }
   if address.is_large() { return address.place.slot }
   place = if @number == common { @directory.place(address.slab) } else { address.place }
-  if place.heap == @number and @shelves.shelves[class].has(place.slot, address.slab) {
-    place.slot
-  } else {
-    none
-  }
+  if place.heap == @number and @shelves.has(place.slot, address.slab) { place.slot } else { none }
 }
 
 // The reply about a block that this heap doesn't own.

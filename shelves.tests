@@ -10,7 +10,7 @@ fn Shelves.stock(edit self, id: SlabId, class: Class, blocks: Int) -> Slot {
 
 test "the fullest slab with room is chosen, and an empty one comes last" {
   var shelves = Shelves.new(small)
-  expect shelves.shelves[3].fullest_with_room() is none
+  expect shelves.fullest_with_room(3) is none
 
   empty = shelves.stock(0, 3, 0)
   half = shelves.stock(1, 3, 4)
@@ -18,12 +18,11 @@ test "the fullest slab with room is chosen, and an empty one comes last" {
   _ = shelves.stock(3, 3, 8)
   sparse = shelves.stock(4, 3, 1)
   for slot in [nearly_full, half, sparse, empty] {
-    expect shelves.shelves[3].fullest_with_room() == slot
-    _ = shelves.remove(3, slot)
+    expect shelves.fullest_with_room(3) == slot
+    _ = shelves.remove(slot)
   }
 
-  expect shelves.shelves[3].fullest_with_room() is none
-    and shelves.shelves[2].fullest_with_room() is none
+  expect shelves.fullest_with_room(3) is none and shelves.fullest_with_room(2) is none
 }
 
 test "the slab to give up is the emptiest of the class with the most unused space" {
@@ -33,7 +32,7 @@ test "the slab to give up is the emptiest of the class with the most unused spac
   expect shelves.excess() is none
 
   sparse = shelves.stock(2, 3, 2)
-  expect shelves.excess() == (3, sparse)
+  expect shelves.excess() == sparse
 }
 
 test "a heap that's exactly at its fraction keeps its slabs" {
@@ -41,8 +40,8 @@ test "a heap that's exactly at its fraction keeps its slabs" {
   slot = shelves.stock(0, 3, 6)
   expect shelves.excess() is none and not shelves.is_within_limits(after_freeing: 64)
 
-  shelves.free(3, slot, 0)
-  expect shelves.excess() == (3, slot)
+  shelves.free(slot, 0)
+  expect shelves.excess() == slot
 }
 
 // The model keeps each slab's live blocks in a plain list, and searches all of the slabs.
@@ -70,32 +69,30 @@ test "the shelves agree with a plain list of slabs" (steps: List<Step>) {
       }
       :remove(pick) => if not model.is_empty() {
         gone = model.swap_remove(Int(pick) % model.size)
-        slab = shelves.remove(gone.class, gone.slot)
-        expect slab.id == gone.id and slab.used == gone.used()
-        expect not shelves.shelves[gone.class].has(gone.slot, gone.id)
+        slab = shelves.remove(gone.slot)
+        expect slab.id == gone.id and slab.used() == gone.used()
+        expect not shelves.has(gone.slot, gone.id)
       }
       :allocate(class, count) => for _ in 0..count {
         best =
           model.filter(slab => slab.class == class and slab.has_room()).map(ModelSlab.rank).max()
-        slot = shelves.shelves[class].fullest_with_room() else {
+        slot = shelves.fullest_with_room(class) else {
           expect best is none
           break
         }
 
-        (id, block) = shelves.allocate(class, slot)
+        (id, block) = shelves.allocate(slot)
         edit chosen = model.first_where(slab => slab.id == id) else panic("an unknown slab")
         expect chosen.class == class and chosen.has_room() and best == chosen.rank()
         chosen.live.push(block)
       }
       :free(pick, count) => if not model.is_empty() {
         edit slab = model[Int(pick) % model.size]
-        for _ in 0..count {
-          shelves.free(slab.class, slab.slot, slab.live.pop() else break)
-        }
+        for _ in 0..count { shelves.free(slab.slot, slab.live.pop() else break) }
       }
     }
 
     expect shelves.usage == Usage { held: 512 * model.size, used: model.sum(ModelSlab.used) }
-    expect model.all(slab => shelves.shelves[slab.class].has(slab.slot, slab.id))
+    expect model.all(slab => shelves.has(slab.slot, slab.id))
   }
 }

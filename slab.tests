@@ -5,7 +5,7 @@ test "a slab is full once no whole block fits" {
     expect Int(slab.allocate()) == n
   }
 
-  expect not slab.has_room() and slab.used == 480
+  expect not slab.has_room() and slab.used() == 480
 }
 
 type Step = allocate | free(u8)
@@ -23,7 +23,7 @@ test "live blocks never overlap, and keep their bytes" (steps: List<Step>) {
       :free(pick) => if not live.is_empty() { slab.free(live.swap_remove(Int(pick) % live.size).0) }
     }
 
-    expect slab.used == 16 * live.size and slab.has_room() == (live.size < 8)
+    expect slab.used() == 16 * live.size and slab.has_room() == (live.size < 8)
     for (block, mark) in live {
       var bytes = [u8(0); 16]
       slab.read(block, 0, edit bytes)
