@@ -3,6 +3,7 @@
 // There's a bit for each block. Blocks are handed out a word at a time, in the order of their
 // addresses, so those that a caller gets one after another lie side by side, however they were
 // freed. The words that have a free block are linked, so no call searches.
+import hint
 
 const no_word: u32 = 0xffff_ffff
 const word_size = 32
@@ -26,6 +27,24 @@ pub type FreeBlocks {
 pub fn FreeBlocks.new(count: u32) -> FreeBlocks { FreeBlocks { count } }
 
 pub fn FreeBlocks.is_empty(self) -> Bool { @live == @count }
+
+// Whether the next block will be the first of a new word.
+pub fn FreeBlocks.is_between_words(self) -> Bool { @bits == 0 }
+
+// Some blocks of one word.
+pub type Blocks { word: u32, bits: u32 }
+
+pub Blocks is Iterator {
+  fn next(edit self) -> u32? {
+    if @bits == 0 { return none }
+    number = @word * word_size + u32(@bits.trailing_zeros())
+    @bits &= @bits - 1
+    number
+  }
+}
+
+// The blocks that are still free in the word that they're being taken from.
+pub fn FreeBlocks.coming(self) -> Blocks { Blocks { word: @current, bits: @bits } }
 
 // Returns the number of a free block. There has to be one.
 pub inline fn FreeBlocks.remove_one(edit self) -> u32 {
@@ -52,6 +71,7 @@ pub inline fn FreeBlocks.add(edit self, number: u32) {
 }
 
 fn FreeBlocks.move_on(edit self) {
+  hint.no_inline()
   if @first != no_word {
     @current = @first
     edit word = @words[@current]

@@ -12,6 +12,7 @@ pub module
 
 part locked_heap
 
+import hint
 import tasks
 import ./directory { Directory, Place }
 import ./large_blocks { LargeBlocks }
@@ -140,6 +141,7 @@ pub fn report() -> Report uses Heaps {
 }
 
 fn allocate_with_more_locks(heap: Int, size: Size) -> Address {
+  hint.no_inline()
   found = atomic Heaps[common, heap] { restock_and_allocate(heap, size) }
   if found is some(address) { return address }
 

@@ -1,4 +1,5 @@
 // A stretch of memory that holds blocks of one size, which are numbered from 0.
+import hint
 import ./free_blocks { FreeBlocks }
 import ./limits { SlabSize }
 import ./size_class { Class }
@@ -8,6 +9,11 @@ pub type SlabId = u32
 
 // The bytes that a slab clears at a time.
 const growth = 4096
+
+const cache_line = 64
+
+// A word of larger blocks would overflow the first level of the cache.
+const largest_to_warm = 1024
 
 // It's unique so that a change of owners can only move it, and never leaves a copy behind. Its
 // fields are narrow, to fit in the cache lines that shelves.stet gives it.
@@ -54,7 +60,9 @@ pub fn Slab.whole_eighths_used(self) -> Int {
 pub inline fn Slab.allocate(edit self) -> u32 {
   require @has_room()
 
+  starts_word = @free_blocks.is_between_words()
   block = @free_blocks.remove_one()
+  if starts_word and not @free_blocks.is_between_words() { @warm_coming_blocks() }
   if @start(block) + @block_size > @bytes.size { @grow() }
   block
 }
@@ -74,13 +82,26 @@ pub inline fn Slab.read(self, block: u32, at: Size, edit into: [u8]) {
 
 pub inline fn Slab.write(edit self, block: u32, at: Size, bytes: [u8]) {
   start = @start(block) + at
-  @prefetch(start + bytes.size)
   @bytes[start..start + bytes.size].copy_from(bytes)
 }
 
 fn Slab.start(self, block: u32) -> Int { Int(block * @block_size) }
 
+// Stores to each cache line of the next few free blocks, so that this core takes them all at once
+// from the one that last read them. A prefetch would only share them, and each write would wait.
+fn Slab.warm_coming_blocks(edit self) {
+  hint.no_inline()
+  if @block_size > largest_to_warm { return }
+
+  for block in @free_blocks.coming() {
+    start = @start(block)
+    for at in start..min(start + @block_size, @bytes.size) by cache_line { @bytes[at] = 0 }
+  }
+}
+
 fn Slab.grow(edit self) {
+  hint.no_inline()
+
   // The runtime may copy a slab as it changes owners, without its spare capacity. So that's
   // reserved each time, or the list could double to more than a slab's size.
   @bytes.reserve_exact(@size() - @bytes.size)
@@ -90,5 +111,5 @@ fn Slab.grow(edit self) {
 // Starts loading the cache lines after the one at `at`. Releasing a lock waits for every load and
 // store, so without this each call would wait for memory by itself.
 inline fn Slab.prefetch(self, at: Int) {
-  for line in 1..=8 { @bytes.prefetch(at + 64 * line) }
+  for line in 1..=8 { @bytes.prefetch(at + cache_line * line) }
 }

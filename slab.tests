@@ -31,3 +31,20 @@ test "live blocks never overlap, and keep their bytes" (steps: List<Step>) {
     }
   }
 }
+
+test "reusing the gaps in a slab leaves the blocks between them alone" {
+  size = each(16, 48, 160, 1024, 1280)
+  var slab = Slab.new(0, size_class.of(size), 1 << 16)
+  count = (1 << 16) / size
+  for _ in 0..count { slab.write(slab.allocate(), 0, List.filled(size, 7)) }
+  for block in 0..count {
+    if block % 3 > 0 { slab.free(u32(block)) }
+  }
+
+  while slab.has_room() { expect slab.allocate() % 3 > 0 }
+  var bytes = List.filled(size, u8(0))
+  for block in 0..count by 3 {
+    slab.read(u32(block), 0, edit bytes)
+    expect bytes == List.filled(size, 7)
+  }
+}
