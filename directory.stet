@@ -1,30 +1,27 @@
-// Says where every slab is. The common heap keeps it, since every change of owners holds its lock.
-import ./shelves { Slot }
+// Says which heap owns each slab. The common heap keeps it, since every change of owners holds its
+// lock.
 import ./slab { SlabId }
 
-// Where a slab is.
-pub data Place { heap: u32, slot: Slot }
-
 // An id is only reused once its slab has gone, and by then no block refers to it.
-pub type Directory { places: List<Place?> = [], spare_ids: List<SlabId> = [] }
+pub type Directory { owners: List<u32?> = [], spare_ids: List<SlabId> = [] }
 
 pub fn Directory.new() -> Directory { Directory {} }
 
-// Returns an id for a new slab, which has no place yet.
+// Returns an id for a new slab, which has no owner yet.
 pub fn Directory.add(edit self) -> SlabId {
   @spare_ids.pop() else {
-    @places.push(none)
-    SlabId(@places.size - 1)
+    @owners.push(none)
+    SlabId(@owners.size - 1)
   }
 }
 
 pub fn Directory.remove(edit self, id: SlabId) {
-  @places[id] = none
+  @owners[id] = none
   @spare_ids.push(id)
 }
 
-pub fn Directory.set_place(edit self, id: SlabId, place: Place) { @places[id] = place }
+pub fn Directory.set_owner(edit self, id: SlabId, heap: u32) { @owners[id] = heap }
 
-pub fn Directory.place(self, id: SlabId) -> Place {
-  @places[id] else panic("a slab with a live block has an owner")
+pub fn Directory.owner(self, id: SlabId) -> u32 {
+  @owners[id] else panic("a slab with a live block has an owner")
 }

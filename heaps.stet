@@ -14,7 +14,8 @@ part locked_heap
 
 import hint
 import tasks
-import ./directory { Directory, Place }
+import ./address { Address, Hint }
+import ./directory { Directory }
 import ./large_blocks { LargeBlocks }
 import ./ledger { Ledger }
 import ./limits
@@ -33,7 +34,7 @@ pub type Report = reports.Report
 // Some bytes that belong to whoever holds this. Any thread may use it or free it. It can't be
 // copied, so it can't be freed twice or used afterward. If it's dropped without being freed, its
 // memory stays in use until the allocator ends.
-pub unique type Block { pub readonly size: Size, address: Address }
+pub unique type Block { pub readonly size: Size, allocator: tasks.Notify, address: Address }
 
 // The allocator wasn't made with a heap for this thread.
 pub data NoSuchThread { thread: Int }
@@ -51,6 +52,7 @@ pub fn new(threads: Size, options: Options = Options {}) -> List<LockedHeap> use
     LockedHeap {
       allocator,
       number: u32(number),
+      number_bits: u8(u32(options.slab_size / size_class.block_size(0)).trailing_zeros()),
       shelves: Shelves.new(options),
       ledger: Ledger.new(threads, options),
     }
@@ -61,31 +63,24 @@ pub fn new(threads: Size, options: Options = Options {}) -> List<LockedHeap> use
 // those of a block that was freed.
 pub fn allocate(thread: Size, size: Size) -> Block fails NoSuchThread uses Heaps {
   heap = thread + 1
-  address = match Heaps.allocate(heap, size, :first) {
-    :done(found) => found
+  match Heaps.allocate(heap, size, :first) {
+    :done(block) => block
     :no_room => allocate_with_more_locks(heap, size)
-    :too_large_for_a_slab => Heaps.keep_large(heap, List.filled(size, 0))
+    :too_large_for_a_slab => Heaps.keep_large(hint_for(heap), List.filled(size, 0))
     :no_such_heap => fail NoSuchThread { thread }
   }
-
-  Block { size, address }
 }
 
 // Gives the block's memory back to the heap that now owns its slab.
 pub fn Block.free(take self) uses Heaps {
   // Only a heap that owns the slab acts, and it looks under its own lock. So if the slab moves on
   // between two steps, the free just goes around again.
-  var address = copy @address, attempt = Attempt.first
+  var heap = Int(@address.hint()), attempt = Attempt.first
   loop {
-    heap = address.place.heap
-    var reply = Heaps.free(heap, address, attempt)
-    if reply is :needs_common {
-      reply = atomic Heaps[common, heap] { free_and_surrender(heap, address) }
-    }
-
+    var reply = Heaps.free(heap, self, attempt)
+    if reply is :needs_common { reply = free_and_surrender(heap, self) }
     if reply is :done { return }
-    address.follow(reply)
-    attempt = :later
+    (heap, attempt) = (reply.next_heap(), :later)
   }
 }
 
@@ -93,11 +88,11 @@ pub fn Block.free(take self) uses Heaps {
 pub fn Block.read(self, at: Size, edit into: [u8]) uses Heaps {
   require at + into.size <= @size
 
-  var address = copy @address
+  var heap = Int(@address.hint())
   loop {
-    reply = Heaps.read(address.place.heap, address, at, edit into)
+    reply = Heaps.read(heap, self, at, edit into)
     if reply is :done { return }
-    address.follow(reply)
+    heap = reply.next_heap()
   }
 }
 
@@ -112,10 +107,12 @@ pub fn Block.contents(self) -> List<u8> uses Heaps {
 pub fn Block.write(edit self, at: Size, bytes: [u8]) uses Heaps {
   require at + bytes.size <= @size
 
+  var heap = Int(@address.hint())
   loop {
-    reply = Heaps.write(@address.place.heap, @address, at, bytes)
+    reply = Heaps.write(heap, self, at, bytes)
     if reply is :done { return }
-    @address.follow(reply)
+    heap = reply.next_heap()
+    @address = Address.new(@address.position(), hint_for(heap))
   }
 }
 
@@ -124,7 +121,7 @@ pub fn report() -> Report uses Heaps {
   atomic Heaps {
     for class in 0..Heaps.ledger(common).accounts.size { count_use(class) }
     ledger = Heaps.ledger(common)
-    large = List.filled_by(ledger.threads, thread => Heaps.large_size(thread + 1)).sum()
+    large = List.filled_by(ledger.threads + 1, heap => Heaps.large_size(heap)).sum()
     calls = List.filled_by(ledger.threads + 1, heap => Heaps.calls(heap))
     Report {
       threads: List.filled_by(ledger.threads, thread => Heaps.usage(thread + 1)),
@@ -140,10 +137,10 @@ pub fn report() -> Report uses Heaps {
   }
 }
 
-fn allocate_with_more_locks(heap: Int, size: Size) -> Address {
+fn allocate_with_more_locks(heap: Int, size: Size) -> Block {
   hint.no_inline()
   found = atomic Heaps[common, heap] { restock_and_allocate(heap, size) }
-  if found is some(address) { return address }
+  if take found is some(block) { return block }
 
   // The class is at its bound. Either its use has grown, or other threads are sitting on its slabs.
   class = size_class.of(size)
@@ -151,6 +148,15 @@ fn allocate_with_more_locks(heap: Int, size: Size) -> Address {
     count_use(class)
     if not Heaps.can_supply(common, class) { cut_back(class) }
     restock_and_allocate(heap, size) else panic("see ledger.cutting_back_makes_room")
+  }
+}
+
+fn free_and_surrender(heap: Int, block: Block) -> Reply {
+  hint.no_inline()
+  atomic Heaps[common, heap] {
+    reply = Heaps.free(heap, block, :with_common)
+    surrender_excess(heap)
+    reply
   }
 }
 
@@ -172,24 +178,18 @@ fn cut_back(class: Class) {
 // ever sees a slab between owners, or a heap that's over its limits.
 
 // Returns none if it would take a new slab, and the bound has no room for one.
-fn restock_and_allocate(heap: Int, size: Size) -> Address? {
+fn restock_and_allocate(heap: Int, size: Size) -> Block? {
   // Another thread may have freed a block since the first try, so this tries again first.
   loop {
-    if Heaps.allocate(heap, size, :with_common) is :done(address) {
+    if take Heaps.allocate(heap, size, :with_common) is :done(block) {
       surrender_excess(heap)
-      return address
+      return block
     }
 
     slab = try Heaps.supply(common, size_class.of(size))
-    id = slab.id
-    Heaps.record_adoption(common, id, Heaps.adopt(heap, slab))
+    Heaps.record_adoption(common, slab.id, u32(heap))
+    Heaps.adopt(heap, slab)
   }
-}
-
-fn free_and_surrender(heap: Int, address: Address) -> Reply {
-  reply = Heaps.free(heap, address, :with_common)
-  surrender_excess(heap)
-  reply
 }
 
 // One slab isn't always enough, as it may be only just over the permitted fraction itself.

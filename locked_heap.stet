@@ -10,46 +10,37 @@ const common = 0
 pub port Heaps {
   // An operation's first argument is the position in the list of the heap that answers it.
   internal allocate(heap: Int, size: Size, attempt: Attempt) -> Allocation
-  internal free(heap: Int, address: Address, attempt: Attempt) -> Reply
-  internal read(heap: Int, address: Address, at: Size, edit into: [u8]) -> Reply
-  internal write(heap: Int, address: Address, at: Size, bytes: [u8]) -> Reply
+  internal free(heap: Int, block: Block, attempt: Attempt) -> Reply
+  internal read(heap: Int, block: Block, at: Size, edit into: [u8]) -> Reply
+  internal write(heap: Int, block: Block, at: Size, bytes: [u8]) -> Reply
   internal usage(heap: Int) -> Usage
   internal calls(heap: Int) -> Calls
   internal used_in_class(heap: Int, class: Class) -> Size
+  internal keep_large(heap: Int, take bytes: List<u8>) -> Block
+  internal large_size(heap: Int) -> Size
 
   // These are for a thread's heap alone.
-  internal keep_large(heap: Int, take bytes: List<u8>) -> Address
-  internal large_size(heap: Int) -> Size
-  internal adopt(heap: Int, take slab: Slab) -> Place
+  internal adopt(heap: Int, take slab: Slab)
   internal give_up_excess(heap: Int) -> Slab?
   internal give_up_excess_in_class(heap: Int, class: Class) -> Slab?
 
   // These are for the common heap alone.
   internal can_supply(heap: Int, class: Class) -> Bool
   internal supply(heap: Int, class: Class) -> Slab?
-  internal record_adoption(heap: Int, slab: SlabId, place: Place)
+  internal record_adoption(heap: Int, slab: SlabId, owner: u32)
   internal accept(heap: Int, take slab: Slab)
   internal record_use(heap: Int, class: Class, used: Size)
   internal thread_count(heap: Int) -> Size
   internal ledger(heap: Int) -> Ledger
 }
 
-// Where a block is. The slab and the block's number never change, but `place` is only where it was
-// last seen.
-internal data Address { allocator: tasks.Notify, place: Place, slab: SlabId, block: u32 }
-
-// The `slab` of a large block, whose place is in its heap's LargeBlocks.
-const no_slab: SlabId = 0xffff_ffff
-
-internal type Allocation = done(Address) | no_room | too_large_for_a_slab | no_such_heap
+internal type Allocation = done(Block) | no_room | too_large_for_a_slab | no_such_heap
 
 // The answer to a request about a block. Nothing has changed unless it's `done`.
 internal type Reply =
   | done
-  // The slab has left this thread's heap, and the common heap knows where it is now.
-  | ask_common
-  // The common heap's answer, when a thread's heap has the slab.
-  | ask(Place)
+  // The slab isn't here. A thread's heap names the common heap, which names the slab's owner.
+  | ask(u32)
   // The free would leave this heap too empty, so try again while holding the common heap too.
   | needs_common
   | other_allocator
@@ -62,6 +53,8 @@ pub locked type LockedHeap {
   // The same in all of one allocator's heaps, and different in every other allocator's.
   allocator: tasks.Notify,
   number: u32,
+  // The bits of a position that number a block within its slab.
+  number_bits: u8 where it <= 26,
   shelves: Shelves,
   // This shares a cache line with the shelves' usage, which changes whenever it does.
   calls: Calls = Calls {},
@@ -75,22 +68,23 @@ pub LockedHeap is Heaps {
   fn allocate(edit self, heap: Int, size: Size, attempt: Attempt) -> Allocation {
     // A position that's past the end of the list wraps around to another heap.
     if heap != @number { return :no_such_heap }
-    if size > @shelves.options.largest_small_block() { return :too_large_for_a_slab }
+    if @is_large(size) { return :too_large_for_a_slab }
     slot = @shelves.fullest_with_room(size_class.of(size)) else return :no_room
-    (slab, block) = @shelves.allocate(slot)
+    (slab, number) = @shelves.allocate(slot)
     @count_call(attempt)
-    :done(Address { allocator: @allocator, place: Place { heap: @number, slot }, slab, block })
+    address = Address.new((Int(slab) << @number_bits) + number, hint_for(heap))
+    :done(Block { size, allocator: @allocator, address })
   }
 
-  fn free(edit self, _heap: Int, address: Address, attempt: Attempt) -> Reply {
-    slot = @find(address) else return @redirect(address)
-    if address.is_large() {
+  fn free(edit self, _heap: Int, block: Block, attempt: Attempt) -> Reply {
+    slot = @find(block) else return @redirect(block)
+    if @is_large(block.size) {
       @large.free(slot)
     } else if @number == common {
-      @shelves.free(slot, address.block)
+      @shelves.free(slot, @number_of(block))
       if @shelves.slab(slot).used() == 0 { @release(@shelves.remove(slot)) }
     } else if attempt is :with_common or @shelves.is_within_limits(@shelves.slab(slot).block_size) {
-      @shelves.free(slot, address.block)
+      @shelves.free(slot, @number_of(block))
     } else {
       return :needs_common
     }
@@ -99,23 +93,23 @@ pub LockedHeap is Heaps {
     :done
   }
 
-  fn read(self, _heap: Int, address: Address, at: Size, edit into: [u8]) -> Reply {
-    slot = @find(address) else return @redirect(address)
-    if address.is_large() {
+  fn read(self, _heap: Int, block: Block, at: Size, edit into: [u8]) -> Reply {
+    slot = @find(block) else return @redirect(block)
+    if @is_large(block.size) {
       @large.read(slot, at, edit into)
     } else {
-      @shelves.read(slot, address.block, at, edit into)
+      @shelves.read(slot, @number_of(block), at, edit into)
     }
 
     :done
   }
 
-  fn write(edit self, _heap: Int, address: Address, at: Size, bytes: [u8]) -> Reply {
-    slot = @find(address) else return @redirect(address)
-    if address.is_large() {
+  fn write(edit self, _heap: Int, block: Block, at: Size, bytes: [u8]) -> Reply {
+    slot = @find(block) else return @redirect(block)
+    if @is_large(block.size) {
       @large.write(slot, at, bytes)
     } else {
-      @shelves.write(slot, address.block, at, bytes)
+      @shelves.write(slot, @number_of(block), at, bytes)
     }
 
     :done
@@ -127,17 +121,15 @@ pub LockedHeap is Heaps {
 
   fn used_in_class(self, _heap: Int, class: Class) -> Size { @shelves.used_in_class(class) }
 
-  fn keep_large(edit self, _heap: Int, take bytes: List<u8>) -> Address {
+  fn keep_large(edit self, _heap: Int, take bytes: List<u8>) -> Block {
     @count_call(:later)
-    place = Place { heap: @number, slot: @large.insert(bytes) }
-    Address { allocator: @allocator, place, slab: no_slab, block: 0 }
+    size = bytes.size
+    Block { size, allocator: @allocator, address: Address.new(@large.insert(bytes), Hint(@number)) }
   }
 
   fn large_size(self, _heap: Int) -> Size { @large.total_size }
 
-  fn adopt(edit self, _heap: Int, take slab: Slab) -> Place {
-    Place { heap: @number, slot: @shelves.insert(slab) }
-  }
+  fn adopt(edit self, _heap: Int, take slab: Slab) { _ = @shelves.insert(slab) }
 
   fn give_up_excess(edit self, _heap: Int) -> Slab? { @shelves.remove(try @shelves.excess()) }
 
@@ -155,14 +147,14 @@ pub LockedHeap is Heaps {
     Slab.new(@directory.add(), class, @shelves.options.slab_size)
   }
 
-  fn record_adoption(edit self, _heap: Int, slab: SlabId, place: Place) {
-    @directory.set_place(slab, place)
+  fn record_adoption(edit self, _heap: Int, slab: SlabId, owner: u32) {
+    @directory.set_owner(slab, owner)
   }
 
   fn accept(edit self, _heap: Int, take slab: Slab) {
     if slab.used() == 0 { return @release(slab) }
-    id = slab.id
-    @directory.set_place(id, Place { heap: common, slot: @shelves.insert(slab) })
+    @directory.set_owner(slab.id, common)
+    _ = @shelves.insert(slab)
   }
 
   fn record_use(edit self, _heap: Int, class: Class, used: Size) { @ledger.record_use(class, used) }
@@ -173,17 +165,16 @@ pub LockedHeap is Heaps {
 }
 
 // Returns the slot of the block's slab, or of the large block, if this heap owns it.
-inline fn LockedHeap.find(self, address: Address) -> Slot? {
-  if address.allocator != @allocator { return none }
-  if address.is_large() { return address.place.slot }
-  place = if @number == common { @directory.place(address.slab) } else { address.place }
-  if place.heap == @number and @shelves.has(place.slot, address.slab) { place.slot } else { none }
+inline fn LockedHeap.find(self, block: Block) -> Slot? {
+  if block.allocator != @allocator { return none }
+  if @is_large(block.size) { return Slot(block.address.position()) }
+  @shelves.find(@slab_of(block))
 }
 
 // The reply about a block that this heap doesn't own.
-fn LockedHeap.redirect(self, address: Address) -> Reply {
-  if address.allocator != @allocator { return :other_allocator }
-  if @number == common { :ask(@directory.place(address.slab)) } else { :ask_common }
+fn LockedHeap.redirect(self, block: Block) -> Reply {
+  if block.allocator != @allocator { return :other_allocator }
+  :ask(if @number == common { @directory.owner(@slab_of(block)) } else { common })
 }
 
 fn LockedHeap.count_call(edit self, attempt: Attempt) {
@@ -196,14 +187,24 @@ fn LockedHeap.release(edit self, take slab: Slab) {
   @ledger.remove_slab(slab.class())
 }
 
-fn Address.is_large(self) -> Bool { @slab == no_slab }
+fn LockedHeap.is_large(self, size: Size) -> Bool { size > @shelves.options.largest_small_block() }
 
-// Points the address at the heap to ask next.
-fn Address.follow(edit self, reply: Reply) {
-  match reply {
-    :ask_common => @place.heap = common
-    :ask(place) => @place = place
+fn LockedHeap.slab_of(self, block: Block) -> SlabId {
+  SlabId(block.address.position() >> @number_bits)
+}
+
+fn LockedHeap.number_of(self, block: Block) -> u32 {
+  u32(block.address.position() & ((1 << @number_bits) - 1))
+}
+
+// A heap whose number is too high for a hint is found through the common heap.
+fn hint_for(heap: Int) -> Hint { Hint.of(heap) else common }
+
+// Returns the heap to ask next.
+fn Reply.next_heap(self) -> Int {
+  match self {
+    :ask(heap) => heap
     :other_allocator => panic("the block came from another allocator")
-    :done | :needs_common => {}
+    :done | :needs_common => panic("the reply is from the block's own heap")
   }
 }

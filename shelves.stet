@@ -44,8 +44,10 @@ pub type Shelves {
   entries: List<Entry?> = [],
   shelves: List<Shelf>,
   used_by_class: List<Size>,
+  // By slab id.
+  slots: List<Slot> = [],
   vacant: List<Slot> = [],
-  padding: [u8; 56] = [0; 56],
+  padding: [u8; 32] = [0; 32],
   pub readonly usage: Usage = Usage {},
 }
 
@@ -54,9 +56,10 @@ pub fn Shelves.new(options: Options) -> Shelves {
   Shelves { options, shelves, used_by_class: List.filled(shelves.size, 0) }
 }
 
-// Whether that slab is still in that slot.
-pub inline fn Shelves.has(self, slot: Slot, id: SlabId) -> Bool {
-  @entries[slot] is some(entry) and entry.slab.id == id
+// Returns that slab's slot, if it's on these shelves.
+pub inline fn Shelves.find(self, id: SlabId) -> Slot? {
+  slot = try @slots.get(id)
+  if slot == no_slot { none } else { slot }
 }
 
 pub inline fn Shelves.slab(self, slot: Slot) -> read Slab { @entry(slot).slab }
@@ -136,6 +139,8 @@ pub fn Shelves.insert(edit self, take slab: Slab) -> Slot {
     Slot(@entries.size - 1)
   }
 
+  @slots.grow_to(Int(slab.id) + 1, no_slot)
+  @slots[slab.id] = slot
   @entries[slot] = Entry { slab }
   @refile(slot)
   slot
@@ -145,6 +150,7 @@ pub fn Shelves.remove(edit self, slot: Slot) -> Slab {
   @unlink(slot)
   entry = @entries[slot].take() else panic("the slot holds a slab")
   @vacant.push(slot)
+  @slots[entry.slab.id] = no_slot
   @count_held(entry.slab.class(), -@options.slab_size)
   @count_use(entry.slab.class(), -entry.slab.used())
   take entry.slab

@@ -71,7 +71,7 @@ test "the shelves agree with a plain list of slabs" (steps: List<Step>) {
         gone = model.swap_remove(Int(pick) % model.size)
         slab = shelves.remove(gone.slot)
         expect slab.id == gone.id and slab.used() == gone.used()
-        expect not shelves.has(gone.slot, gone.id)
+        expect shelves.find(gone.id) is none
       }
       :allocate(class, count) => for _ in 0..count {
         best =
@@ -93,6 +93,6 @@ test "the shelves agree with a plain list of slabs" (steps: List<Step>) {
     }
 
     expect shelves.usage == Usage { held: 512 * model.size, used: model.sum(ModelSlab.used) }
-    expect model.all(slab => shelves.has(slab.slot, slab.id))
+    expect model.all(slab => shelves.find(slab.id) == slab.slot)
   }
 }

@@ -78,6 +78,18 @@ fn use_largest_slabs() {
   }
 }
 
+// A block's handle can only name the first 65,535 threads' heaps, and has to ask for the others.
+fn use_last_of_many_heaps() {
+  options = Options { slab_size: 128, allowance: 0 }
+  with Heaps = heaps.new(66_000, options) {
+    var jobs = List.filled_by(300, n => start_job(65_533 + n % 4, n % 20, u8.wrap(n)))
+    check_limits(options)
+    if heaps.report().large != 15 * (17 + 18 + 19) { panic("a large block wasn't counted") }
+    for job in take jobs { job.finish() }
+    check_nothing_is_used()
+  }
+}
+
 fn main() {
   pass_jobs_around(4, 300_000, Options {})
   pass_jobs_around(4, 300_000, Options { slab_size: 1024, allowance: 0 })
@@ -86,4 +98,5 @@ fn main() {
   // Past 128 heaps, some of them share a lock.
   pass_jobs_around(140, 2000, Options { slab_size: 1024, allowance: 2048 })
   use_largest_slabs()
+  use_last_of_many_heaps()
 }
