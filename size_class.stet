@@ -11,11 +11,11 @@ pub type Class = Int where 0 <= it < 88
 // Returns the class of the smallest blocks that can hold `size` bytes.
 pub fn of(size: Size) -> Class {
   require size <= max_block_size
-  tested claim size <= block_size(result)
-  tested claim every smaller in 0..result { block_size(smaller) < size }
+  claim size <= block_size(result)
+  claim every smaller in 0..result { block_size(smaller) < size }
 
   // Rounding adds at most 16 bytes, or else less than a quarter.
-  tested claim block_size(result) <= size + 16 or 4 * block_size(result) < 5 * size
+  claim block_size(result) <= size + 16 or 4 * block_size(result) < 5 * size
 
   // Above 128, the top three bits of `last` are from 4 to 7, and pick the step. Sizes are hard to
   // predict, so the smaller ones get their shift of 4 without a branch.

@@ -51,7 +51,7 @@ pub fn Slab.has_room(self) -> Bool { not @free_blocks.is_empty() }
 
 // The size is a power of two, so this divides by shifting.
 pub fn Slab.whole_eighths_used(self) -> Int {
-  tested claim result == 8 * @used() / @size()
+  claim result == 8 * @used() / @size()
 
   (8 * @used()) >> @shift
 }
