@@ -52,7 +52,7 @@ pub fn new(threads: Size, options: Options = Options {}) -> List<LockedHeap> use
     LockedHeap {
       allocator,
       number: u32(number),
-      number_bits: u8(u32(options.slab_size / size_class.block_size(0)).trailing_zeros()),
+      number_bits: Int(u32(options.slab_size / size_class.block_size(0)).trailing_zeros()),
       shelves: Shelves.new(options),
       ledger: Ledger.new(threads, options),
     }

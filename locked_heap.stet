@@ -53,8 +53,9 @@ pub locked type LockedHeap {
   // The same in all of one allocator's heaps, and different in every other allocator's.
   allocator: tasks.Notify,
   number: u32,
-  // The bits of a position that number a block within its slab.
-  number_bits: u8 where it <= 26,
+  // The bits of a position that number a block within its slab. With a narrower type, the compiler
+  // moves this and `allocator` into the cache line of `calls`, and every lookup waits for that.
+  number_bits: Int where 3 <= it <= 26,
   shelves: Shelves,
   // This shares a cache line with the shelves' usage, which changes whenever it does.
   calls: Calls = Calls {},

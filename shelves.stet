@@ -47,7 +47,7 @@ pub type Shelves {
   // By slab id.
   slots: List<Slot> = [],
   vacant: List<Slot> = [],
-  padding: [u8; 32] = [0; 32],
+  padding: [u8; 24] = [0; 24],
   pub readonly usage: Usage = Usage {},
 }
 

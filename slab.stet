@@ -34,7 +34,6 @@ pub fn Slab.new(id: SlabId, class: Class, size: SlabSize) -> Slab {
     id,
     block_size: u32(block_size),
     narrow_class: u8(class),
-    // The slab's size is 1 << shift.
     shift: u8(u32(size).trailing_zeros()),
     free_blocks: FreeBlocks.new(u32(size / block_size)),
   }
