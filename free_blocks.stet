@@ -60,6 +60,10 @@ pub inline fn FreeBlocks.add(edit self, number: u32) {
   @live -= 1
   @last_added = number
   (index, bit) = (number / word_size, u32(1) << (number % word_size))
+
+  // A block that's freed in a full slab is often the next to be taken, and this way neither call
+  // has to load `words`.
+  if (@bits == 0) & (@first == no_word) { @current = index }
   if index == @current {
     @bits |= bit
     return
