@@ -4,6 +4,7 @@
 - **Is "actual use" the use now, or at its peak?** Blocks never move, so one live block keeps a whole slab, and no useful bound on the total can follow the present use. So each thread's limit is on its present use, and the bound on the total is on each block size's peak across all threads together. It never adds up the threads' separate peaks.
 - **Is a thread's limit on its whole heap, or on each block size?** The spec says "each thread's unused space", so it's on the whole heap.
 - **Is rounding "use"?** A block counts as used at its rounded size. The end of a slab that's too short for a block counts as unused.
+- **May a free from another thread be put off?** It would spare the two threads their turns at one lock, which is most of what's left of the time when jobs pass between threads. But an allocation could then miss the fullest group with room, so every free takes effect before it returns.
 - **May the package need `trusted`?** Stet only lets a trusted package hold two locks at once. That is what keeps a slab from ever being between owners, and makes a report exact, so it was chosen over a design that needs no trust.
 
 ## Rules that must always hold
@@ -23,5 +24,6 @@
 - When a block size is at its bound, other threads lose sparse slabs of that size even if they're within their allowance. Each may keep one slab's worth unused, or its fraction.
 - The common heap keeps no empty slab. Its memory goes straight back to the runtime.
 - Large blocks don't count toward a thread's fraction, and allocating one counts as a call with more than one lock.
+- A block's handle can name the heaps of the first 65,535 threads. Later threads work the same, but their reads, writes and frees all go through the common heap's lock.
 - A report records the present use as a peak if it's the highest yet, so asking for one can raise the bound toward the true one.
 - The report's counts of calls cover allocations and frees, and not reads or writes.

@@ -51,20 +51,22 @@ Other requests are rounded up to a *block size*: a multiple of 16 up to 128, and
 
 Here `peak` is the most of that size that was ever in use at one moment, in all threads together. It has to be the peak, because blocks never move, and one live block keeps its whole slab. The report's bound uses the peaks that the allocator has counted, so it can be tighter than this, and is never looser.
 
-`held` counts slabs and large blocks. It leaves out your Block handles, about 100 bytes of records for each slab at a heap's largest, and whatever Stet's runtime keeps of the memory that's handed back to it.
+`held` counts slabs and large blocks. It leaves out your Block handles, of 24 bytes each, and whatever Stet's runtime keeps of the memory that's handed back to it. It also leaves out the records: about 130 bytes for each slab at a heap's largest, two bits for each block, and in each heap up to 4 bytes for every slab of the allocator.
 
 ## Speed
+bench/service.stet is a translation service of four threads, which makes 50 million allocations and frees, and reads and writes its sentences. On four cores it takes about 4.5 s and 130 MB with a rush of 200,000 sentences every 200 jobs, and 2 s with one every 800. The first is slower because each rush is read in from the same heap that the last is being freed into. These times vary by a third with how far apart the cores are.
+
 From bench/main.stet on four cores, this is roughly the time that one thread takes for one allocation or free:
 
 | Workload | 1 thread | 4 threads | Calls that took one lock |
 |-|-:|-:|-:|
-| Allocate and free at once | 15 ns | 29 ns | over 99% |
-| Replace blocks at random, among 10,000 | 26 ns | 38 ns | over 99% |
-| The same, with all threads in one heap, for comparison | 26 ns | 700 ns | over 99% |
-| Every block is freed by the next thread | 17 ns | 250 ns | over 99% |
-| Grow to a million blocks each, and free them all in no order | 130 ns | 800 ns | 65% |
+| Allocate and free at once | 14 ns | 24 ns | over 99% |
+| Replace blocks at random, among 10,000 | 28 ns | 37 ns | over 99% |
+| The same, with all threads in one heap, for comparison | 28 ns | 450 ns | over 99% |
+| Every block is freed by the next thread | 18 ns | 100 ns | over 99% |
+| Grow to a million blocks each, and free them all in no order | 70 ns | 400 ns | 65% |
 
-A free locks the heap that owns the slab. So it can wait for a thread that's allocating there at that moment, as in the fourth row, and frees into surrendered slabs all share the common heap's lock, as in the fifth.
+A free, a read or a write locks the heap that owns the slab. So it can wait for a thread that's allocating there at that moment, as in the fourth row, and frees into surrendered slabs all share the common heap's lock, as in the fifth.
 
 ## What's proved, and what's tested
 Proved, for calls that return:
@@ -76,7 +78,7 @@ Only tested, against plain models, in simulated races and on real threads:
 - Blocks don't overlap, and keep their bytes as their slabs change owners.
 - Each thread is within its limits after every call.
 - The ledger's counts match the heaps, so that the total is really within the bound, and cutting back really happens.
-- Allocation draws from the fullest group with room.
+- Allocation draws from the fullest group with room, and the reports are those of a plain version that searches for every slab.
 - A free reaches its slab while that slab is changing owners.
 - Steady work within the allowance takes one lock for each call.
 
