@@ -3,7 +3,6 @@
 // There's a bit for each block. Blocks are handed out a word at a time, in the order of their
 // addresses, so those that a caller gets one after another lie side by side, however they were
 // freed. The words that have a free block are linked, so no call searches.
-import hint
 
 const no_word: u32 = 0xffff_ffff
 const word_size = 32
@@ -75,7 +74,6 @@ pub inline fn FreeBlocks.add(edit self, number: u32) {
 }
 
 fn FreeBlocks.move_on(edit self) {
-  hint.no_inline()
   if @first != no_word {
     @current = @first
     edit word = @words[@current]

@@ -12,7 +12,6 @@ pub module
 
 part locked_heap
 
-import hint
 import tasks
 import ./address { Address, Hint }
 import ./directory { Directory }
@@ -138,7 +137,6 @@ pub fn report() -> Report uses Heaps {
 }
 
 fn allocate_with_more_locks(heap: Int, size: Size) -> Block {
-  hint.no_inline()
   found = atomic Heaps[common, heap] { restock_and_allocate(heap, size) }
   if take found is some(block) { return block }
 
@@ -152,7 +150,6 @@ fn allocate_with_more_locks(heap: Int, size: Size) -> Block {
 }
 
 fn free_and_surrender(heap: Int, block: Block) -> Reply {
-  hint.no_inline()
   atomic Heaps[common, heap] {
     reply = Heaps.free(heap, block, :with_common)
     surrender_excess(heap)

@@ -1,5 +1,4 @@
 // A stretch of memory that holds blocks of one size, which are numbered from 0.
-import hint
 import ./free_blocks { FreeBlocks }
 import ./limits { SlabSize }
 import ./size_class { Class }
@@ -89,7 +88,6 @@ fn Slab.start(self, block: u32) -> Int { Int(block * @block_size) }
 // Stores to each cache line of the next few free blocks, so that this core takes them all at once
 // from the one that last read them. A prefetch would only share them, and each write would wait.
 fn Slab.warm_coming_blocks(edit self) {
-  hint.no_inline()
   if @block_size > largest_to_warm { return }
 
   for block in @free_blocks.coming() {
@@ -99,8 +97,6 @@ fn Slab.warm_coming_blocks(edit self) {
 }
 
 fn Slab.grow(edit self) {
-  hint.no_inline()
-
   // The runtime may copy a slab as it changes owners, without its spare capacity. So that's
   // reserved each time, or the list could double to more than a slab's size.
   @bytes.reserve_exact(@size() - @bytes.size)
