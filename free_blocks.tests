@@ -1,3 +1,6 @@
+import sim
+import tasks
+
 type Count = u32 where 1 <= it <= 200
 type Step = remove(u8) | add(u8, u8)
 
@@ -24,4 +27,18 @@ test "blocks come back in the order of their addresses, however they were freed"
   for _ in 0..20 { _ = blocks.remove_one() }
   for number in [7, 19, 0, 3] { blocks.add(u32(number)) }
   expect List.filled_by(4, _ => blocks.remove_one()) == [0, 3, 7, 19]
+}
+
+test "a block that isn't live can't be freed" {
+  sim.allow_panics(1)
+
+  // These are free in the current word, in a linked word and in a word that's not been reached, and
+  // the last is past the end.
+  number = each(u32(40), 3, 64, 70)
+  expect tasks.isolated(() => {
+    var blocks = FreeBlocks.new(70)
+    for _ in 0..33 { _ = blocks.remove_one() }
+    blocks.add(3)
+    blocks.add(number)
+  }) fails tasks.StopReport { .. }
 }
