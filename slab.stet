@@ -26,8 +26,47 @@ pub unique type Slab {
   shift: u8 where 7 <= it <= 30,
   free_blocks: FreeBlocks,
 }
+  // It has as many blocks as fit, and its memory never grows past its size.
+  claim @block_size == size_class.block_size(@narrow_class)
+  claim @count() * @block_size <= @size() < (@count() + 1) * @block_size
+  claim @bytes.size <= @size()
+  claim every block in 0..@count() {
+    if @is_live(block) { (block + 1) * @block_size <= @bytes.size }
+  }
+
+// How many blocks it has, live or free.
+pub spec fn Slab.count(self) -> Int { @free_blocks.count }
+
+pub spec fn Slab.is_live(self, block: Int) -> Bool { @free_blocks.is_live.get(block) else false }
+
+// The byte at `at` in a live block.
+pub spec fn Slab.byte(self, block: Int, at: Int) -> u8 {
+  @bytes.get(block * @block_size + at) else 0
+}
+
+// Whether this is still the slab that `before` was, whichever of its blocks are live.
+pub spec fn Slab.is_same_slab(self, before: Slab) -> Bool {
+  @id == before.id
+    and @narrow_class == before.narrow_class
+    and @shift == before.shift
+    and @count() == before.count()
+}
+
+// Whether every block but this one is as live or as free as it was, and has kept its bytes if it's
+// live.
+pub spec fn Slab.changed_only(self, block: Int, before: Slab) -> Bool {
+  @is_same_slab(before) and every other in 0..@count() {
+    other == block
+      or (@is_live(other) == before.is_live(other)
+        and (not @is_live(other)
+          or every at in 0..@block_size { @byte(other, at) == before.byte(other, at) }))
+  }
+}
 
 pub fn Slab.new(id: SlabId, class: Class, size: SlabSize) -> Slab {
+  claim result.id == id and result.class() == class and result.size() == size
+  claim result.used() == 0 and every block in 0..result.count() { not result.is_live(block) }
+
   block_size = size_class.block_size(class)
   Slab {
     id,
@@ -40,12 +79,21 @@ pub fn Slab.new(id: SlabId, class: Class, size: SlabSize) -> Slab {
 
 pub fn Slab.class(self) -> Class { @narrow_class }
 
-fn Slab.size(self) -> Int { 1 << @shift }
+pub fn Slab.size(self) -> Int { 1 << @shift }
 
 // The bytes in live blocks.
-pub fn Slab.used(self) -> Size { @free_blocks.live * @block_size }
+pub fn Slab.used(self) -> Size {
+  claim result <= @size()
+  claim (result == 0) == every block in 0..@count() { not @is_live(block) }
 
-pub fn Slab.has_room(self) -> Bool { not @free_blocks.is_empty() }
+  @free_blocks.live * @block_size
+}
+
+pub fn Slab.has_room(self) -> Bool {
+  claim result == (@used() + @block_size <= @size())
+
+  not @free_blocks.is_empty()
+}
 
 // The size is a power of two, so this divides by shifting.
 pub fn Slab.whole_eighths_used(self) -> Int {
@@ -57,16 +105,24 @@ pub fn Slab.whole_eighths_used(self) -> Int {
 // Returns the number of a block that wasn't in use.
 pub inline fn Slab.allocate(edit self) -> u32 {
   require @has_room()
+  claim @is_live(result) and not (old self).is_live(result)
+  claim @changed_only(result, old self)
+  claim @used() == (old self).used() + @block_size
 
+  spec before = self
   starts_word = @free_blocks.is_between_words()
   block = @free_blocks.remove_one()
+  end = (Int(block) + 1) * @block_size
+  if end > @bytes.size { grow(edit @bytes, end, 1 << @shift) }
   if starts_word and not @free_blocks.is_between_words() { @warm_coming_blocks() }
-  if @start(block) + @block_size > @bytes.size { @grow() }
   block
 }
 
-// The block has to be live.
 pub inline fn Slab.free(edit self, block: u32) {
+  claim (old self).is_live(block) and not @is_live(block)
+  claim @changed_only(block, old self)
+  claim @used() == (old self).used() - @block_size
+
   // Blocks that are freed in order are usually being read in order too.
   last = Int(@free_blocks.last_added)
   if last < block <= last + 2 { @prefetch(@start(block) + @block_size - 1) }
@@ -74,11 +130,22 @@ pub inline fn Slab.free(edit self, block: u32) {
 }
 
 pub inline fn Slab.read(self, block: u32, at: Size, edit into: [u8]) {
+  claim every i, byte in into { byte == @byte(block, at + i) }
+
   start = @start(block) + at
   into.copy_from(@bytes[start..start + into.size])
 }
 
 pub inline fn Slab.write(edit self, block: u32, at: Size, bytes: [u8]) {
+  require at + bytes.size <= @block_size
+  claim every i in 0..@block_size {
+    @byte(block, i)
+      == if at <= i < at + bytes.size { bytes[i - at] } else { (old self).byte(block, i) }
+  }
+
+  claim @changed_only(block, old self) and @is_live(block) == (old self).is_live(block)
+  claim @used() == (old self).used()
+
   start = @start(block) + at
   @bytes[start..start + bytes.size].copy_from(bytes)
 }
@@ -88,19 +155,41 @@ fn Slab.start(self, block: u32) -> Int { Int(block * @block_size) }
 // Stores to each cache line of the next few free blocks, so that this core takes them all at once
 // from the one that last read them. A prefetch would only share them, and each write would wait.
 fn Slab.warm_coming_blocks(edit self) {
+  claim identical(self, Slab { ..old self, bytes: @bytes }) and @bytes.size == old @bytes.size
+  claim @keeps_live_bytes(old @bytes)
+
   if @block_size > largest_to_warm { return }
 
   for block in @free_blocks.coming() {
+    invariant @bytes.size == old @bytes.size and @keeps_live_bytes(old @bytes)
+    invariant every number: u32 {
+      if _rest.has(number) { not @is_live(number) }
+    }
+
     start = @start(block)
-    for at in start..min(start + @block_size, @bytes.size) by cache_line { @bytes[at] = 0 }
+    for at in start..min(start + @block_size, @bytes.size) by cache_line {
+      invariant @bytes.size == old @bytes.size and @keeps_live_bytes(old @bytes)
+
+      @bytes[at] = 0
+    }
   }
 }
 
-fn Slab.grow(edit self) {
+spec fn Slab.keeps_live_bytes(self, before: [u8]) -> Bool {
+  every i, byte in before {
+    if @is_live(i / @block_size) { @bytes.get(i) == byte }
+  }
+}
+
+// Makes a slab's bytes reach at least as far as `end`.
+fn grow(edit bytes: List<u8>, end: Int, slab_size: Int) {
+  proved require bytes.size < end <= slab_size
+  claim end <= bytes.size <= slab_size and bytes[..old bytes.size] == old bytes
+
   // The runtime may copy a slab as it changes owners, without its spare capacity. So that's
   // reserved each time, or the list could double to more than a slab's size.
-  @bytes.reserve_exact(@size() - @bytes.size)
-  @bytes.grow_to(min(@bytes.size + max(Int(@block_size), growth), @size()), 0)
+  bytes.reserve_exact(slab_size - bytes.size)
+  bytes.grow_to(max(end, min(bytes.size + growth, slab_size)), 0)
 }
 
 // Starts loading the cache lines after the one at `at`. Releasing a lock waits for every load and

@@ -1,3 +1,5 @@
+import sim
+
 test "a slab is full once no whole block fits" {
   var slab = Slab.new(0, size_class.of(48), 512)
   for n in 0..10 {
@@ -47,4 +49,14 @@ test "reusing the gaps in a slab leaves the blocks between them alone" {
     slab.read(u32(block), 0, edit bytes)
     expect bytes == List.filled(size, 7)
   }
+}
+
+// The claims limit the size of the bytes, but can't see their spare capacity.
+test "a slab asks for its memory once, and for no more than its size" {
+  size = each(16, 48, 5120, 8192)
+  var slab = Slab.new(0, size_class.of(size), 1 << 16)
+  asked = sim.bytes_allocated(() => while slab.has_room() { _ = slab.allocate() })
+
+  // The rest is the bitmap, counted each time that it doubles.
+  expect 1 << 16 <= asked <= (1 << 16) + 2048
 }
