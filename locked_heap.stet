@@ -64,6 +64,7 @@ pub locked type LockedHeap {
   ledger: Ledger,
   directory: Directory = Directory.new(),
 }
+  claim @shelves.is_valid()
 
 pub LockedHeap is Heaps {
   fn allocate(edit self, heap: Int, size: Size, attempt: Attempt) -> Allocation {

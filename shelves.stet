@@ -6,6 +6,9 @@
 // Threads that free a heap's blocks take turns with the one that allocates them, and a cache line
 // that one changes is slow for the next to load. So the padding keeps what changes with each call
 // apart from the pointers that lead to it, which lets a call load all of those lines at once.
+
+part proofs/shelves
+
 import ./limits { Options, Usage }
 import ./size_class { Class }
 import ./slab { Slab, SlabId }
@@ -29,6 +32,8 @@ type Entry {
   previous: Slot = no_slot,
   next: Slot = no_slot,
   padding: [u8; 24] = [0; 24],
+  // When it joined its list.
+  filed: ProofOnly<Tick> = proof_only(Tick { count: 0 }),
 }
 
 // The slabs of one class, in one cache line. Bit g of `occupied` is set if group g has any.
@@ -49,15 +54,46 @@ pub type Shelves {
   vacant: List<Slot> = [],
   padding: [u8; 24] = [0; 24],
   pub readonly usage: Usage = Usage {},
+  clock: ProofOnly<Tick> = proof_only(Tick { count: 0 }),
+}
+  claim every pub method { @is_valid() and @options == old @options }
+
+// The indexes and the lists agree with the slabs themselves.
+pub spec fn Shelves.is_valid(self) -> Bool {
+  @knows_each_slot() and @links_each_group() and @files_all_but(no_slot)
+}
+
+pub spec fn Shelves.in_slot(self, slot: Int) -> Slab? {
+  if @entries.get(slot) is some(some(entry)) { entry.slab } else { none }
+}
+
+// Whether all the other slots hold just what they did.
+pub spec fn Shelves.changed_only(self, slot: Int, before: Shelves) -> Bool {
+  every other: Slot {
+    other == slot or identical(@in_slot(other), before.in_slot(other))
+  }
+}
+
+// Slabs are ranked by the eighths that are in use, and an empty one comes below any other.
+pub spec fn fullness(slab: Slab) -> Int {
+  if slab.used() == 0 { -1 } else { 8 * slab.used() / slab.size() }
 }
 
 pub fn Shelves.new(options: Options) -> Shelves {
+  claim result.is_valid() and result.options == options and result.usage == Usage {}
+  claim every slot: Slot { result.in_slot(slot) is none }
+
   shelves = List.filled(options.class_count(), Shelf {})
   Shelves { options, shelves, used_by_class: List.filled(shelves.size, 0) }
 }
 
 // Returns that slab's slot, if it's on these shelves.
 pub inline fn Shelves.find(self, id: SlabId) -> Slot? {
+  proved require @is_valid()
+  claim every slot: Slot {
+    (result == slot) == (@in_slot(slot) is some(slab) and slab.id == id)
+  }
+
   slot = try @slots.get(id)
   if slot == no_slot { none } else { slot }
 }
@@ -65,17 +101,53 @@ pub inline fn Shelves.find(self, id: SlabId) -> Slot? {
 pub inline fn Shelves.slab(self, slot: Slot) -> read Slab { @entry(slot).slab }
 
 pub inline fn Shelves.read(self, slot: Slot, block: u32, at: Size, edit into: [u8]) {
+  claim @in_slot(slot) is some(slab) and every i, byte in into { byte == slab.byte(block, at + i) }
+
   @entry(slot).slab.read(block, at, edit into)
 }
 
 pub inline fn Shelves.write(edit self, slot: Slot, block: u32, at: Size, bytes: [u8]) {
+  proved require @is_valid()
+  claim @changed_only(slot, old self) and @usage == old @usage
+  claim (old self).in_slot(slot) is some(was)
+    and @in_slot(slot) is some(now)
+    and now.wrote(block, at, bytes, was)
+
   @entry(slot).slab.write(block, at, bytes)
 }
 
 // Returns a slab from the fullest group that has room for a block of this class.
 pub inline fn Shelves.fullest_with_room(self, class: Class) -> Slot? {
+  proved require @is_valid()
+  claim if result is some(slot) {
+    @in_slot(slot) is some(slab) and slab.class() == class and slab.has_room()
+  }
+
+  claim every other: Slot {
+    if @in_slot(other) is some(rival) and rival.class() == class and rival.has_room() {
+      result is some(slot) and @in_slot(slot) is some(slab) and fullness(slab) >= fullness(rival)
+    }
+  }
+
   shelf = @shelves[class]
-  if shelf.occupied == 0 { none } else { shelf.firsts[shelf.occupied.bit_width() - 1] }
+  proof highest_bit(shelf.occupied)
+  prove every slot: Slot {
+    if @group_at(slot) != full { @first(@class_at(slot), @group_at(slot)) != no_slot }
+  } by {
+    list_has_a_first(self, slot)
+  }
+
+  if shelf.occupied == 0 { return none }
+  group = shelf.occupied.bit_width() - 1
+  prove group < full and @starts_list(class, group)
+  prove @is_in(shelf.firsts[group], class, group)
+  prove every slot: Slot {
+    if @class_at(slot) == class and @group_at(slot) != full {
+      @starts_list(class, @group_at(slot)) and @group_at(slot) <= group
+    }
+  }
+
+  shelf.firsts[group]
 }
 
 // Whether a thread's heap would be within its limits with this many fewer bytes in use.
@@ -115,6 +187,13 @@ pub fn Shelves.used_in_class(self, class: Class) -> Size { @used_by_class[class]
 
 // Takes a block from a slab that has room, and returns the slab's id and the block's number.
 pub inline fn Shelves.allocate(edit self, slot: Slot) -> (SlabId, u32) {
+  proved require @is_valid()
+  claim @changed_only(slot, old self)
+  claim (old self).in_slot(slot) is some(was)
+    and @in_slot(slot) is some(now)
+    and now.id == result.0
+    and now.handed_out(result.1, was)
+
   edit entry = @entry(slot)
   block = entry.slab.allocate()
   (id, class, block_size) = (entry.slab.id, entry.slab.class(), entry.slab.block_size)
@@ -124,6 +203,12 @@ pub inline fn Shelves.allocate(edit self, slot: Slot) -> (SlabId, u32) {
 }
 
 pub inline fn Shelves.free(edit self, slot: Slot, block: u32) {
+  proved require @is_valid()
+  claim @changed_only(slot, old self)
+  claim (old self).in_slot(slot) is some(was)
+    and @in_slot(slot) is some(now)
+    and now.took_back(block, was)
+
   edit entry = @entry(slot)
   entry.slab.free(block)
   (class, block_size) = (entry.slab.class(), entry.slab.block_size)
@@ -132,9 +217,21 @@ pub inline fn Shelves.free(edit self, slot: Slot, block: u32) {
 }
 
 pub fn Shelves.insert(edit self, take slab: Slab) -> Slot {
+  proved require @is_valid()
+  claim @changed_only(result, old self) and (old self).in_slot(result) is none
+  claim identical(@in_slot(result), some(slab))
+
+  // The shelves only grow when every slot is taken.
+  claim @entries.size == old @entries.size + Int(every place in old @entries { place is not none })
+
+  if @find(slab.id) is not none or slab.size() != @options.slab_size {
+    panic("the slab is one of this allocator's, and isn't here yet")
+  }
+
   @count_held(slab.class(), @options.slab_size)
   @count_use(slab.class(), slab.used())
   slot = @vacant.pop() else {
+    if @entries.size == no_slot { panic("a heap has a slot for each of its slabs") }
     @entries.push(none)
     Slot(@entries.size - 1)
   }
@@ -147,6 +244,10 @@ pub fn Shelves.insert(edit self, take slab: Slab) -> Slot {
 }
 
 pub fn Shelves.remove(edit self, slot: Slot) -> Slab {
+  proved require @is_valid()
+  claim @changed_only(slot, old self) and @in_slot(slot) is none
+  claim identical((old self).in_slot(slot), some(result))
+
   @unlink(slot)
   entry = @entries[slot].take() else panic("the slot holds a slab")
   @vacant.push(slot)
@@ -163,6 +264,8 @@ fn Shelf.sparsest(self, options: Options) -> Slot? {
 }
 
 inline fn group_of(slab: Slab) -> Group {
+  claim result == group_for(slab)
+
   if slab.used() == 0 {
     0
   } else if slab.has_room() {
@@ -188,6 +291,10 @@ inline fn Shelves.count_use(edit self, class: Class, change: Int) {
 
 // Moves a slab to the front of the group that it now belongs in.
 fn Shelves.refile(edit self, slot: Slot) {
+  proved require @knows_each_slot() and @links_each_group()
+  claim @links_each_group() and @relinked(slot, old self)
+  claim @in_slot(slot) is some(slab) and @group_at(slot) == group_for(slab)
+
   @unlink(slot)
   edit entry = @entry(slot)
   (class, group) = (entry.slab.class(), group_of(entry.slab))
@@ -196,24 +303,33 @@ fn Shelves.refile(edit self, slot: Slot) {
 
   edit shelf = @shelves[class]
   next = replace(edit shelf.firsts[group], slot)
+  proof group_bit(shelf.occupied, group)
   shelf.occupied |= 1 << group
 
   @entry(slot).previous = no_slot
   @entry(slot).next = next
+  @entry(slot).filed = @clock
+  @clock = proof_only(Tick { count: @clock.count + 1 })
   if next != no_slot { @entry(next).previous = slot }
 }
 
+// Leaves the slab in no list, as a full one is.
 inline fn Shelves.unlink(edit self, slot: Slot) {
+  proved require @knows_each_slot() and @links_each_group()
+  claim @links_each_group() and @relinked(slot, old self) and @group_at(slot) == full
+
   entry = @entry(slot)
   (class, group, previous, next) = (entry.slab.class(), entry.group, entry.previous, entry.next)
   if group == full { return }
 
+  @entry(slot).group = full
   if next != no_slot { @entry(next).previous = previous }
   if previous != no_slot {
     @entry(previous).next = next
   } else {
     edit shelf = @shelves[class]
     shelf.firsts[group] = next
+    proof group_bit(shelf.occupied, group)
     if next == no_slot { shelf.occupied &= ~(1 << group) }
   }
 }

@@ -26,9 +26,11 @@ pub unique type Slab {
   shift: u8 where 7 <= it <= 30,
   free_blocks: FreeBlocks,
 }
-  // It has as many blocks as fit, and its memory never grows past its size.
+  // It has as many blocks as fit, which is at least eight, and its memory never grows past its
+  // size.
   claim @block_size == size_class.block_size(@narrow_class)
   claim @count() * @block_size <= @size() < (@count() + 1) * @block_size
+  claim @count() >= 8
   claim @bytes.size <= @size()
   claim every block in 0..@count() {
     if @is_live(block) { (block + 1) * @block_size <= @bytes.size }
@@ -44,18 +46,43 @@ pub spec fn Slab.byte(self, block: Int, at: Int) -> u8 {
   @bytes.get(block * @block_size + at) else 0
 }
 
-// Whether this is still the slab that `before` was, whichever of its blocks are live.
-pub spec fn Slab.is_same_slab(self, before: Slab) -> Bool {
-  @id == before.id
-    and @narrow_class == before.narrow_class
-    and @shift == before.shift
-    and @count() == before.count()
+// These three say what a call did to the slab that was `before`.
+
+pub spec fn Slab.handed_out(self, block: Int, before: Slab) -> Bool {
+  @is_live(block)
+    and not before.is_live(block)
+    and @used() == before.used() + @block_size
+    and @changed_only(block, before)
+}
+
+pub spec fn Slab.took_back(self, block: Int, before: Slab) -> Bool {
+  before.is_live(block)
+    and not @is_live(block)
+    and @used() == before.used() - @block_size
+    and @changed_only(block, before)
+}
+
+pub spec fn Slab.wrote(self, block: Int, at: Int, bytes: [u8], before: Slab) -> Bool {
+  @is_live(block) == before.is_live(block)
+    and @used() == before.used()
+    and @changed_only(block, before)
+    and every i in 0..@block_size {
+      @byte(block, i)
+        == if at <= i < at + bytes.size { bytes[i - at] } else { before.byte(block, i) }
+    }
 }
 
 // Whether every block but this one is as live or as free as it was, and has kept its bytes if it's
 // live.
-pub spec fn Slab.changed_only(self, block: Int, before: Slab) -> Bool {
-  @is_same_slab(before) and every other in 0..@count() {
+spec fn Slab.changed_only(self, block: Int, before: Slab) -> Bool {
+  (@id, @narrow_class, @shift) == (before.id, before.narrow_class, before.shift)
+    and @keeps_other_blocks(block, before)
+}
+
+spec fn Slab.keeps_other_blocks(self, block: Int, before: Slab) -> Bool {
+  opaque
+
+  @count() == before.count() and every other in 0..@count() {
     other == block
       or (@is_live(other) == before.is_live(other)
         and (not @is_live(other)
@@ -64,6 +91,7 @@ pub spec fn Slab.changed_only(self, block: Int, before: Slab) -> Bool {
 }
 
 pub fn Slab.new(id: SlabId, class: Class, size: SlabSize) -> Slab {
+  require 8 * size_class.block_size(class) <= size
   claim result.id == id and result.class() == class and result.size() == size
   claim result.used() == 0 and every block in 0..result.count() { not result.is_live(block) }
 
@@ -105,11 +133,8 @@ pub fn Slab.whole_eighths_used(self) -> Int {
 // Returns the number of a block that wasn't in use.
 pub inline fn Slab.allocate(edit self) -> u32 {
   require @has_room()
-  claim @is_live(result) and not (old self).is_live(result)
-  claim @changed_only(result, old self)
-  claim @used() == (old self).used() + @block_size
+  claim @handed_out(result, old self)
 
-  spec before = self
   starts_word = @free_blocks.is_between_words()
   block = @free_blocks.remove_one()
   end = (Int(block) + 1) * @block_size
@@ -119,9 +144,7 @@ pub inline fn Slab.allocate(edit self) -> u32 {
 }
 
 pub inline fn Slab.free(edit self, block: u32) {
-  claim (old self).is_live(block) and not @is_live(block)
-  claim @changed_only(block, old self)
-  claim @used() == (old self).used() - @block_size
+  claim @took_back(block, old self)
 
   // Blocks that are freed in order are usually being read in order too.
   last = Int(@free_blocks.last_added)
@@ -138,13 +161,7 @@ pub inline fn Slab.read(self, block: u32, at: Size, edit into: [u8]) {
 
 pub inline fn Slab.write(edit self, block: u32, at: Size, bytes: [u8]) {
   require at + bytes.size <= @block_size
-  claim every i in 0..@block_size {
-    @byte(block, i)
-      == if at <= i < at + bytes.size { bytes[i - at] } else { (old self).byte(block, i) }
-  }
-
-  claim @changed_only(block, old self) and @is_live(block) == (old self).is_live(block)
-  claim @used() == (old self).used()
+  claim @wrote(block, at, bytes, old self)
 
   start = @start(block) + at
   @bytes[start..start + bytes.size].copy_from(bytes)

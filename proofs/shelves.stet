@@ -1,0 +1,146 @@
+// What the shelves always keep true, and the lemmas about it.
+
+part of shelves
+
+spec data Tick { count: Int }
+
+spec fn group_for(slab: Slab) -> Int {
+  claim slab.has_room() == (result != full) and 0 <= result <= full
+
+  if slab.has_room() { 1 + fullness(slab) } else { full }
+}
+
+// An entry's fields, for any slot. A vacant slot is in no list.
+
+spec fn Shelves.group_at(self, slot: Int) -> Int {
+  if @entries.get(slot) is some(some(entry)) { Int(entry.group) } else { full }
+}
+
+spec fn Shelves.class_at(self, slot: Int) -> Int {
+  if @entries.get(slot) is some(some(entry)) { entry.slab.class() } else { 0 }
+}
+
+spec fn Shelves.previous_at(self, slot: Int) -> Int {
+  if @entries.get(slot) is some(some(entry)) { Int(entry.previous) } else { no_slot }
+}
+
+spec fn Shelves.next_at(self, slot: Int) -> Int {
+  if @entries.get(slot) is some(some(entry)) { Int(entry.next) } else { no_slot }
+}
+
+spec fn Shelves.filed_at(self, slot: Int) -> Int {
+  if @entries.get(slot) is some(some(entry)) { entry.filed.count } else { 0 }
+}
+
+spec fn Shelves.first(self, class: Int, group: Int) -> Int {
+  if 0 <= class < @shelves.size and 0 <= group < full {
+    Int(@shelves[class].firsts[group])
+  } else {
+    no_slot
+  }
+}
+
+// Each slab is found by its id, each id leads to its slab, and every other slot is listed as
+// vacant.
+spec fn Shelves.knows_each_slot(self) -> Bool {
+  @entries.size <= no_slot
+    and @used_by_class.size == @shelves.size
+    and (every slot, place in @entries {
+      if place is some(entry) {
+        @slots.get(entry.slab.id) == slot
+          and entry.slab.class() < @shelves.size
+          and entry.slab.size() == @options.slab_size
+      } else {
+        any vacant in @vacant { vacant == slot }
+      }
+    })
+    and (every id, slot in @slots {
+      slot == no_slot or (@in_slot(slot) is some(slab) and slab.id == id)
+    })
+    and (every slot in @vacant { slot < @entries.size and @entries[slot] is none })
+    and every j in 0..@vacant.size {
+      every i in 0..j { @vacant[i] != @vacant[j] }
+    }
+}
+
+spec fn Shelves.links_each_group(self) -> Bool {
+  (every slot in 0..@entries.size { @group_at(slot) == full or @is_linked(slot) })
+    and (every shelf in @shelves { shelf.occupied < 1 << full })
+    and every class in 0..@shelves.size {
+      every group in 0..full { @starts_list(class, group) }
+    }
+}
+
+// Its neighbors point back at it. The one before it was filed later, so no list is a ring.
+spec fn Shelves.is_linked(self, slot: Int) -> Bool {
+  (class, group) = (@class_at(slot), @group_at(slot))
+  (previous, next) = (@previous_at(slot), @next_at(slot))
+  @filed_at(slot) < @clock.count
+    and (next == no_slot or (@is_in(next, class, group) and @previous_at(next) == slot))
+    and if previous == no_slot {
+      @first(class, group) == slot
+    } else {
+      @is_in(previous, class, group)
+        and @next_at(previous) == slot
+        and @filed_at(previous) > @filed_at(slot)
+    }
+}
+
+spec fn Shelves.starts_list(self, class: Int, group: Int) -> Bool {
+  first = @first(class, group)
+  has_bit32(@shelves.get(class)?.occupied else 0, group) == (first != no_slot)
+    and (first == no_slot or (@is_in(first, class, group) and @previous_at(first) == no_slot))
+}
+
+spec fn Shelves.is_in(self, slot: Int, class: Int, group: Int) -> Bool {
+  @class_at(slot) == class and @group_at(slot) == group
+}
+
+// Every other slab is in the group that it belongs in.
+spec fn Shelves.files_all_but(self, skipped: Int) -> Bool {
+  every slot, place in @entries {
+    if place is some(entry) and slot != skipped { entry.group == group_for(entry.slab) }
+  }
+}
+
+// Only the links have changed, and this slot's group.
+spec fn Shelves.relinked(self, slot: Int, before: Shelves) -> Bool {
+  identical(self, Shelves { ..before, entries: @entries, shelves: @shelves, clock: @clock })
+    and @entries.size == before.entries.size
+    and @shelves.size == before.shelves.size
+    and (every class in 0..@shelves.size { @shelves[class].held == before.shelves[class].held })
+    and every other in 0..@entries.size {
+      identical(@in_slot(other), before.in_slot(other))
+        and (other == slot or @group_at(other) == before.group_at(other))
+    }
+}
+
+// Going backward from any slab in a list leads to the list's first.
+proof fn list_has_a_first(shelves: Shelves, slot: Int) {
+  require shelves.entries.size <= no_slot,
+    shelves.links_each_group(),
+    shelves.group_at(slot) != full
+  claim shelves.first(shelves.class_at(slot), shelves.group_at(slot)) != no_slot
+  decreases shelves.clock.count - shelves.filed_at(slot)
+
+  if shelves.previous_at(slot) != no_slot { list_has_a_first(shelves, shelves.previous_at(slot)) }
+}
+
+proof fn group_bit(bits: u16, group: u8) {
+  require group < full, bits < 1 << full
+  claim bits | (u16(1) << group) < 1 << full, bits & ~(u16(1) << group) < 1 << full
+  claim every k in 0..full {
+    has_bit32(bits | (u16(1) << group), k) == (has_bit32(bits, k) or k == group)
+  }
+
+  claim every k in 0..full {
+    has_bit32(bits & ~(u16(1) << group), k) == (has_bit32(bits, k) and k != group)
+  }
+}
+
+proof fn highest_bit(bits: u16) {
+  claim bits == 0 or has_bit32(bits, bits.bit_width() - 1)
+  claim every k in 0..16 {
+    if has_bit32(bits, k) { bits != 0 and k < bits.bit_width() }
+  }
+}
