@@ -58,13 +58,33 @@ pub type Shelves {
 }
   claim every pub method { @is_valid() and @options == old @options }
 
-// The indexes and the lists agree with the slabs themselves.
+// The indexes, the lists and the totals agree with the slabs themselves.
 pub spec fn Shelves.is_valid(self) -> Bool {
-  @knows_each_slot() and @links_each_group() and @files_all_but(no_slot)
+  @knows_each_slot() and @links_each_group() and @files_each_slab() and @counts_each_slab()
 }
 
 pub spec fn Shelves.in_slot(self, slot: Int) -> Slab? {
   if @entries.get(slot) is some(some(entry)) { entry.slab } else { none }
+}
+
+// The size of this class's slabs, and of the live blocks in them, counted from the slabs.
+
+pub spec fn Shelves.held_in(self, class: Int) -> Int {
+  @entries.sum(place => held_by(place, class))
+}
+
+pub spec fn Shelves.used_in(self, class: Int) -> Int {
+  @entries.sum(place => used_by(place, class))
+}
+
+// Whether these are all the changes to what's held and used.
+pub spec fn Shelves.gained(self, class: Int, held: Int, used: Int, before: Shelves) -> Bool {
+  @usage.held == before.usage.held + held
+    and @usage.used == before.usage.used + used
+    and every other: Class {
+      @held_in(other) == before.held_in(other) + (if other == class { held } else { 0 })
+        and @used_in(other) == before.used_in(other) + (if other == class { used } else { 0 })
+    }
 }
 
 // Whether all the other slots hold just what they did.
@@ -82,6 +102,7 @@ pub spec fn fullness(slab: Slab) -> Int {
 pub fn Shelves.new(options: Options) -> Shelves {
   claim result.is_valid() and result.options == options and result.usage == Usage {}
   claim every slot: Slot { result.in_slot(slot) is none }
+  claim every class: Class { result.held_in(class) == 0 }
 
   shelves = List.filled(options.class_count(), Shelf {})
   Shelves { options, shelves, used_by_class: List.filled(shelves.size, 0) }
@@ -108,7 +129,7 @@ pub inline fn Shelves.read(self, slot: Slot, block: u32, at: Size, edit into: [u
 
 pub inline fn Shelves.write(edit self, slot: Slot, block: u32, at: Size, bytes: [u8]) {
   proved require @is_valid()
-  claim @changed_only(slot, old self) and @usage == old @usage
+  claim @changed_only(slot, old self) and @gained(0, 0, 0, old self)
   claim (old self).in_slot(slot) is some(was)
     and @in_slot(slot) is some(now)
     and now.wrote(block, at, bytes, was)
@@ -183,12 +204,18 @@ pub fn Shelves.excess_in_class(self, class: Class) -> Slot? {
   shelf.sparsest(@options) else panic("a class that's over its fraction has a slab that's over it")
 }
 
-pub fn Shelves.used_in_class(self, class: Class) -> Size { @used_by_class[class] }
+pub fn Shelves.used_in_class(self, class: Class) -> Size {
+  proved require @is_valid()
+  claim result == @used_in(class)
+
+  @used_by_class[class]
+}
 
 // Takes a block from a slab that has room, and returns the slab's id and the block's number.
 pub inline fn Shelves.allocate(edit self, slot: Slot) -> (SlabId, u32) {
   proved require @is_valid()
   claim @changed_only(slot, old self)
+  claim @in_slot(slot) is some(slab) and @gained(slab.class(), 0, slab.block_size, old self)
   claim (old self).in_slot(slot) is some(was)
     and @in_slot(slot) is some(now)
     and now.id == result.0
@@ -205,6 +232,7 @@ pub inline fn Shelves.allocate(edit self, slot: Slot) -> (SlabId, u32) {
 pub inline fn Shelves.free(edit self, slot: Slot, block: u32) {
   proved require @is_valid()
   claim @changed_only(slot, old self)
+  claim @in_slot(slot) is some(slab) and @gained(slab.class(), 0, -Int(slab.block_size), old self)
   claim (old self).in_slot(slot) is some(was)
     and @in_slot(slot) is some(now)
     and now.took_back(block, was)
@@ -220,6 +248,7 @@ pub fn Shelves.insert(edit self, take slab: Slab) -> Slot {
   proved require @is_valid()
   claim @changed_only(result, old self) and (old self).in_slot(result) is none
   claim identical(@in_slot(result), some(slab))
+  claim @gained(slab.class(), slab.size(), slab.used(), old self)
 
   // The shelves only grow when every slot is taken.
   claim @entries.size == old @entries.size + Int(every place in old @entries { place is not none })
@@ -228,17 +257,21 @@ pub fn Shelves.insert(edit self, take slab: Slab) -> Slot {
     panic("the slab is one of this allocator's, and isn't here yet")
   }
 
-  @count_held(slab.class(), @options.slab_size)
-  @count_use(slab.class(), slab.used())
+  (class, used) = (slab.class(), slab.used())
   slot = @vacant.pop() else {
     if @entries.size == no_slot { panic("a heap has a slot for each of its slabs") }
     @entries.push(none)
     Slot(@entries.size - 1)
   }
 
+  prove @entries[slot] is none and @gained(0, 0, 0, old self)
+  @count_held(class, @options.slab_size)
+  @count_use(class, used)
   @slots.grow_to(Int(slab.id) + 1, no_slot)
   @slots[slab.id] = slot
   @entries[slot] = Entry { slab }
+  prove @gained(class, @options.slab_size, used, old self)
+  prove @counts_each_slab()
   @refile(slot)
   slot
 }
@@ -247,6 +280,7 @@ pub fn Shelves.remove(edit self, slot: Slot) -> Slab {
   proved require @is_valid()
   claim @changed_only(slot, old self) and @in_slot(slot) is none
   claim identical((old self).in_slot(slot), some(result))
+  claim @gained(result.class(), -result.size(), -result.used(), old self)
 
   @unlink(slot)
   entry = @entries[slot].take() else panic("the slot holds a slab")

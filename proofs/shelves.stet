@@ -96,17 +96,34 @@ spec fn Shelves.is_in(self, slot: Int, class: Int, group: Int) -> Bool {
   @class_at(slot) == class and @group_at(slot) == group
 }
 
-// Every other slab is in the group that it belongs in.
-spec fn Shelves.files_all_but(self, skipped: Int) -> Bool {
-  every slot, place in @entries {
-    if place is some(entry) and slot != skipped { entry.group == group_for(entry.slab) }
+// Every slab is in the group that it belongs in.
+spec fn Shelves.files_each_slab(self) -> Bool {
+  every place in @entries {
+    if place is some(entry) { entry.group == group_for(entry.slab) }
   }
+}
+
+spec fn Shelves.counts_each_slab(self) -> Bool {
+  @usage.held == @shelves.sum(shelf => shelf.held)
+    and @usage.used == @used_by_class.sum()
+    and (every class, shelf in @shelves { shelf.held == @held_in(class) })
+    and every class, used in @used_by_class { used == @used_in(class) }
+}
+
+spec fn held_by(place: Entry?, class: Int) -> Int {
+  if place is some(entry) and entry.slab.class() == class { entry.slab.size() } else { 0 }
+}
+
+spec fn used_by(place: Entry?, class: Int) -> Int {
+  if place is some(entry) and entry.slab.class() == class { entry.slab.used() } else { 0 }
 }
 
 // Only the links have changed, and this slot's group.
 spec fn Shelves.relinked(self, slot: Int, before: Shelves) -> Bool {
   identical(self, Shelves { ..before, entries: @entries, shelves: @shelves, clock: @clock })
     and @entries.size == before.entries.size
+    and @gained(0, 0, 0, before)
+    and @shelves.sum(shelf => shelf.held) == before.shelves.sum(shelf => shelf.held)
     and @shelves.size == before.shelves.size
     and (every class in 0..@shelves.size { @shelves[class].held == before.shelves[class].held })
     and every other in 0..@entries.size {
