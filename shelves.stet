@@ -9,7 +9,7 @@
 
 part proofs/shelves
 
-import ./limits { Options, Usage }
+import ./limits { Eighths, Options, Usage }
 import ./size_class { Class }
 import ./slab { Slab, SlabId }
 
@@ -92,6 +92,18 @@ pub spec fn Shelves.changed_only(self, slot: Int, before: Shelves) -> Bool {
   every other: Slot {
     other == slot or identical(@in_slot(other), before.in_slot(other))
   }
+}
+
+// The spec's rule for a thread's heap.
+pub spec fn Shelves.keeps_limits(self) -> Bool {
+  unused = @usage.held - @usage.used
+  unused <= @options.allowance or 8 * unused <= @options.unused_eighths * @usage.held
+}
+
+// Whether the slab in this slot has more than the permitted fraction unused.
+pub spec fn Shelves.is_sparse(self, slot: Int) -> Bool {
+  @in_slot(slot) is some(slab)
+    and 8 * (slab.size() - slab.used()) > @options.unused_eighths * slab.size()
 }
 
 // Slabs are ranked by the eighths that are in use, and an empty one comes below any other.
@@ -182,10 +194,27 @@ pub inline fn Shelves.is_within_limits(self, after_freeing: Size = 0) -> Bool {
 // It comes from the class with the most unused space. The emptiest slab of all is often the only
 // one of a class that's seldom used, and the next such allocation would just fetch it back.
 pub fn Shelves.excess(self) -> Slot? {
+  proved require @is_valid()
+  claim never panics
+  claim if result is some(slot) {
+    not @keeps_limits() and @is_sparse(slot)
+  } else {
+    @keeps_limits()
+  }
+
   if @is_within_limits() { return none }
 
   var choice: Slot? = none, most_unused = 0
   for class, shelf in @shelves {
+    invariant if choice is some(slot) {
+      @is_sparse(slot)
+    } else {
+      most_unused == 0
+        and 8 * (@shelves[..class].sum(done => done.held) - @used_by_class[..class].sum())
+          <= @options.unused_eighths * @shelves[..class].sum(done => done.held)
+    }
+
+    proof sparsest_is_sparse(self, class)
     unused = shelf.held - @used_by_class[class]
     if unused > most_unused and shelf.sparsest(@options) is some(slot) {
       (choice, most_unused) = (some(slot), unused)
@@ -198,9 +227,20 @@ pub fn Shelves.excess(self) -> Slot? {
 // Like `excess`, for a class that has reached its bound. A thread may then keep only one slab's
 // worth of that class unused, or the permitted fraction.
 pub fn Shelves.excess_in_class(self, class: Class) -> Slot? {
+  require class < @shelves.size
+  proved require @is_valid()
+  claim never panics
+  claim if result is some(slot) {
+    @is_sparse(slot)
+  } else {
+    unused = @held_in(class) - @used_in(class)
+    unused <= @options.slab_size or 8 * unused <= @options.unused_eighths * @held_in(class)
+  }
+
   shelf = @shelves[class]
   usage = Usage { held: shelf.held, used: @used_by_class[class] }
   if usage.is_within(@options.slab_size, @options.unused_eighths) { return none }
+  proof sparsest_is_sparse(self, class)
   shelf.sparsest(@options) else panic("a class that's over its fraction has a slab that's over it")
 }
 

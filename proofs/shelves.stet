@@ -143,6 +143,59 @@ proof fn list_has_a_first(shelves: Shelves, slot: Int) {
   if shelves.previous_at(slot) != no_slot { list_has_a_first(shelves, shelves.previous_at(slot)) }
 }
 
+// A shelf offers only a sparse slab, and has one to offer if its class is over the fraction.
+proof fn sparsest_is_sparse(shelves: Shelves, class: Int) {
+  require shelves.is_valid(), 0 <= class < shelves.shelves.size
+
+  spec shelf = shelves.shelves[class]
+  spec eighths = shelves.options.unused_eighths
+  claim if shelf.sparsest(shelves.options) is some(slot) {
+    shelves.is_sparse(slot)
+  } else {
+    8 * (shelves.held_in(class) - shelves.used_in(class)) <= eighths * shelves.held_in(class)
+  }
+
+  spec group = shelf.occupied.trailing_zeros()
+  lowest_bit(shelf.occupied)
+  if group <= 8 - eighths {
+    prove shelves.starts_list(class, group)
+    prove shelves.is_in(shelf.firsts[group], class, group)
+    if shelves.in_slot(shelf.firsts[group]) is some(slab) { low_groups_are_sparse(slab, eighths) }
+  } else {
+    prove every slot, place in shelves.entries {
+      (8 - eighths) * held_by(place, class) <= 8 * used_by(place, class)
+    } by {
+      if place is some(entry) and entry.slab.class() == class {
+        if entry.group != full {
+          list_has_a_first(shelves, slot)
+          prove shelves.starts_list(class, entry.group)
+        }
+
+        low_groups_are_sparse(entry.slab, eighths)
+      }
+    }
+
+    fractions_add_up(shelves.entries, class, eighths)
+  }
+}
+
+proof fn low_groups_are_sparse(slab: Slab, eighths: Eighths) {
+  claim (group_for(slab) <= 8 - eighths) == (8 * slab.used() < (8 - eighths) * slab.size())
+}
+
+proof fn fractions_add_up(entries: [Entry?], class: Int, eighths: Eighths) {
+  require every place in entries {
+    (8 - eighths) * held_by(place, class) <= 8 * used_by(place, class)
+  }
+
+  claim (8 - eighths) * entries.sum(place => held_by(place, class))
+    <= 8 * entries.sum(place => used_by(place, class))
+
+  if not entries.is_empty() {
+    fractions_add_up(entries[..entries.size - 1], class, eighths)
+  }
+}
+
 proof fn group_bit(bits: u16, group: u8) {
   require group < full, bits < 1 << full
   claim bits | (u16(1) << group) < 1 << full, bits & ~(u16(1) << group) < 1 << full
@@ -159,5 +212,12 @@ proof fn highest_bit(bits: u16) {
   claim bits == 0 or has_bit32(bits, bits.bit_width() - 1)
   claim every k in 0..16 {
     if has_bit32(bits, k) { bits != 0 and k < bits.bit_width() }
+  }
+}
+
+proof fn lowest_bit(bits: u16) {
+  claim bits.trailing_zeros() == 16 or has_bit32(bits, bits.trailing_zeros())
+  claim every k in 0..16 {
+    if has_bit32(bits, k) { bits.trailing_zeros() <= k }
   }
 }
