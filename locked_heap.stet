@@ -146,7 +146,7 @@ pub LockedHeap is Heaps {
   fn supply(edit self, _heap: Int, class: Class) -> Slab? {
     if @shelves.fullest_with_room(class) is some(slot) { return @shelves.remove(slot) }
     if not @ledger.add_slab(class) { return none }
-    Slab.new(@directory.add(), class, @shelves.options.slab_size)
+    Slab.new(@directory.add(common), class, @shelves.options.slab_size)
   }
 
   fn record_adoption(edit self, _heap: Int, slab: SlabId, owner: u32) {
