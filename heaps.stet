@@ -13,7 +13,7 @@ pub module
 part locked_heap
 
 import tasks
-import ./address { Address, Hint }
+import ./address { Address, Hint, Position }
 import ./directory { Directory }
 import ./large_blocks { LargeBlocks }
 import ./ledger { Ledger }

@@ -65,20 +65,93 @@ pub locked type LockedHeap {
   directory: Directory = Directory.new(),
 }
   claim @shelves.is_valid()
+  claim 16 << @number_bits == @shelves.options.slab_size
+
+// What a block's handle names.
+
+spec fn LockedHeap.id_in(self, block: Block) -> Int { block.address.position() >> @number_bits }
+
+spec fn LockedHeap.number_in(self, block: Block) -> Int {
+  block.address.position() % (1 << @number_bits)
+}
+
+spec fn LockedHeap.slab_for(self, block: Block) -> Slab? { @shelves.with_id(@id_in(block)) }
+
+// Whether it's a block of this allocator, and goes in a slab.
+spec fn LockedHeap.is_small(self, block: Block) -> Bool {
+  block.allocator == @allocator and 8 * block.size <= @shelves.options.slab_size
+}
+
+// A heap sends a caller on just when it doesn't have the slab. The common heap sends it to the
+// owner.
+spec fn LockedHeap.answers(self, block: Block, reply: Reply) -> Bool {
+  (reply is :other_allocator) == (block.allocator != @allocator)
+    and (reply is :ask(_)) == (@is_small(block) and @slab_for(block) is none)
+    and if reply is :ask(next) {
+      if @number == common { @directory.owner_of(@id_in(block)) == next } else { next == common }
+    }
+}
+
+// Whether the other slabs and the large blocks are all as they were.
+spec fn LockedHeap.changed_only(self, block: Block, before: LockedHeap) -> Bool {
+  @shelves.changed_only(@id_in(block), before.shelves) and identical(@large, before.large)
+}
 
 pub LockedHeap is Heaps {
   fn allocate(edit self, heap: Int, size: Size, attempt: Attempt) -> Allocation {
+    // The handle names a block that was free and is large enough, in the fullest group with room.
+    claim if result is :done(block) {
+      block.size == size
+        and @is_small(block)
+        and block.address.hint() == hint_for(heap)
+        and (old self).slab_for(block) is some(was)
+        and @slab_for(block) is some(now)
+        and now.handed_out(@number_in(block), was)
+        and was.class() == size_class.of(size)
+        and (old @shelves).has_none_fuller(was)
+        and @changed_only(block, old self)
+    } else {
+      identical(self, old self)
+    }
+
+    claim (result is :no_such_heap) == (heap != @number)
+    claim if result is :too_large_for_a_slab { 8 * size > @shelves.options.slab_size }
+    claim if result is :no_room {
+      8 * size <= @shelves.options.slab_size and not @shelves.has_room(size_class.of(size))
+    }
+
     // A position that's past the end of the list wraps around to another heap.
     if heap != @number { return :no_such_heap }
     if @is_large(size) { return :too_large_for_a_slab }
     slot = @shelves.fullest_with_room(size_class.of(size)) else return :no_room
     (slab, number) = @shelves.allocate(slot)
     @count_call(attempt)
-    address = Address.new((Int(slab) << @number_bits) + number, hint_for(heap))
+    address = Address.new(pack(slab, number, @number_bits), hint_for(heap))
     :done(Block { size, allocator: @allocator, address })
   }
 
   fn free(edit self, _heap: Int, block: Block, attempt: Attempt) -> Reply {
+    // It frees this block and no other, in the slab that the handle names. Only the common heap
+    // lets a slab go, and only with its last block.
+    claim if result is :done and @is_small(block) {
+      (old self).slab_for(block) is some(was)
+        and @changed_only(block, old self)
+        and if @slab_for(block) is some(now) {
+          now.took_back(@number_in(block), was)
+        } else {
+          @number == common and was.is_live(@number_in(block)) and was.used() == was.block_size
+        }
+    }
+
+    claim if result is :done and not @is_small(block) {
+      identical(@shelves, old @shelves)
+        and @large.blocks == (old @large.blocks).with_item_at(block.address.position(), [])
+    }
+
+    claim if result is :needs_common { @number != common and attempt is not :with_common }
+    claim result is :done or identical(self, old self)
+    claim (old self).answers(block, result)
+
     slot = @find(block) else return @redirect(block)
     if @is_large(block.size) {
       @large.free(slot)
@@ -96,6 +169,17 @@ pub LockedHeap is Heaps {
   }
 
   fn read(self, _heap: Int, block: Block, at: Size, edit into: [u8]) -> Reply {
+    claim if result is :done and @is_small(block) {
+      @slab_for(block) is some(slab)
+        and every i, byte in into { byte == slab.byte(@number_in(block), at + i) }
+    }
+
+    claim if result is :done and not @is_small(block) {
+      into == @large.blocks[block.address.position()][at..at + into.size]
+    }
+
+    claim @answers(block, result) and result is not :needs_common
+
     slot = @find(block) else return @redirect(block)
     if @is_large(block.size) {
       @large.read(slot, at, edit into)
@@ -107,6 +191,25 @@ pub LockedHeap is Heaps {
   }
 
   fn write(edit self, _heap: Int, block: Block, at: Size, bytes: [u8]) -> Reply {
+    claim if result is :done and @is_small(block) {
+      (old self).slab_for(block) is some(was)
+        and @slab_for(block) is some(now)
+        and now.wrote(@number_in(block), at, bytes, was)
+        and @changed_only(block, old self)
+    }
+
+    claim if result is :done and not @is_small(block) {
+      was = (old @large.blocks)[block.address.position()]
+      identical(@shelves, old @shelves)
+        and @large.blocks == (old @large.blocks).with_item_at(
+          block.address.position(),
+          was[..at] + bytes + was[at + bytes.size..],
+        )
+    }
+
+    claim result is :done or identical(self, old self)
+    claim (old self).answers(block, result) and result is not :needs_common
+
     slot = @find(block) else return @redirect(block)
     if @is_large(block.size) {
       @large.write(slot, at, bytes)
@@ -124,6 +227,11 @@ pub LockedHeap is Heaps {
   fn used_in_class(self, _heap: Int, class: Class) -> Size { @shelves.used_in_class(class) }
 
   fn keep_large(edit self, _heap: Int, take bytes: List<u8>) -> Block {
+    claim result.size == bytes.size
+      and result.allocator == @allocator
+      and result.address.hint() == @number
+    claim @large.blocks.get(result.address.position()) == bytes
+
     @count_call(:later)
     size = bytes.size
     Block { size, allocator: @allocator, address: Address.new(@large.insert(bytes), Hint(@number)) }
@@ -191,11 +299,22 @@ fn LockedHeap.release(edit self, take slab: Slab) {
 
 fn LockedHeap.is_large(self, size: Size) -> Bool { size > @shelves.options.largest_small_block() }
 
+inline fn pack(slab: SlabId, number: u32, number_bits: Int) -> Position {
+  proved require 3 <= number_bits <= 26 and number < 1 << number_bits
+  claim result >> number_bits == slab and result % (1 << number_bits) == number
+
+  (Int(slab) << number_bits) + number
+}
+
 fn LockedHeap.slab_of(self, block: Block) -> SlabId {
+  claim result == @id_in(block)
+
   SlabId(block.address.position() >> @number_bits)
 }
 
 fn LockedHeap.number_of(self, block: Block) -> u32 {
+  claim result == @number_in(block)
+
   u32(block.address.position() & ((1 << @number_bits) - 1))
 }
 

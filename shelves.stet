@@ -63,6 +63,9 @@ pub spec fn Shelves.is_valid(self) -> Bool {
   @knows_each_slot() and @links_each_group() and @files_each_slab() and @counts_each_slab()
 }
 
+// The slab with this id, if it's on these shelves.
+pub spec fn Shelves.with_id(self, id: Int) -> Slab? { @in_slot(@slots.get(id) else no_slot) }
+
 pub spec fn Shelves.in_slot(self, slot: Int) -> Slab? {
   if @entries.get(slot) is some(some(entry)) { entry.slab } else { none }
 }
@@ -87,10 +90,10 @@ pub spec fn Shelves.gained(self, class: Int, held: Int, used: Int, before: Shelv
     }
 }
 
-// Whether all the other slots hold just what they did.
-pub spec fn Shelves.changed_only(self, slot: Int, before: Shelves) -> Bool {
-  every other: Slot {
-    other == slot or identical(@in_slot(other), before.in_slot(other))
+// Whether every other slab is here just if it was, and is unchanged.
+pub spec fn Shelves.changed_only(self, id: Int, before: Shelves) -> Bool {
+  every other: SlabId {
+    other == id or identical(@with_id(other), before.with_id(other))
   }
 }
 
@@ -106,6 +109,21 @@ pub spec fn Shelves.is_sparse(self, slot: Int) -> Bool {
     and 8 * (slab.size() - slab.used()) > @options.unused_eighths * slab.size()
 }
 
+pub spec fn Shelves.has_room(self, class: Int) -> Bool {
+  any id: SlabId {
+    @with_id(id) is some(slab) and slab.class() == class and slab.has_room()
+  }
+}
+
+// Whether no slab of the same class that has room is in a fuller group.
+pub spec fn Shelves.has_none_fuller(self, slab: Slab) -> Bool {
+  every id: SlabId {
+    if @with_id(id) is some(rival) and rival.class() == slab.class() and rival.has_room() {
+      fullness(rival) <= fullness(slab)
+    }
+  }
+}
+
 // Slabs are ranked by the eighths that are in use, and an empty one comes below any other.
 pub spec fn fullness(slab: Slab) -> Int {
   if slab.used() == 0 { -1 } else { 8 * slab.used() / slab.size() }
@@ -113,7 +131,7 @@ pub spec fn fullness(slab: Slab) -> Int {
 
 pub fn Shelves.new(options: Options) -> Shelves {
   claim result.is_valid() and result.options == options and result.usage == Usage {}
-  claim every slot: Slot { result.in_slot(slot) is none }
+  claim every id: SlabId { result.with_id(id) is none }
   claim every class: Class { result.held_in(class) == 0 }
 
   shelves = List.filled(options.class_count(), Shelf {})
@@ -141,7 +159,8 @@ pub inline fn Shelves.read(self, slot: Slot, block: u32, at: Size, edit into: [u
 
 pub inline fn Shelves.write(edit self, slot: Slot, block: u32, at: Size, bytes: [u8]) {
   proved require @is_valid()
-  claim @changed_only(slot, old self) and @gained(0, 0, 0, old self)
+  claim @in_slot(slot) is some(slab) and @changed_only(slab.id, old self)
+  claim @gained(0, 0, 0, old self)
   claim (old self).in_slot(slot) is some(was)
     and @in_slot(slot) is some(now)
     and now.wrote(block, at, bytes, was)
@@ -156,10 +175,10 @@ pub inline fn Shelves.fullest_with_room(self, class: Class) -> Slot? {
     @in_slot(slot) is some(slab) and slab.class() == class and slab.has_room()
   }
 
-  claim every other: Slot {
-    if @in_slot(other) is some(rival) and rival.class() == class and rival.has_room() {
-      result is some(slot) and @in_slot(slot) is some(slab) and fullness(slab) >= fullness(rival)
-    }
+  claim if result is some(slot) {
+    @in_slot(slot) is some(slab) and @has_none_fuller(slab)
+  } else {
+    not @has_room(class)
   }
 
   shelf = @shelves[class]
@@ -254,7 +273,7 @@ pub fn Shelves.used_in_class(self, class: Class) -> Size {
 // Takes a block from a slab that has room, and returns the slab's id and the block's number.
 pub inline fn Shelves.allocate(edit self, slot: Slot) -> (SlabId, u32) {
   proved require @is_valid()
-  claim @changed_only(slot, old self)
+  claim @changed_only(result.0, old self)
   claim @in_slot(slot) is some(slab) and @gained(slab.class(), 0, slab.block_size, old self)
   claim (old self).in_slot(slot) is some(was)
     and @in_slot(slot) is some(now)
@@ -271,7 +290,7 @@ pub inline fn Shelves.allocate(edit self, slot: Slot) -> (SlabId, u32) {
 
 pub inline fn Shelves.free(edit self, slot: Slot, block: u32) {
   proved require @is_valid()
-  claim @changed_only(slot, old self)
+  claim @in_slot(slot) is some(slab) and @changed_only(slab.id, old self)
   claim @in_slot(slot) is some(slab) and @gained(slab.class(), 0, -Int(slab.block_size), old self)
   claim (old self).in_slot(slot) is some(was)
     and @in_slot(slot) is some(now)
@@ -286,8 +305,8 @@ pub inline fn Shelves.free(edit self, slot: Slot, block: u32) {
 
 pub fn Shelves.insert(edit self, take slab: Slab) -> Slot {
   proved require @is_valid()
-  claim @changed_only(result, old self) and (old self).in_slot(result) is none
-  claim identical(@in_slot(result), some(slab))
+  claim (old self).with_id(slab.id) is none and @changed_only(slab.id, old self)
+  claim identical(@with_id(slab.id), some(slab)) and identical(@in_slot(result), some(slab))
   claim @gained(slab.class(), slab.size(), slab.used(), old self)
 
   // The shelves only grow when every slot is taken.
@@ -318,8 +337,9 @@ pub fn Shelves.insert(edit self, take slab: Slab) -> Slot {
 
 pub fn Shelves.remove(edit self, slot: Slot) -> Slab {
   proved require @is_valid()
-  claim @changed_only(slot, old self) and @in_slot(slot) is none
+  claim @with_id(result.id) is none and @changed_only(result.id, old self)
   claim identical((old self).in_slot(slot), some(result))
+    and identical((old self).with_id(result.id), some(result))
   claim @gained(result.class(), -result.size(), -result.used(), old self)
 
   @unlink(slot)
