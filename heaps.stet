@@ -10,7 +10,7 @@
 
 pub module
 
-part locked_heap
+part locked_heap, proofs/heaps
 
 import tasks
 import ./address { Address, Hint, Position }
@@ -167,7 +167,7 @@ fn count_use(class: Class) {
 
 fn cut_back(class: Class) {
   for heap in 1..=Heaps.thread_count(common) {
-    while Heaps.give_up_excess_in_class(heap, class) is some(slab) { Heaps.accept(common, slab) }
+    while cut_back_one(heap, class) {}
   }
 }
 
@@ -177,19 +177,33 @@ fn cut_back(class: Class) {
 // Returns none if it would take a new slab, and the bound has no room for one.
 fn restock_and_allocate(heap: Int, size: Size) -> Block? {
   // Another thread may have freed a block since the first try, so this tries again first.
-  loop {
-    if take Heaps.allocate(heap, size, :with_common) is :done(block) {
-      surrender_excess(heap)
-      return block
-    }
-
-    slab = try Heaps.supply(common, size_class.of(size))
-    Heaps.record_adoption(common, slab.id, u32(heap))
-    Heaps.adopt(heap, slab)
-  }
+  if take Heaps.allocate(heap, size, :with_common) is :done(block) { return block }
+  if not restock(heap, size_class.of(size)) { return none }
+  :done(block) = take Heaps.allocate(heap, size, :with_common) else panic("the new slab has room")
+  surrender_excess(heap)
+  block
 }
 
 // One slab isn't always enough, as it may be only just over the permitted fraction itself.
 fn surrender_excess(heap: Int) {
-  while Heaps.give_up_excess(heap) is some(slab) { Heaps.accept(common, slab) }
+  while surrender_one(heap) {}
+}
+
+// A slab only changes owners in these three steps. Each returns false if it had none to move.
+
+fn restock(heap: Int, class: Class) -> Bool {
+  slab = Heaps.supply(common, class) else return false
+  Heaps.record_adoption(common, slab.id, u32(heap))
+  Heaps.adopt(heap, slab)
+  true
+}
+
+fn surrender_one(heap: Int) -> Bool {
+  Heaps.accept(common, Heaps.give_up_excess(heap) else return false)
+  true
+}
+
+fn cut_back_one(heap: Int, class: Class) -> Bool {
+  Heaps.accept(common, Heaps.give_up_excess_in_class(heap, class) else return false)
+  true
 }

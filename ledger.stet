@@ -20,6 +20,17 @@ pub type Ledger {
       <= 8 * account.peak_used
   }
 
+pub spec fn Ledger.held(self, class: Int) -> Int { @accounts.get(class)?.held else 0 }
+
+// Whether it counts this much more for the class, and is otherwise the same.
+pub spec fn Ledger.gained(self, class: Int, held: Int, before: Ledger) -> Bool {
+  (@options, @threads, @accounts.size) == (before.options, before.threads, before.accounts.size)
+    and (every other: Class {
+      @held(other) == before.held(other) + if other == class { held } else { 0 }
+    })
+    and every other, account in @accounts { account.peak_used == before.accounts[other].peak_used }
+}
+
 pub fn Ledger.new(threads: Size, options: Options) -> Ledger {
   Ledger { options, threads, accounts: List.filled(options.class_count(), Account {}) }
 }
@@ -34,13 +45,18 @@ pub fn Ledger.add_slab(edit self, class: Class) -> Bool {
   claim result == (old self).has_room(class)
   claim @accounts[class].held
     == old @accounts[class].held + if result { @options.slab_size } else { 0 }
+  claim @gained(class, if result { @options.slab_size } else { 0 }, old self)
 
   if not @has_room(class) { return false }
   @accounts[class].held += @options.slab_size
   true
 }
 
-pub fn Ledger.remove_slab(edit self, class: Class) { @accounts[class].held -= @options.slab_size }
+pub fn Ledger.remove_slab(edit self, class: Class) {
+  claim @gained(class, -@options.slab_size, old self)
+
+  @accounts[class].held -= @options.slab_size
+}
 
 // `used` has to have been counted in all the heaps at one moment.
 pub fn Ledger.record_use(edit self, class: Class, used: Size) {

@@ -97,6 +97,10 @@ spec fn LockedHeap.changed_only(self, block: Block, before: LockedHeap) -> Bool 
   @shelves.changed_only(@id_in(block), before.shelves) and identical(@large, before.large)
 }
 
+spec fn LockedHeap.changed_only_shelves(self, before: LockedHeap) -> Bool {
+  identical(self, LockedHeap { ..before, shelves: @shelves })
+}
+
 pub LockedHeap is Heaps {
   fn allocate(edit self, heap: Int, size: Size, attempt: Attempt) -> Allocation {
     // The handle names a block that was free and is large enough, in the fullest group with room.
@@ -239,11 +243,33 @@ pub LockedHeap is Heaps {
 
   fn large_size(self, _heap: Int) -> Size { @large.total_size }
 
-  fn adopt(edit self, _heap: Int, take slab: Slab) { _ = @shelves.insert(slab) }
+  fn adopt(edit self, _heap: Int, take slab: Slab) {
+    claim @shelves.adds(slab, old @shelves) and @changed_only_shelves(old self)
 
-  fn give_up_excess(edit self, _heap: Int) -> Slab? { @shelves.remove(try @shelves.excess()) }
+    _ = @shelves.insert(slab)
+  }
+
+  fn give_up_excess(edit self, _heap: Int) -> Slab? {
+    claim if result is some(slab) {
+      (old @shelves).adds(slab, @shelves)
+        and @changed_only_shelves(old self)
+        and not (old @shelves).keeps_limits()
+    } else {
+      identical(self, old self) and @shelves.keeps_limits()
+    }
+
+    @shelves.remove(try @shelves.excess())
+  }
 
   fn give_up_excess_in_class(edit self, _heap: Int, class: Class) -> Slab? {
+    claim if result is some(slab) {
+      (old @shelves).adds(slab, @shelves) and @changed_only_shelves(old self)
+    } else {
+      identical(self, old self)
+    }
+
+    claim if (old @shelves).keeps_limits() { @shelves.keeps_limits() }
+
     @shelves.remove(try @shelves.excess_in_class(class))
   }
 
@@ -252,6 +278,27 @@ pub LockedHeap is Heaps {
   }
 
   fn supply(edit self, _heap: Int, class: Class) -> Slab? {
+    // It's the fullest slab that the common heap has, or else a new one that the ledger has
+    // counted.
+    claim if result is some(slab) {
+      slab.class() == class
+        and slab.has_room()
+        and if (old @shelves).has_room(class) {
+          (old @shelves).adds(slab, @shelves)
+            and (old @shelves).has_none_fuller(slab)
+            and @changed_only_shelves(old self)
+        } else {
+          slab.used() == 0
+            and slab.size() == @shelves.options.slab_size
+            and @ledger.gained(class, @ledger.options.slab_size, old @ledger)
+            and (old @directory).owner_of(slab.id) is none
+            and @directory.changed_only(slab.id, old @directory)
+            and identical(self, LockedHeap { ..old self, ledger: @ledger, directory: @directory })
+        }
+    } else {
+      identical(self, old self)
+    }
+
     if @shelves.fullest_with_room(class) is some(slot) { return @shelves.remove(slot) }
     if not @ledger.add_slab(class) { return none }
     Slab.new(@directory.add(common), class, @shelves.options.slab_size)
@@ -262,6 +309,17 @@ pub LockedHeap is Heaps {
   }
 
   fn accept(edit self, _heap: Int, take slab: Slab) {
+    claim @directory.changed_only(slab.id, old @directory)
+    claim if slab.used() == 0 {
+      @directory.owner_of(slab.id) is none
+        and @ledger.gained(slab.class(), -@ledger.options.slab_size, old @ledger)
+        and identical(self, LockedHeap { ..old self, ledger: @ledger, directory: @directory })
+    } else {
+      @directory.owner_of(slab.id) == common
+        and @shelves.adds(slab, old @shelves)
+        and identical(self, LockedHeap { ..old self, shelves: @shelves, directory: @directory })
+    }
+
     if slab.used() == 0 { return @release(slab) }
     @directory.set_owner(slab.id, common)
     _ = @shelves.insert(slab)

@@ -97,6 +97,16 @@ pub spec fn Shelves.changed_only(self, id: Int, before: Shelves) -> Bool {
   }
 }
 
+// Whether these shelves are the others with just this slab added.
+pub spec fn Shelves.adds(self, slab: Slab, without: Shelves) -> Bool {
+  identical(@with_id(slab.id), some(slab))
+    and without.with_id(slab.id) is none
+    and @changed_only(slab.id, without)
+    and slab.size() == @options.slab_size
+    and @options == without.options
+    and @gained(slab.class(), slab.size(), slab.used(), without)
+}
+
 // The spec's rule for a thread's heap.
 pub spec fn Shelves.keeps_limits(self) -> Bool {
   unused = @usage.held - @usage.used
@@ -305,9 +315,7 @@ pub inline fn Shelves.free(edit self, slot: Slot, block: u32) {
 
 pub fn Shelves.insert(edit self, take slab: Slab) -> Slot {
   proved require @is_valid()
-  claim (old self).with_id(slab.id) is none and @changed_only(slab.id, old self)
-  claim identical(@with_id(slab.id), some(slab)) and identical(@in_slot(result), some(slab))
-  claim @gained(slab.class(), slab.size(), slab.used(), old self)
+  claim @adds(slab, old self) and identical(@in_slot(result), some(slab))
 
   // The shelves only grow when every slot is taken.
   claim @entries.size == old @entries.size + Int(every place in old @entries { place is not none })
@@ -337,10 +345,7 @@ pub fn Shelves.insert(edit self, take slab: Slab) -> Slot {
 
 pub fn Shelves.remove(edit self, slot: Slot) -> Slab {
   proved require @is_valid()
-  claim @with_id(result.id) is none and @changed_only(result.id, old self)
-  claim identical((old self).in_slot(slot), some(result))
-    and identical((old self).with_id(result.id), some(result))
-  claim @gained(result.class(), -result.size(), -result.used(), old self)
+  claim (old self).adds(result, self) and identical((old self).in_slot(slot), some(result))
 
   @unlink(slot)
   entry = @entries[slot].take() else panic("the slot holds a slab")

@@ -1,0 +1,170 @@
+// Rules about all the heaps together.
+
+part of heaps
+
+type Held { heap: LockedHeap }
+
+Held is Heaps {
+  fn allocate(edit self, heap: Int, size: Size, attempt: Attempt) -> Allocation {
+    @heap.allocate(heap, size, attempt)
+  }
+
+  fn free(edit self, heap: Int, block: Block, attempt: Attempt) -> Reply {
+    @heap.free(heap, block, attempt)
+  }
+
+  fn read(self, heap: Int, block: Block, at: Size, edit into: [u8]) -> Reply {
+    @heap.read(heap, block, at, edit into)
+  }
+
+  fn write(edit self, heap: Int, block: Block, at: Size, bytes: [u8]) -> Reply {
+    @heap.write(heap, block, at, bytes)
+  }
+
+  fn usage(self, heap: Int) -> Usage { @heap.usage(heap) }
+
+  fn calls(self, heap: Int) -> Calls { @heap.calls(heap) }
+
+  fn used_in_class(self, heap: Int, class: Class) -> Size { @heap.used_in_class(heap, class) }
+
+  fn keep_large(edit self, heap: Int, take bytes: List<u8>) -> Block {
+    @heap.keep_large(heap, bytes)
+  }
+
+  fn large_size(self, heap: Int) -> Size { @heap.large_size(heap) }
+
+  fn adopt(edit self, heap: Int, take slab: Slab) { @heap.adopt(heap, slab) }
+
+  fn give_up_excess(edit self, heap: Int) -> Slab? { @heap.give_up_excess(heap) }
+
+  fn give_up_excess_in_class(edit self, heap: Int, class: Class) -> Slab? {
+    @heap.give_up_excess_in_class(heap, class)
+  }
+
+  fn can_supply(self, heap: Int, class: Class) -> Bool { @heap.can_supply(heap, class) }
+
+  fn supply(edit self, heap: Int, class: Class) -> Slab? { @heap.supply(heap, class) }
+
+  fn record_adoption(edit self, heap: Int, slab: SlabId, owner: u32) {
+    @heap.record_adoption(heap, slab, owner)
+  }
+
+  fn accept(edit self, heap: Int, take slab: Slab) { @heap.accept(heap, slab) }
+
+  fn record_use(edit self, heap: Int, class: Class, used: Size) {
+    @heap.record_use(heap, class, used)
+  }
+
+  fn thread_count(self, heap: Int) -> Size { @heap.thread_count(heap) }
+
+  fn ledger(self, heap: Int) -> Ledger { @heap.ledger(heap) }
+}
+
+spec fn is_one_allocator(all: [Held]) -> Bool {
+  all.size >= 2
+    and all[common].heap.ledger.threads == all.size - 1
+    and all[common].heap.ledger.options == all[common].heap.shelves.options
+    and every number, one in all {
+      one.heap.number == number
+        and one.heap.allocator == all[common].heap.allocator
+        and one.heap.shelves.options == all[common].heap.shelves.options
+    }
+}
+
+spec fn ledger_matches(all: [Held]) -> Bool {
+  all.size > 0 and every class: Class {
+    (all[common].heap.ledger.accounts.get(class)?.held else 0)
+      == all.sum(one => one.heap.shelves.held_in(class))
+  }
+}
+
+spec fn directory_matches(all: [Held]) -> Bool {
+  all.size > 0 and every number, one in all {
+    every id: SlabId {
+      (one.heap.shelves.with_id(id) is not none)
+        == (all[common].heap.directory.owner_of(id) == number)
+    }
+  }
+}
+
+spec fn books_agree(all: [Held]) -> Bool {
+  is_one_allocator(all) and ledger_matches(all) and directory_matches(all)
+}
+
+// No thread but this one has gone over its limits.
+spec fn others_keep_limits(all: [Held], heap: Int, before: [Held]) -> Bool {
+  all.size == before.size and every number in 1..all.size {
+    number == heap
+      or not before[number].heap.shelves.keeps_limits()
+      or all[number].heap.shelves.keeps_limits()
+  }
+}
+
+// The slab with this id, in the heap that the directory names.
+spec fn slab_in(all: [Held], id: SlabId) -> Slab? {
+  owner = try (try all.get(common)).heap.directory.owner_of(id)
+  (try all.get(owner)).heap.shelves.with_id(id)
+}
+
+// Every slab that has a live block is still there and unchanged, whoever owns it now.
+spec fn keeps_blocks(all: [Held], before: [Held]) -> Bool {
+  all.size == before.size
+    and (every number in 0..all.size {
+      identical(all[number].heap.large, before[number].heap.large)
+    })
+    and every id: SlabId {
+      if slab_in(before, id) is some(slab) and slab.used() > 0 {
+        identical(slab_in(all, id), some(slab))
+      }
+    }
+}
+
+fn allocate_step(edit all: List<Held>, heap: Int, size: Size, attempt: Attempt) {
+  proved require books_agree(all) and 0 <= heap
+  claim books_agree(all) and others_keep_limits(all, common, old all)
+
+  with Heaps = edit all { _ = Heaps.allocate(heap, size, attempt) }
+}
+
+fn free_step(edit all: List<Held>, heap: Int, block: Block, attempt: Attempt) {
+  proved require books_agree(all) and 0 <= heap < all.size
+  claim books_agree(all)
+  claim others_keep_limits(all, if attempt is :with_common { heap } else { common }, old all)
+
+  with Heaps = edit all { _ = Heaps.free(heap, block, attempt) }
+}
+
+fn write_step(edit all: List<Held>, heap: Int, block: Block, at: Size, bytes: [u8]) {
+  proved require books_agree(all) and 0 <= heap < all.size
+  claim books_agree(all) and others_keep_limits(all, common, old all)
+
+  with Heaps = edit all { _ = Heaps.write(heap, block, at, bytes) }
+}
+
+fn restock_step(edit all: List<Held>, heap: Int, class: Class) -> Bool {
+  proved require books_agree(all) and 1 <= heap < all.size
+  claim books_agree(all)
+  claim others_keep_limits(all, heap, old all)
+  claim keeps_blocks(all, old all)
+
+  with Heaps = edit all { restock(heap, class) }
+}
+
+fn surrender_step(edit all: List<Held>, heap: Int) -> Bool {
+  proved require books_agree(all) and 1 <= heap < all.size
+  claim books_agree(all)
+  claim others_keep_limits(all, common, old all)
+  claim keeps_blocks(all, old all)
+  claim result or all[heap].heap.shelves.keeps_limits()
+
+  with Heaps = edit all { surrender_one(heap) }
+}
+
+fn cut_back_step(edit all: List<Held>, heap: Int, class: Class) -> Bool {
+  proved require books_agree(all) and 1 <= heap < all.size
+  claim books_agree(all)
+  claim others_keep_limits(all, common, old all)
+  claim keeps_blocks(all, old all)
+
+  with Heaps = edit all { cut_back_one(heap, class) }
+}
