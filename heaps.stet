@@ -45,6 +45,9 @@ NoSuchThread is Shown {
 // Returns an allocator for the threads numbered from 0 up to, but not including, `threads`.
 pub fn new(threads: Size, options: Options = Options {}) -> List<LockedHeap> uses tasks {
   require threads >= 1
+  claim result.size == threads + 1 and every number, heap in result {
+    heap.is_new(number, threads, options) and heap.allocator == result[common].allocator
+  }
 
   allocator = tasks.Notify.new()
   List.filled_by(threads + 1, number => {
@@ -160,6 +163,18 @@ fn free_and_surrender(heap: Int, block: Block) -> Reply {
 // The caller of these two holds every heap.
 
 fn count_use(class: Class) {
+  // The ledger is told the sum over all the heaps, with each counted once.
+  claim before Heaps.record_use(_, recorded, total) {
+    recorded == class
+      and total == Heaps.used_in_class.calls.sum(call => call.result else 0)
+      and last Heaps.thread_count returned threads
+      and Heaps.used_in_class.calls.size == threads + 1
+  }
+
+  claim before Heaps.used_in_class(heap, counted) {
+    heap == Heaps.used_in_class.calls.size and counted == class
+  }
+
   var used = 0
   for heap in 0..=Heaps.thread_count(common) { used += Heaps.used_in_class(heap, class) }
   Heaps.record_use(common, class, used)

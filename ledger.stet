@@ -14,6 +14,7 @@ pub type Ledger {
   pub readonly threads: Size,
   pub readonly accounts: List<Account>,
 }
+  claim @accounts.size == @options.class_count()
   // The bound, without rounding: held <= peak / (1 - fraction) + a slab for each thread.
   claim every account in @accounts {
     (account.held - @threads * @options.slab_size) * (8 - @options.unused_eighths)

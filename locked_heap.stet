@@ -101,6 +101,17 @@ spec fn LockedHeap.changed_only_shelves(self, before: LockedHeap) -> Bool {
   identical(self, LockedHeap { ..before, shelves: @shelves })
 }
 
+spec fn LockedHeap.is_new(self, number: Int, threads: Int, options: Options) -> Bool {
+  @number == number
+    and @shelves.options == options
+    and @shelves.usage == Usage {}
+    and @ledger.threads == threads
+    and @ledger.options == options
+    and @directory.owners.is_empty()
+    and (every id: SlabId { @shelves.with_id(id) is none })
+    and every class: Class { @shelves.held_in(class) == 0 and @ledger.held(class) == 0 }
+}
+
 pub LockedHeap is Heaps {
   fn allocate(edit self, heap: Int, size: Size, attempt: Attempt) -> Allocation {
     // The handle names a block that was free and is large enough, in the fullest group with room.

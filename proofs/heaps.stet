@@ -1,7 +1,13 @@
 // Rules about all the heaps together.
+//
+// Every call is made of a few kinds of step, and each step holds the locks of the heaps that it
+// touches. So whatever holds for a new allocator, and is kept by each step, holds however threads
+// interleave them. Each function here runs one real step on any heaps at all. Nothing calls them.
 
 part of heaps
 
+// A heap whose lock is held. A proof has to suppose that a LockedHeap changes between any two
+// calls.
 type Held { heap: LockedHeap }
 
 Held is Heaps {
@@ -71,6 +77,7 @@ spec fn is_one_allocator(all: [Held]) -> Bool {
     }
 }
 
+// For each class, the ledger counts just the slabs that the heaps have.
 spec fn ledger_matches(all: [Held]) -> Bool {
   all.size > 0 and every class: Class {
     (all[common].heap.ledger.accounts.get(class)?.held else 0)
@@ -78,6 +85,7 @@ spec fn ledger_matches(all: [Held]) -> Bool {
   }
 }
 
+// A slab is in the heap that the directory names, and in no other.
 spec fn directory_matches(all: [Held]) -> Bool {
   all.size > 0 and every number, one in all {
     every id: SlabId {
@@ -91,7 +99,8 @@ spec fn books_agree(all: [Held]) -> Bool {
   is_one_allocator(all) and ledger_matches(all) and directory_matches(all)
 }
 
-// No thread but this one has gone over its limits.
+// No thread has gone over its limits, except perhaps in this heap. Name the common heap for no
+// exception.
 spec fn others_keep_limits(all: [Held], heap: Int, before: [Held]) -> Bool {
   all.size == before.size and every number in 1..all.size {
     number == heap
@@ -117,6 +126,15 @@ spec fn keeps_blocks(all: [Held], before: [Held]) -> Bool {
         identical(slab_in(all, id), some(slab))
       }
     }
+}
+
+fn first_step(threads: Size, options: Options) -> List<Held> {
+  require threads >= 1
+  claim books_agree(result) and every one in result { one.heap.shelves.keeps_limits() }
+
+  var all = List<Held>()
+  for heap in take new(threads, options) { all.push(Held { heap }) }
+  all
 }
 
 fn allocate_step(edit all: List<Held>, heap: Int, size: Size, attempt: Attempt) {
@@ -167,4 +185,42 @@ fn cut_back_step(edit all: List<Held>, heap: Int, class: Class) -> Bool {
   claim keeps_blocks(all, old all)
 
   with Heaps = edit all { cut_back_one(heap, class) }
+}
+
+fn count_step(edit all: List<Held>, class: Class) {
+  proved require books_agree(all)
+  claim books_agree(all) and others_keep_limits(all, common, old all) and keeps_blocks(all, old all)
+
+  with Heaps = edit all { count_use(class) }
+}
+
+fn keep_large_step(edit all: List<Held>, heap: Int, take bytes: List<u8>) {
+  proved require books_agree(all) and 0 <= heap < all.size
+  claim books_agree(all) and others_keep_limits(all, common, old all)
+
+  with Heaps = edit all { _ = Heaps.keep_large(heap, bytes) }
+}
+
+// So all the slabs really are within the ledger's bound.
+internal proof fn slabs_are_within_the_bound(all: [Held]) {
+  require books_agree(all)
+
+  spec ledger = all[common].heap.ledger
+  claim all.sum(one => one.heap.shelves.usage.held) <= ledger.bound()
+
+  spec classes = range_list(0, ledger.accounts.size)
+  prove every one in all {
+    one.heap.shelves.usage.held == classes.sum(class => one.heap.shelves.held_in(class))
+  } by {
+    shelves.classes_add_up(one.heap.shelves)
+  }
+
+  sum_by_rows_or_columns(
+    all,
+    classes,
+    (one, class) => one.heap.shelves.held_in(class),
+    one => one.heap.shelves.usage.held,
+    class => ledger.held(class),
+  )
+  prove classes.sum(class => ledger.held(class)) == ledger.accounts.sum(account => account.held)
 }

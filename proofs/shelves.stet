@@ -44,6 +44,7 @@ spec fn Shelves.first(self, class: Int, group: Int) -> Int {
 // vacant.
 spec fn Shelves.knows_each_slot(self) -> Bool {
   @entries.size <= no_slot
+    and @shelves.size == @options.class_count()
     and @used_by_class.size == @shelves.size
     and (every slot, place in @entries {
       if place is some(entry) {
@@ -141,6 +142,12 @@ proof fn list_has_a_first(shelves: Shelves, slot: Int) {
   decreases shelves.clock.count - shelves.filed_at(slot)
 
   if shelves.previous_at(slot) != no_slot { list_has_a_first(shelves, shelves.previous_at(slot)) }
+}
+
+pub proof fn classes_add_up(shelves: Shelves) {
+  require shelves.is_valid()
+  claim shelves.usage.held
+    == range_list(0, shelves.options.class_count()).sum(class => shelves.held_in(class))
 }
 
 // A shelf offers only a sparse slab, and has one to offer if its class is over the fraction.
