@@ -30,6 +30,18 @@ pub type Usage = limits.Usage
 pub type Calls = reports.Calls
 pub type Report = reports.Report
 
+// A slab only moves, and the ledger only changes, by the steps that proofs/heaps.stet covers.
+claim never uses Heaps.supply except [restock]
+claim never uses Heaps.record_adoption except [restock]
+claim never uses Heaps.adopt except [restock]
+claim never uses Heaps.give_up_excess except [surrender_one]
+claim never uses Heaps.give_up_excess_in_class except [cut_back_one]
+claim never uses Heaps.accept except [surrender_one, cut_back_one]
+claim never uses Heaps.record_use except [count_use]
+
+// Only these can take a thread over its limits, and each brings it back before it returns.
+claim never uses restock except [restock_and_allocate]
+
 // Some bytes that belong to whoever holds this. Any thread may use it or free it. It can't be
 // copied, so it can't be freed twice or used afterward. If it's dropped without being freed, its
 // memory stays in use until the allocator ends.
@@ -64,6 +76,10 @@ pub fn new(threads: Size, options: Options = Options {}) -> List<LockedHeap> use
 // Returns a block of `size` bytes from that thread's heap. Until they're written, its bytes may be
 // those of a block that was freed.
 pub fn allocate(thread: Size, size: Size) -> Block fails NoSuchThread uses Heaps {
+  // It starts at the thread's own heap, and takes no other lock if that has room.
+  claim before Heaps.allocate(heap, wanted, _) { heap == thread + 1 and wanted == size }
+  claim before allocate_with_more_locks(_, _) { Heaps.allocate returned :no_room }
+
   heap = thread + 1
   match Heaps.allocate(heap, size, :first) {
     :done(block) => block
@@ -75,10 +91,25 @@ pub fn allocate(thread: Size, size: Size) -> Block fails NoSuchThread uses Heaps
 
 // Gives the block's memory back to the heap that now owns its slab.
 pub fn Block.free(take self) uses Heaps {
+  // It's freed exactly once, however many heaps it has to ask.
+  claim Heaps.free returned :done
+  claim before Heaps.free(_, block, _) { identical(block, self) and not Heaps.free returned :done }
+  claim before Heaps.free(heap, _, _) { Heaps.free called or heap == @address.hint() }
+
+  // A free that could take a thread over its limits is followed by surrendering its excess.
+  claim after Heaps.free(heap, _, attempt) returned _ {
+    attempt is not :with_common or surrender_one(heap) returned false
+  }
+
   // Only a heap that owns the slab acts, and it looks under its own lock. So if the slab moves on
   // between two steps, the free just goes around again.
   var heap = Int(@address.hint()), attempt = Attempt.first
   loop {
+    invariant attempt is not :with_common
+    invariant after Heaps.free(asked, _, how) returned _ {
+      how is not :with_common or surrender_one(asked) returned false
+    }
+
     var reply = Heaps.free(heap, self, attempt)
     if reply is :needs_common { reply = free_and_surrender(heap, self) }
     if reply is :done { return }
@@ -89,6 +120,10 @@ pub fn Block.free(take self) uses Heaps {
 // Fills `into` with the block's bytes from `at` on.
 pub fn Block.read(self, at: Size, edit into: [u8]) uses Heaps {
   require at + into.size <= @size
+  claim last Heaps.read returned :done
+  claim before Heaps.read(heap, block, from, _) {
+    identical(block, self) and from == at and (Heaps.read called or heap == @address.hint())
+  }
 
   var heap = Int(@address.hint())
   loop {
@@ -109,8 +144,20 @@ pub fn Block.contents(self) -> List<u8> uses Heaps {
 pub fn Block.write(edit self, at: Size, bytes: [u8]) uses Heaps {
   require at + bytes.size <= @size
 
+  // The bytes are never lost, and the handle remembers the heap that took them.
+  claim last Heaps.write(heap, _, _, _) returned :done and @address.hint() == hint_for(heap)
+  claim @address.position() == old @address.position() and @size == old @size
+  claim before Heaps.write(heap, block, to, written) {
+    block.address.position() == old @address.position()
+      and to == at
+      and written == bytes
+      and (Heaps.write called or heap == old @address.hint())
+  }
+
   var heap = Int(@address.hint())
   loop {
+    invariant @address.hint() == hint_for(heap)
+
     reply = Heaps.write(heap, self, at, bytes)
     if reply is :done { return }
     heap = reply.next_heap()
@@ -153,6 +200,8 @@ fn allocate_with_more_locks(heap: Int, size: Size) -> Block {
 }
 
 fn free_and_surrender(heap: Int, block: Block) -> Reply {
+  claim after Heaps.free(asked, _, _) returned _ { surrender_one(asked) returned false }
+
   atomic Heaps[common, heap] {
     reply = Heaps.free(heap, block, :with_common)
     surrender_excess(heap)
@@ -191,6 +240,8 @@ fn cut_back(class: Class) {
 
 // Returns none if it would take a new slab, and the bound has no room for one.
 fn restock_and_allocate(heap: Int, size: Size) -> Block? {
+  claim after restock(stocked, _) returned true { surrender_one(stocked) returned false }
+
   // Another thread may have freed a block since the first try, so this tries again first.
   if take Heaps.allocate(heap, size, :with_common) is :done(block) { return block }
   if not restock(heap, size_class.of(size)) { return none }
@@ -201,6 +252,8 @@ fn restock_and_allocate(heap: Int, size: Size) -> Block? {
 
 // One slab isn't always enough, as it may be only just over the permitted fraction itself.
 fn surrender_excess(heap: Int) {
+  claim surrender_one(heap) returned false
+
   while surrender_one(heap) {}
 }
 
