@@ -179,3 +179,96 @@ test "a free that has to find its slab is counted as taking more locks" with Hea
   expect report().calls
     == Calls { one_lock: before.one_lock + 1, more_locks: before.more_locks + 1 }
 }
+
+// The heaps whose locks a read and then a write of this block take, in order.
+fn Block.locks_to_read_and_write(edit self) -> (List<Int>, List<Int>) {
+  (reads, writes) = (Heaps.read.calls.size, Heaps.write.calls.size)
+  @write(0, @contents())
+  (
+    Heaps.read.calls[reads..].map(call => call.args.heap),
+    Heaps.write.calls[writes..].map(call => call.args.heap),
+  )
+}
+
+test "a read or a write takes only the lock of the heap that the block came from"
+    with Heaps = new(2) {
+  var block = allocate(1, each(0, 16, 17, 200, 8192, 8193))
+  expect block.locks_to_read_and_write() == ([2], [2])
+}
+
+test "after a write has found a slab's new owner, each call goes straight there"
+    with Heaps = new(2, tiny) {
+  // The first slab to empty is the one that's surrendered, and thread 1 adopts it.
+  var moved = leave_one_block_in_each(0, 2).remove(0)
+  _ = allocate(1, 16)
+  expect moved.locks_to_read_and_write() == ([1, common, 2], [1, common, 2])
+  expect moved.locks_to_read_and_write() == ([2], [2])
+
+  before = report().calls
+  moved.free()
+  expect report().calls == Calls { ..before, one_lock: before.one_lock + 1 }
+}
+
+// Stands for other threads at their worst. Whenever a call is about to reach the heap that has the
+// only slab, they move that slab to the other of two threads, until they've run out of moves.
+type Dodger { owner: Int, moves: Int }
+
+fn Dodger.dodge(edit self, asked: Int) {
+  if asked != @owner or @moves == 0 { return }
+  expect surrender_one(@owner)
+  (@owner, @moves) = (3 - @owner, @moves - 1)
+  expect restock(@owner, 0)
+}
+
+Dodger is Heaps {
+  forward allocate,
+    usage,
+    calls,
+    used_in_class,
+    keep_large,
+    large_size,
+    adopt,
+    give_up_excess,
+    give_up_excess_in_class,
+    can_supply,
+    supply,
+    record_adoption,
+    accept,
+    record_use,
+    thread_count,
+    ledger
+
+  fn free(edit self, heap: Int, block: Block, attempt: Attempt) -> Reply {
+    @dodge(heap)
+    Heaps.free(heap, block, attempt)
+  }
+
+  fn read(edit self, heap: Int, block: Block, at: Size, edit into: [u8]) -> Reply {
+    @dodge(heap)
+    Heaps.read(heap, block, at, edit into)
+  }
+
+  fn write(edit self, heap: Int, block: Block, at: Size, bytes: [u8]) -> Reply {
+    @dodge(heap)
+    Heaps.write(heap, block, at, bytes)
+  }
+}
+
+test "a call follows its slab however often that changes owners" {
+  moves = each(1, 2, 3, 40)
+  with Heaps = new(2, Options { ..tiny, allowance: 0 }) {
+    var block = allocate_marked(0, 16, 1)
+    neighbor = allocate_marked(0, 16, 2)
+
+    // With no allowance, the slab has been surrendered. This gives it back to thread 0.
+    expect restock(1, 0)
+
+    var dodger = Dodger { owner: 1, moves }
+    with Heaps = edit dodger { block.write(0, [3; 16]) }
+    expect replace(edit dodger.moves, moves) == 0
+    with Heaps = edit dodger { expect block.is_marked(3) }
+    expect replace(edit dodger.moves, moves) == 0
+    with Heaps = edit dodger { block.free() }
+    expect dodger.moves == 0 and report().used() == 16 and neighbor.is_marked(2)
+  }
+}

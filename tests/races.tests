@@ -28,8 +28,9 @@ fn finish_job() -> Bool {
   true
 }
 
-fn expect_limits(options: Options) {
-  report = heaps.report()
+fn expect_limits(options: Options) { expect_limits_in(heaps.report(), options) }
+
+fn expect_limits_in(report: heaps.Report, options: Options) {
   expect report.held() <= report.bound
   for heap in report.threads {
     unused = heap.held - heap.used
@@ -108,5 +109,56 @@ test "any mix of calls at once keeps every block and limit" (
 
     expect_limits(options)
     finish_all_and_expect(stock + changes.sum())
+  }
+}
+
+// A report takes every lock, so it can look between any two steps of another thread's call. With
+// only those two threads, a simulation tries each such moment. The call changes one block of 16
+// bytes, and no other may go missing while its slab is between owners.
+fn watch(options: Options, change: Int, call: concurrent fn()) {
+  before = heaps.report().used()
+  _ = simulate(only: [], () => cores.map([false, true], is_watcher => {
+    if not is_watcher { return call() }
+    report = heaps.report()
+    expect_limits_in(report, options)
+    expect report.used() == before or report.used() == before + change
+  }))
+
+  expect heaps.report().used() == before + change
+}
+
+test "a free and the surrender that it causes are seen as one" {
+  with Heaps = heaps.new(1, restless), Pile = JobPile {} {
+    for mark in 0..6 { start_job(0, u8(mark)) }
+    expect heaps.report().threads[0].held == 128
+    watch(restless, -16, () => expect finish_job())
+    expect heaps.report().threads[0].held == 0
+    finish_all_and_expect(5)
+  }
+}
+
+test "an adoption and the surrender that it causes are seen as one" {
+  with Heaps = heaps.new(1, restless), Pile = JobPile {} {
+    start_job(0, 1)
+    watch(restless, 16, () => start_job(0, 2))
+    expect heaps.report().threads[0].held == 0
+    finish_all_and_expect(2)
+  }
+}
+
+test "cutting other threads back and taking their slabs are seen as one" {
+  options = Options { slab_size: 128, allowance: 1 << 20 }
+  with Heaps = heaps.new(2, options), Pile = JobPile {} {
+    // Thread 0 keeps one block in each of three slabs, and thread 1 takes the rest of the bound.
+    blocks = List.filled_by(24, _ => heaps.allocate(0, 16))
+    expect heaps.report().bound == 6 * 128
+    for n, block in take blocks {
+      if n % 8 > 0 { block.free() }
+    }
+
+    for mark in 0..24 { start_job(1, u8(mark)) }
+    expect heaps.report().threads[0].held == 3 * 128
+    watch(options, 16, () => start_job(1, 24))
+    expect heaps.report().threads[0].held == 128
   }
 }
