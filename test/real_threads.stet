@@ -90,6 +90,20 @@ fn use_last_of_many_heaps() {
   }
 }
 
+// Gives each block of 16 bytes its own number, so that any two which shared bytes would show it.
+fn number_many_blocks(count: Size, options: Options) {
+  with Heaps = heaps.new(1, options) {
+    var blocks = List.filled_by(count, _ => heaps.allocate(0, 16))
+    for n, edit block in blocks { block.write(8, u64(n).le_bytes()) }
+    for n, block in take blocks {
+      if block.contents().le64(8) != u64(n) { panic("two blocks shared their bytes") }
+      block.free()
+    }
+
+    check_nothing_is_used()
+  }
+}
+
 fn main() {
   pass_jobs_around(4, 300_000, Options {})
   pass_jobs_around(4, 300_000, Options { slab_size: 1024, allowance: 0 })
@@ -99,4 +113,8 @@ fn main() {
   pass_jobs_around(140, 2000, Options { slab_size: 1024, allowance: 2048 })
   use_largest_slabs()
   use_last_of_many_heaps()
+
+  // Neither a slab's id nor a block's number in its slab fits in 16 bits here.
+  number_many_blocks(8 * 140_000, Options { slab_size: 128 })
+  number_many_blocks(1_100_000, Options { slab_size: 1 << 24 })
 }
