@@ -12,7 +12,10 @@ pub port Heaps {
   internal allocate(heap: Int, size: Size, attempt: Attempt) -> Allocation
   internal free(heap: Int, block: Block, attempt: Attempt) -> Reply
   internal read(heap: Int, block: Block, at: Size, edit into: [u8]) -> Reply
+
   internal write(heap: Int, block: Block, at: Size, bytes: [u8]) -> Reply
+    require at + bytes.size <= block.size
+
   internal usage(heap: Int) -> Usage
   internal calls(heap: Int) -> Calls
   internal used_in_class(heap: Int, class: Class) -> Size
