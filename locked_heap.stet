@@ -249,6 +249,11 @@ pub LockedHeap is Heaps {
       and result.allocator == @allocator
       and result.address.hint() == @number
     claim @large.blocks.get(result.address.position()) == bytes
+    claim every slot, kept in old @large.blocks {
+      kept.is_empty() or (slot != result.address.position() and @large.blocks.get(slot) == kept)
+    }
+
+    claim identical(@shelves, old @shelves)
 
     @count_call(:later)
     size = bytes.size
