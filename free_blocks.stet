@@ -91,7 +91,6 @@ pub inline fn FreeBlocks.remove_one(edit self) -> u32 {
   if @bits == 0 { @move_on() }
   proof lowest_bit(@bits)
   number = @current * word_size + u32(@bits.trailing_zeros())
-  prove number / word_size == @current and number % word_size == @bits.trailing_zeros()
   prove @has_bit_for(number) and number < @words.size * word_size
   prove number < @count and not @is_live[number]
   @bits &= @bits - 1
@@ -142,7 +141,6 @@ fn FreeBlocks.move_on(edit self) {
   claim never panics
   claim @bits != 0 and @is_live == old @is_live
 
-  proof zero_has_no_bits()
   if @first != no_word {
     @current = @first
     edit word = @words[@current]
@@ -151,7 +149,6 @@ fn FreeBlocks.move_on(edit self) {
     return
   }
 
-  prove every number in 0..min(Int(@count), @words.size * word_size) { @is_live[number] }
   @current = u32(@words.size)
   left = Int(@count) - @words.size * word_size
   if left <= 0 { panic("the slab has a free block") }

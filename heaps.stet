@@ -39,7 +39,7 @@ claim never uses Heaps.give_up_excess_in_class except [cut_back_one]
 claim never uses Heaps.accept except [surrender_one, cut_back_one]
 claim never uses Heaps.record_use except [count_use]
 
-// Only these can take a thread over its limits, and each brings it back before it returns.
+// Adopting a slab can take a thread over its limits, and this one caller brings it back.
 claim never uses restock except [restock_and_allocate]
 
 // Some bytes that belong to whoever holds this. Any thread may use it or free it. It can't be
@@ -106,9 +106,6 @@ pub fn Block.free(take self) uses Heaps {
   var heap = Int(@address.hint()), attempt = Attempt.first
   loop {
     invariant attempt is not :with_common
-    invariant after Heaps.free(asked, _, how) returned _ {
-      how is not :with_common or surrender_one(asked) returned false
-    }
 
     var reply = Heaps.free(heap, self, attempt)
     if reply is :needs_common { reply = free_and_surrender(heap, self) }

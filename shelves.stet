@@ -201,7 +201,6 @@ pub inline fn Shelves.fullest_with_room(self, class: Class) -> Slot? {
 
   if shelf.occupied == 0 { return none }
   group = shelf.occupied.bit_width() - 1
-  prove group < full and @starts_list(class, group)
   prove @is_in(shelf.firsts[group], class, group)
   prove every slot: Slot {
     if @class_at(slot) == class and @group_at(slot) != full {

@@ -184,11 +184,7 @@ fn Slab.warm_coming_blocks(edit self) {
     }
 
     start = @start(block)
-    for at in start..min(start + @block_size, @bytes.size) by cache_line {
-      invariant @bytes.size == old @bytes.size and @keeps_live_bytes(old @bytes)
-
-      @bytes[at] = 0
-    }
+    for at in start..min(start + @block_size, @bytes.size) by cache_line { @bytes[at] = 0 }
   }
 }
 

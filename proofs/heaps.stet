@@ -209,6 +209,8 @@ internal proof fn slabs_are_within_the_bound(all: [Held]) {
   claim all.sum(one => one.heap.shelves.usage.held) <= ledger.bound()
 
   spec classes = range_list(0, ledger.accounts.size)
+
+  // The heaps add up each class's slabs one way, and the ledger the other.
   prove every one in all {
     one.heap.shelves.usage.held == classes.sum(class => one.heap.shelves.held_in(class))
   } by {
@@ -222,5 +224,4 @@ internal proof fn slabs_are_within_the_bound(all: [Held]) {
     one => one.heap.shelves.usage.held,
     class => ledger.held(class),
   )
-  prove classes.sum(class => ledger.held(class)) == ledger.accounts.sum(account => account.held)
 }

@@ -163,10 +163,8 @@ proof fn sparsest_is_sparse(shelves: Shelves, class: Int) {
   }
 
   spec group = shelf.occupied.trailing_zeros()
-  lowest_bit(shelf.occupied)
   if group <= 8 - eighths {
     prove shelves.starts_list(class, group)
-    prove shelves.is_in(shelf.firsts[group], class, group)
     if shelves.in_slot(shelf.firsts[group]) is some(slab) { low_groups_are_sparse(slab, eighths) }
   } else {
     prove every slot, place in shelves.entries {
@@ -219,12 +217,5 @@ proof fn highest_bit(bits: u16) {
   claim bits == 0 or has_bit32(bits, bits.bit_width() - 1)
   claim every k in 0..16 {
     if has_bit32(bits, k) { bits != 0 and k < bits.bit_width() }
-  }
-}
-
-proof fn lowest_bit(bits: u16) {
-  claim bits.trailing_zeros() == 16 or has_bit32(bits, bits.trailing_zeros())
-  claim every k in 0..16 {
-    if has_bit32(bits, k) { bits.trailing_zeros() <= k }
   }
 }
