@@ -76,7 +76,7 @@ pub fn new(threads: Size, options: Options = Options {}) -> List<LockedHeap> use
 // Returns a block of `size` bytes from that thread's heap. Until they're written, its bytes may be
 // those of a block that was freed.
 pub fn allocate(thread: Size, size: Size) -> Block fails NoSuchThread uses Heaps {
-  // It starts at the thread's own heap, and takes no other lock if that has room.
+  // It asks the thread's own heap, and only looks for another slab if that has no room.
   claim before Heaps.allocate(heap, wanted, _) { heap == thread + 1 and wanted == size }
   claim before allocate_with_more_locks(_, _) { Heaps.allocate returned :no_room }
 

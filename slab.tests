@@ -53,10 +53,11 @@ test "reusing the gaps in a slab leaves the blocks between them alone" {
 
 // The claims limit the size of the bytes, but can't see their spare capacity.
 test "a slab asks for its memory once, and for no more than its size" {
-  size = each(16, 48, 5120, 8192)
-  var slab = Slab.new(0, size_class.of(size), 1 << 16)
+  (slab_size, size) =
+    each((512, 16), (1 << 16, 16), (1 << 16, 48), (1 << 16, 5120), (1 << 16, 8192))
+  var slab = Slab.new(0, size_class.of(size), slab_size)
   asked = sim.bytes_allocated(() => while slab.has_room() { _ = slab.allocate() })
 
   // The rest is the bitmap, counted each time that it doubles.
-  expect 1 << 16 <= asked <= (1 << 16) + 2048
+  expect slab_size <= asked <= slab_size + max(slab_size / 32, 32)
 }
