@@ -69,17 +69,32 @@ From bench/main.stet on four cores, this is roughly the time that one thread tak
 A free, a read or a write locks the heap that owns the slab. So it can wait for a thread that's allocating there at that moment, as in the fourth row, and frees into surrendered slabs all share the common heap's lock, as in the fifth.
 
 ## What's proved, and what's tested
-Proved, for calls that return:
+The proofs cover calls that return, with any options and any number of threads.
+
+**Proved of one heap,** for whatever is done under its lock:
 - A request gets the smallest block size that holds it, which adds at most 16 bytes or less than a quarter.
-- The ledger, which has to approve each new slab, never counts more for a block size than the formula allows for the peak that it was told.
-- If the other threads have been cut back to one unused slab of a size or their fraction, the ledger has room for a thread whose own are full. This is only the arithmetic.
+- An allocation takes a block that wasn't live, from the fullest group that has room, and only reports no room if there's none. The slab that the common heap hands on is from its fullest group with room too.
+- A handle leads back to the block that it was made for, however many slabs and blocks there are.
+- A read returns the block's bytes, and a write changes just the bytes that it names. No allocation, free or write changes another live block, and that includes the early stores into free blocks.
+- A free, a read or a write acts on the slab that its handle names. If the heap doesn't have that slab, nothing changes, and the caller is sent to the common heap, or from there to the owner.
+- A heap's totals are those of its slabs and large blocks. A slab's bytes never outgrow its size, and a freed large block has none. A new slab id or slot is only made when no old one is spare.
+- A heap that's over its limits always has a sparse slab to give up.
 
-Only tested, against plain models, in simulated races and on real threads:
-- Blocks don't overlap, and keep their bytes as their slabs change owners.
-- Each thread is within its limits after every call.
-- The ledger's counts match the heaps, so that the total is really within the bound, and cutting back really happens.
-- Allocation draws from the fullest group with room, and the reports are those of a plain version that searches for every slab.
-- A free reaches its slab while that slab is changing owners.
+**Proved of all the heaps together,** as true of a new allocator and kept by each step that a call is made of (proofs/heaps.stet):
+- Each slab is in exactly one heap, which is the one that the directory names. A slab that has a live block changes owners with nothing in it changed.
+- The ledger counts exactly the slabs that the heaps hold. So those are within the formula, for the peaks that the ledger was told, and what it's told is the sum of what each heap says that it uses.
+- Only two steps can take a thread over its limits: adopting a slab, and a free that's made together with the common heap.
+
+**Proved of each call:**
+- After either of those two steps, it surrenders that heap's slabs until the heap is within its limits.
+- A free is done exactly once, and a read or a write doesn't return until a heap has done it. Each starts at the heap that the handle remembers, and a write remembers where it ended.
+
+**Where the proofs stop.** No claim can see which locks are held. The proof of each step supposes that no other thread is in its heaps meanwhile, and that it's given the number of one of this allocator's heaps, and of a thread's where it needs one. That the steps add up to the rules for whole calls is an argument, and not one proof. So these are only tested, against plain models, in simulated races and on real threads:
+- The locks are held for long enough. No other thread sees a slab between owners or a thread over its limits, and a peak is counted at one moment.
+- A block stays live from its allocation to its free, across all the calls between, and a call that's chasing a slab catches it.
+- Cutting other threads back always makes room at the bound. Only its arithmetic is proved, and the process would end if it failed.
+- A report's numbers, which are those of a plain version that searches for every slab. That also covers which sparse slab is given up.
 - Steady work within the allowance takes one lock for each call.
+- The memory that's really taken from the runtime, spare capacity included. test/real_memory.stet limits that through heavy turns and a long run.
 
-Checked at run time: reads and writes stay inside their block, a block goes back to the allocator that it came from, and the allocator's own indexes and sums are in range. If one of the last fails, or memory runs out, under a lock, the process ends.
+**Checked at run time:** reads and writes stay inside their block, a block goes back to the allocator that it came from, a block that's freed is live, a slab is never put on a heap's shelves twice, and the allocator's own indexes and sums are in range. If one of the last three fails, or memory runs out, under a lock, the process ends.
