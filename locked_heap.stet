@@ -242,7 +242,11 @@ pub LockedHeap is Heaps {
 
   fn calls(self, _heap: Int) -> Calls { @calls }
 
-  fn used_in_class(self, _heap: Int, class: Class) -> Size { @shelves.used_in_class(class) }
+  fn used_in_class(self, _heap: Int, class: Class) -> Size {
+    claim result == @shelves.used_in(class)
+
+    @shelves.used_in_class(class)
+  }
 
   fn keep_large(edit self, _heap: Int, take bytes: List<u8>) -> Block {
     claim result.size == bytes.size
@@ -344,9 +348,17 @@ pub LockedHeap is Heaps {
     _ = @shelves.insert(slab)
   }
 
-  fn record_use(edit self, _heap: Int, class: Class, used: Size) { @ledger.record_use(class, used) }
+  fn record_use(edit self, _heap: Int, class: Class, used: Size) {
+    claim @ledger.accounts[class].peak_used == max(old @ledger.accounts[class].peak_used, used)
 
-  fn thread_count(self, _heap: Int) -> Size { @ledger.threads }
+    @ledger.record_use(class, used)
+  }
+
+  fn thread_count(self, _heap: Int) -> Size {
+    claim result == @ledger.threads
+
+    @ledger.threads
+  }
 
   fn ledger(self, _heap: Int) -> Ledger { @ledger }
 }
