@@ -12,8 +12,8 @@ fn within(megabytes: Size, name: Str, work: concurrent fn() fails heaps.NoSuchTh
 }
 
 // Each of 32 threads in turn has a job of 16 MiB, which would come to 512 MiB if they kept them.
-fn take_turns(block_size: Size) {
-  with Heaps = heaps.new(32, Options { allowance: 0 }) {
+fn take_turns(block_size: Size, slab_size: heaps.SlabSize = 64 * 1024) {
+  with Heaps = heaps.new(32, Options { slab_size, allowance: 0 }) {
     for thread in 0..32 {
       job = List.filled_by(16 * megabyte / block_size, _ => heaps.allocate(thread, block_size))
       for block in take job { block.free() }
@@ -35,5 +35,7 @@ fn turn_over() {
 fn main() {
   within(20, "taking turns with small blocks", () => take_turns(4096))
   within(20, "taking turns with large blocks", () => take_turns(megabyte))
+  within(20, "taking turns with many slabs", () => take_turns(512, slab_size: 4096))
+  within(20, "taking turns with many large blocks", () => take_turns(1024, slab_size: 4096))
   within(2, "a long turnover", turn_over)
 }
