@@ -1,6 +1,8 @@
 // Runs long or heavy work under a limit on the memory that the runtime really hands out, so that
 // nothing here takes the allocator's word for what it holds.
-import heaps { Heaps, Options }
+import heaps { Block, Heaps, Options }
+import random
+import runtime
 import tasks
 
 const megabyte = 1 << 20
@@ -32,7 +34,51 @@ fn turn_over() {
   }
 }
 
+fn memory_left() -> Int {
+  runtime.read(:memory_left) else panic("`within` sets a limit")
+}
+
+// Returns the memory that the report leaves out, once the first few of 16 threads have each had a
+// rush, and freed all but a few blocks of it.
+fn left_out_after(rushes: Size, options: Options, largest: Size, seed: u64) -> Int {
+  var rng = random.new(seed), kept = List<Block>()
+  with Heaps = heaps.new(16, options) {
+    before = memory_left()
+    for thread in 0..rushes {
+      var rush = List.filled_by(20_000, _ => heaps.allocate(thread, rng.between(0, largest)))
+      kept.push(rush.swap_remove(rush.size - 1))
+      if rng.below(2) == 0 { rng.shuffle(edit rush) }
+      for _ in 0..rng.below(4) { kept.push(rush.swap_remove(rng.below(rush.size))) }
+      for block in take rush { block.free() }
+    }
+
+    left_out = before - memory_left() - heaps.report().held()
+    for block in take kept { block.free() }
+    left_out
+  }
+}
+
+// Whatever the options and the sizes, a thread whose rush is over keeps next to nothing for it.
+fn forget_rushes(seed: u64) {
+  var rng = random.new(seed)
+  slab_size = 128 << rng.below(7)
+  options = Options {
+    slab_size,
+    allowance: rng.below(8) * slab_size,
+    unused_eighths: rng.between(1, 7),
+  }
+
+  largest = slab_size >> rng.between(1, 3)
+  each_keeps =
+    (left_out_after(16, options, largest, seed) - left_out_after(1, options, largest, seed)) / 15
+  if each_keeps > 16 * 1024 { panic("a thread kept memory from a rush that's over") }
+}
+
 fn main() {
+  for seed in 0..24 {
+    within(256, "forgetting rushes", () => forget_rushes(u64(seed)))
+  }
+
   within(20, "taking turns with small blocks", () => take_turns(4096))
   within(20, "taking turns with large blocks", () => take_turns(megabyte))
   within(20, "taking turns with many slabs", () => take_turns(512, slab_size: 4096))
