@@ -1,67 +1,61 @@
 // One heap's blocks that are too large for a slab. Each has memory of exactly its size, which goes
 // back to the runtime when it's freed. So none of it is ever unused, and it never changes owners.
+import ./high_water { HighWater }
 import ./shelves { Slot }
 
 pub type LargeBlocks {
   pub readonly total_size: Size = 0,
-  // A slot that has no bytes is vacant.
-  pub readonly blocks: List<List<u8>> = [],
-  vacant: List<Slot> = [],
+  // A handle names its block's slot. In a list, one block with a high slot would keep all the rest.
+  pub readonly blocks: Map<Slot, List<u8>> = Map(),
+  next_slot: Slot = 0,
+  high_water: HighWater = HighWater.new(),
 }
   // The total counts every byte that's kept.
-  claim @total_size == @blocks.sum(block => block.size)
+  claim @total_size == @blocks.values().sum(block => block.size)
 
-  // Each vacant slot is listed once, and no other is.
-  claim every slot in @vacant { slot < @blocks.size and @blocks[slot].is_empty() }
-  claim every slot, block in @blocks {
-    not block.is_empty() or any vacant in @vacant { vacant == slot }
-  }
-  claim every j in 0..@vacant.size {
-    every i in 0..j { @vacant[i] != @vacant[j] }
-  }
+// Whether every other slot has the block that it had, or still has none.
+pub spec fn LargeBlocks.changed_only(self, slot: Int, before: LargeBlocks) -> Bool {
+  every other: Slot { other == slot or @in_slot(other) == before.in_slot(other) }
+}
+
+pub spec fn LargeBlocks.in_slot(self, slot: Int) -> List<u8>? { @blocks.get(try Slot.of(slot)) }
 
 pub fn LargeBlocks.new() -> LargeBlocks { LargeBlocks {} }
 
 pub fn LargeBlocks.insert(edit self, take bytes: List<u8>) -> Slot {
-  require not bytes.is_empty()
+  require @blocks.size <= Slot.max_value()
+  claim (old self).in_slot(result) is none and @in_slot(result) == bytes
+  claim @changed_only(result, old self)
 
-  // It takes no other block's slot, and only adds a slot when none is vacant.
-  claim if (old @blocks).any(block => block.is_empty()) {
-    result < old @blocks.size
-      and (old @blocks)[result].is_empty()
-      and @blocks == (old @blocks).with_item_at(result, bytes)
-  } else {
-    result == old @blocks.size and @blocks == old @blocks + [bytes]
-  }
-
-  slot = @vacant.pop() else {
-    @blocks.push([])
-    Slot(@blocks.size - 1)
-  }
-
+  // The slots are taken in turn, and once they've wrapped around, some may still be in use.
+  while @blocks.has(@next_slot) { @next_slot +%= 1 }
+  slot = @next_slot
+  @next_slot +%= 1
   @total_size += bytes.size
-  @blocks[slot] = bytes
+  @blocks.put(slot, bytes)
   slot
 }
 
 pub fn LargeBlocks.free(edit self, slot: Slot) {
-  require not @blocks[slot].is_empty()
-  claim @blocks == (old @blocks).with_item_at(slot, [])
+  claim (old self).in_slot(slot) is not none and @in_slot(slot) is none
+  claim @changed_only(slot, old self)
 
-  @total_size -= @blocks[slot].size
-  @blocks[slot] = []
-  @vacant.push(slot)
+  bytes = @blocks.swap_remove(slot) else panic("a block is only freed while it's live")
+  @total_size -= bytes.size
+  if @high_water.should_shrink(@blocks.size) { @blocks.shrink_to_fit() }
 }
 
 pub fn LargeBlocks.read(self, slot: Slot, at: Size, edit into: [u8]) {
-  claim into == @blocks[slot][at..at + into.size]
+  claim @in_slot(slot) is some(block) and into == block[at..at + into.size]
 
   into.copy_from(@blocks[slot][at..at + into.size])
 }
 
 pub fn LargeBlocks.write(edit self, slot: Slot, at: Size, bytes: [u8]) {
-  spec was = (old @blocks)[slot]
-  claim @blocks == (old @blocks).with_item_at(slot, was[..at] + bytes + was[at + bytes.size..])
+  claim (old self).in_slot(slot) is some(was)
+    and @in_slot(slot) is some(now)
+    and now == was[..at] + bytes + was[at + bytes.size..]
+  claim @changed_only(slot, old self)
 
   @blocks[slot][at..at + bytes.size].copy_from(bytes)
 }

@@ -80,6 +80,10 @@ spec fn LockedHeap.number_in(self, block: Block) -> Int {
 
 spec fn LockedHeap.slab_for(self, block: Block) -> Slab? { @shelves.with_id(@id_in(block)) }
 
+spec fn LockedHeap.large_for(self, block: Block) -> List<u8>? {
+  @large.in_slot(block.address.position())
+}
+
 // Whether it's a block of this allocator, and goes in a slab.
 spec fn LockedHeap.is_small(self, block: Block) -> Bool {
   block.allocator == @allocator and 8 * block.size <= @shelves.options.slab_size
@@ -98,6 +102,12 @@ spec fn LockedHeap.answers(self, block: Block, reply: Reply) -> Bool {
 // Whether the other slabs and the large blocks are all as they were.
 spec fn LockedHeap.changed_only(self, block: Block, before: LockedHeap) -> Bool {
   @shelves.changed_only(@id_in(block), before.shelves) and identical(@large, before.large)
+}
+
+// Whether the other large blocks and the slabs are all as they were.
+spec fn LockedHeap.changed_only_large(self, block: Block, before: LockedHeap) -> Bool {
+  @large.changed_only(block.address.position(), before.large)
+    and identical(@shelves, before.shelves)
 }
 
 spec fn LockedHeap.changed_only_shelves(self, before: LockedHeap) -> Bool {
@@ -162,8 +172,9 @@ pub LockedHeap is Heaps {
     }
 
     claim if result is :done and not @is_small(block) {
-      identical(@shelves, old @shelves)
-        and @large.blocks == (old @large.blocks).with_item_at(block.address.position(), [])
+      (old self).large_for(block) is not none
+        and @large_for(block) is none
+        and @changed_only_large(block, old self)
     }
 
     claim if result is :needs_common { @number != common and attempt is not :with_common }
@@ -193,7 +204,7 @@ pub LockedHeap is Heaps {
     }
 
     claim if result is :done and not @is_small(block) {
-      into == @large.blocks[block.address.position()][at..at + into.size]
+      @large_for(block) is some(kept) and into == kept[at..at + into.size]
     }
 
     claim @answers(block, result) and result is not :needs_common
@@ -217,12 +228,10 @@ pub LockedHeap is Heaps {
     }
 
     claim if result is :done and not @is_small(block) {
-      was = (old @large.blocks)[block.address.position()]
-      identical(@shelves, old @shelves)
-        and @large.blocks == (old @large.blocks).with_item_at(
-          block.address.position(),
-          was[..at] + bytes + was[at + bytes.size..],
-        )
+      (old self).large_for(block) is some(was)
+        and @large_for(block) is some(now)
+        and now == was[..at] + bytes + was[at + bytes.size..]
+        and @changed_only_large(block, old self)
     }
 
     claim result is :done or identical(self, old self)
@@ -252,12 +261,8 @@ pub LockedHeap is Heaps {
     claim result.size == bytes.size
       and result.allocator == @allocator
       and result.address.hint() == @number
-    claim @large.blocks.get(result.address.position()) == bytes
-    claim every slot, kept in old @large.blocks {
-      kept.is_empty() or (slot != result.address.position() and @large.blocks.get(slot) == kept)
-    }
-
-    claim identical(@shelves, old @shelves)
+    claim (old self).large_for(result) is none and @large_for(result) == bytes
+    claim @changed_only_large(result, old self)
 
     @count_call(:later)
     size = bytes.size
