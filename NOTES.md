@@ -4,6 +4,7 @@
 - **Is "actual use" the use now, or at its peak?** Blocks never move, so one live block keeps a whole slab, and no useful bound on the total can follow the present use. So each thread's limit is on its present use, and the bound on the total is on each block size's peak across all threads together. It never adds up the threads' separate peaks.
 - **Is a thread's limit on its whole heap, or on each block size?** The spec says "each thread's unused space", so it's on the whole heap.
 - **Is rounding "use"?** A block counts as used at its rounded size. The end of a slab that's too short for a block counts as unused.
+- **May each heap keep 4 bytes for every slab that the allocator had at its peak?** It's the table that takes a handle to its slab, and the one record of a heap that doesn't shrink after a rush. That's under 0.01% of the peak for each thread with the default slabs, but 3% with the smallest. A map would shrink, but made bench/service.stet about 8% slower, so the table was kept.
 - **May a free from another thread be put off?** It would spare the two threads their turns at one lock, which is most of what's left of the time when jobs pass between threads. But an allocation could then miss the fullest group with room, so every free takes effect before it returns.
 - **May the package need `trusted`?** Stet only lets a trusted package hold two locks at once. That is what keeps a slab from ever being between owners, and makes a report exact, so it was chosen over a design that needs no trust.
 

@@ -51,7 +51,9 @@ Other requests are rounded up to a *block size*: a multiple of 16 up to 128, and
 
 Here `peak` is the most of that size that was ever in use at one moment, in all threads together. It has to be the peak, because blocks never move, and one live block keeps its whole slab. The report's bound uses the peaks that the allocator has counted, so it can be tighter than this, and is never looser.
 
-`held` counts slabs and large blocks. It leaves out your Block handles, of 24 bytes each, and whatever Stet's runtime keeps of the memory that's handed back to it. It also leaves out the records: about 130 bytes for each slab at a heap's largest, two bits for each block, and in each heap up to 4 bytes for every slab of the allocator.
+`held` counts slabs and large blocks. It leaves out your Block handles, of 24 bytes each, and whatever Stet's runtime keeps of the memory that's handed back to it. It also leaves out the records:
+- about 130 bytes for each slab, two bits for each of its blocks, and about 50 bytes for each large block. A heap may have room for four times as many as it has now.
+- for each slab at the allocator's largest, 12 bytes, and up to 4 more in every heap. These never shrink. They only matter with small slabs and many threads: with slabs of 4 KiB, every ten threads add 1% of the peak.
 
 ## Speed
 bench/service.stet is a translation service of four threads, which makes 50 million allocations and frees, and reads and writes its sentences. On four cores it takes about 4.5 s and 130 MB with a rush of 200,000 sentences every 200 jobs, and 2 s with one every 800. The first is slower because each rush is read in from the same heap that the last is being freed into. These times vary by a third with how far apart the cores are.
@@ -77,7 +79,7 @@ The proofs cover calls that return, with any options and any number of threads.
 - A handle leads back to the block that it was made for, however many slabs and blocks there are.
 - A read returns the block's bytes, and a write changes just the bytes that it names. No allocation, free or write changes another live block, and that includes the early stores into free blocks.
 - A free, a read or a write acts on the slab that its handle names. If the heap doesn't have that slab, nothing changes, and the caller is sent to the common heap, or from there to the owner.
-- A heap's totals are those of its slabs and large blocks. A slab's bytes never outgrow its size, and a freed large block has none. A new slab id or slot is only made when no old one is spare.
+- A heap's totals are those of its slabs and large blocks. A slab's bytes never outgrow its size, and nothing is kept of a freed large block. A new slab id is only made when no old one is spare.
 - A heap that's over its limits always has a sparse slab to give up.
 
 **Proved of all the heaps together,** as true of a new allocator and kept by each step that a call is made of (proofs/heaps.stet):
@@ -95,6 +97,6 @@ The proofs cover calls that return, with any options and any number of threads.
 - Cutting other threads back always makes room at the bound. Only its arithmetic is proved, and the process would end if it failed.
 - A report's numbers, which are those of a plain version that searches for every slab. That also covers which sparse slab is given up.
 - Steady work within the allowance takes one lock for each call.
-- The memory that's really taken from the runtime, spare capacity included. test/real_memory.stet limits that through heavy turns and a long run.
+- The memory that's really taken from the runtime, spare capacity included. test/real_memory.stet limits that through heavy turns and a long run, and checks that a heap's records shrink after a rush.
 
 **Checked at run time:** reads and writes stay inside their block, a block goes back to the allocator that it came from, a block that's freed is live, a slab is never put on a heap's shelves twice, and the allocator's own indexes and sums are in range. If one of the last three fails, or memory runs out, under a lock, the process ends.

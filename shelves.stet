@@ -9,11 +9,12 @@
 
 part proofs/shelves
 
+import ./high_water { HighWater }
 import ./limits { Eighths, Options, Usage }
 import ./size_class { Class }
 import ./slab { Slab, SlabId }
 
-// Where a slab is on one heap's shelves. It's reused once the slab has left.
+// Where a slab is on one heap's shelves. It may change whenever another slab leaves them.
 pub type Slot = u32
 
 const no_slot: Slot = 0xffff_ffff
@@ -46,13 +47,14 @@ type Shelf {
 
 pub type Shelves {
   pub readonly options: Options,
-  entries: List<Entry?> = [],
+  // With no gaps, so that the records are only of the slabs that are here now.
+  entries: List<Entry> = [],
   shelves: List<Shelf>,
   used_by_class: List<Size>,
-  // By slab id.
+  // By slab id. This one never shrinks, as a map in its place would slow every call.
   slots: List<Slot> = [],
-  vacant: List<Slot> = [],
-  padding: [u8; 24] = [0; 24],
+  high_water: HighWater = HighWater.new(),
+  padding: [u8; 40] = [0; 40],
   pub readonly usage: Usage = Usage {},
   clock: ProofOnly<Tick> = proof_only(Tick { count: 0 }),
 }
@@ -67,17 +69,17 @@ pub spec fn Shelves.is_valid(self) -> Bool {
 pub spec fn Shelves.with_id(self, id: Int) -> Slab? { @in_slot(@slots.get(id) else no_slot) }
 
 pub spec fn Shelves.in_slot(self, slot: Int) -> Slab? {
-  if @entries.get(slot) is some(some(entry)) { entry.slab } else { none }
+  if @entries.get(slot) is some(entry) { entry.slab } else { none }
 }
 
 // The size of this class's slabs, and of the live blocks in them, counted from the slabs.
 
 pub spec fn Shelves.held_in(self, class: Int) -> Int {
-  @entries.sum(place => held_by(place, class))
+  @entries.sum(entry => held_by(entry, class))
 }
 
 pub spec fn Shelves.used_in(self, class: Int) -> Int {
-  @entries.sum(place => used_by(place, class))
+  @entries.sum(entry => used_by(entry, class))
 }
 
 // Whether these are all the changes to what's held and used.
@@ -159,12 +161,12 @@ pub inline fn Shelves.find(self, id: SlabId) -> Slot? {
   if slot == no_slot { none } else { slot }
 }
 
-pub inline fn Shelves.slab(self, slot: Slot) -> read Slab { @entry(slot).slab }
+pub inline fn Shelves.slab(self, slot: Slot) -> read Slab { @entries[slot].slab }
 
 pub inline fn Shelves.read(self, slot: Slot, block: u32, at: Size, edit into: [u8]) {
   claim @in_slot(slot) is some(slab) and every i, byte in into { byte == slab.byte(block, at + i) }
 
-  @entry(slot).slab.read(block, at, edit into)
+  @entries[slot].slab.read(block, at, edit into)
 }
 
 pub inline fn Shelves.write(edit self, slot: Slot, block: u32, at: Size, bytes: [u8]) {
@@ -175,7 +177,7 @@ pub inline fn Shelves.write(edit self, slot: Slot, block: u32, at: Size, bytes: 
     and @in_slot(slot) is some(now)
     and now.wrote(block, at, bytes, was)
 
-  @entry(slot).slab.write(block, at, bytes)
+  @entries[slot].slab.write(block, at, bytes)
 }
 
 // Returns a slab from the fullest group that has room for a block of this class.
@@ -289,7 +291,7 @@ pub inline fn Shelves.allocate(edit self, slot: Slot) -> (SlabId, u32) {
     and now.id == result.0
     and now.handed_out(result.1, was)
 
-  edit entry = @entry(slot)
+  edit entry = @entries[slot]
   block = entry.slab.allocate()
   (id, class, block_size) = (entry.slab.id, entry.slab.class(), entry.slab.block_size)
   if group_of(entry.slab) != entry.group { @refile(slot) }
@@ -305,7 +307,7 @@ pub inline fn Shelves.free(edit self, slot: Slot, block: u32) {
     and @in_slot(slot) is some(now)
     and now.took_back(block, was)
 
-  edit entry = @entry(slot)
+  edit entry = @entries[slot]
   entry.slab.free(block)
   (class, block_size) = (entry.slab.class(), entry.slab.block_size)
   if group_of(entry.slab) != entry.group { @refile(slot) }
@@ -316,26 +318,18 @@ pub fn Shelves.insert(edit self, take slab: Slab) -> Slot {
   proved require @is_valid()
   claim @adds(slab, old self) and identical(@in_slot(result), some(slab))
 
-  // The shelves only grow when every slot is taken.
-  claim @entries.size == old @entries.size + Int(every place in old @entries { place is not none })
-
   if @find(slab.id) is not none or slab.size() != @options.slab_size {
     panic("the slab is one of this allocator's, and isn't here yet")
   }
 
   (class, used) = (slab.class(), slab.used())
-  slot = @vacant.pop() else {
-    if @entries.size == no_slot { panic("a heap has a slot for each of its slabs") }
-    @entries.push(none)
-    Slot(@entries.size - 1)
-  }
-
-  prove @entries[slot] is none and @gained(0, 0, 0, old self)
+  if @entries.size == no_slot { panic("a heap has a slot for each of its slabs") }
+  slot = Slot(@entries.size)
   @count_held(class, @options.slab_size)
   @count_use(class, used)
   @slots.grow_to(Int(slab.id) + 1, no_slot)
   @slots[slab.id] = slot
-  @entries[slot] = Entry { slab }
+  @entries.push(Entry { slab })
   prove @gained(class, @options.slab_size, used, old self)
   prove @counts_each_slab()
   @refile(slot)
@@ -347,12 +341,11 @@ pub fn Shelves.remove(edit self, slot: Slot) -> Slab {
   claim (old self).adds(result, self) and identical((old self).in_slot(slot), some(result))
 
   @unlink(slot)
-  entry = @entries[slot].take() else panic("the slot holds a slab")
-  @vacant.push(slot)
-  @slots[entry.slab.id] = no_slot
-  @count_held(entry.slab.class(), -@options.slab_size)
-  @count_use(entry.slab.class(), -entry.slab.used())
-  take entry.slab
+  slab = @take_out(slot)
+  @count_held(slab.class(), -@options.slab_size)
+  @count_use(slab.class(), -slab.used())
+  if @high_water.should_shrink(@entries.size) { @entries.shrink_to_fit() }
+  slab
 }
 
 // Returns a slab from the emptiest group, if more than the permitted fraction of it is unused.
@@ -373,10 +366,6 @@ inline fn group_of(slab: Slab) -> Group {
   }
 }
 
-inline fn Shelves.entry(self, slot: Slot) -> edit Entry {
-  @entries[slot] else panic("the slot holds a slab")
-}
-
 fn Shelves.count_held(edit self, class: Class, change: Int) {
   @usage.held += change
   @shelves[class].held += change
@@ -394,7 +383,7 @@ fn Shelves.refile(edit self, slot: Slot) {
   claim @in_slot(slot) is some(slab) and @group_at(slot) == group_for(slab)
 
   @unlink(slot)
-  edit entry = @entry(slot)
+  edit entry = @entries[slot]
   (class, group) = (entry.slab.class(), group_of(entry.slab))
   entry.group = group
   if group == full { return }
@@ -404,11 +393,11 @@ fn Shelves.refile(edit self, slot: Slot) {
   proof group_bit(shelf.occupied, group)
   shelf.occupied |= 1 << group
 
-  @entry(slot).previous = no_slot
-  @entry(slot).next = next
-  @entry(slot).filed = @clock
+  @entries[slot].previous = no_slot
+  @entries[slot].next = next
+  @entries[slot].filed = @clock
   @clock = proof_only(Tick { count: @clock.count + 1 })
-  if next != no_slot { @entry(next).previous = slot }
+  if next != no_slot { @entries[next].previous = slot }
 }
 
 // Leaves the slab in no list, as a full one is.
@@ -416,18 +405,48 @@ inline fn Shelves.unlink(edit self, slot: Slot) {
   proved require @knows_each_slot() and @links_each_group()
   claim @links_each_group() and @relinked(slot, old self) and @group_at(slot) == full
 
-  entry = @entry(slot)
+  entry = @entries[slot]
   (class, group, previous, next) = (entry.slab.class(), entry.group, entry.previous, entry.next)
   if group == full { return }
 
-  @entry(slot).group = full
-  if next != no_slot { @entry(next).previous = previous }
+  @entries[slot].group = full
+  if next != no_slot { @entries[next].previous = previous }
   if previous != no_slot {
-    @entry(previous).next = next
+    @entries[previous].next = next
   } else {
     edit shelf = @shelves[class]
     shelf.firsts[group] = next
     proof group_bit(shelf.occupied, group)
     if next == no_slot { shelf.occupied &= ~(1 << group) }
   }
+}
+
+// Removes a slab that's in no list, and moves the last entry into its slot.
+fn Shelves.take_out(edit self, slot: Slot) -> Slab {
+  proved require @knows_each_slot() and @links_each_group() and @group_at(slot) == full
+  claim @knows_each_slot() and @links_each_group() and @closed_gap(slot, old self)
+  claim identical((old self).in_slot(slot), some(result))
+  claim @with_id(result.id) is none and @changed_only(result.id, old self)
+  claim every class: Class {
+    @held_in(class) == (old self).held_in(class) - held_by((old @entries)[slot], class)
+      and @used_in(class) == (old self).used_in(class) - used_by((old @entries)[slot], class)
+  }
+
+  gone = @entries.swap_remove(slot)
+  @slots[gone.slab.id] = no_slot
+  if slot == @entries.size { return take gone.slab }
+
+  moved = @entries[slot]
+  (class, group, previous, next) = (moved.slab.class(), moved.group, moved.previous, moved.next)
+  @slots[moved.slab.id] = slot
+  if group != full {
+    if next != no_slot { @entries[next].previous = slot }
+    if previous != no_slot {
+      @entries[previous].next = slot
+    } else {
+      @shelves[class].firsts[group] = slot
+    }
+  }
+
+  take gone.slab
 }

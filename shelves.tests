@@ -8,18 +8,20 @@ fn Shelves.stock(edit self, id: SlabId, class: Class, blocks: Int) -> Slot {
   @insert(slab)
 }
 
+fn Shelves.slot_of(self, id: SlabId) -> Slot { @find(id) else panic("the slab is here") }
+
 test "the fullest slab with room is chosen, and an empty one comes last" {
   var shelves = Shelves.new(small)
   expect shelves.fullest_with_room(3) is none
 
-  empty = shelves.stock(0, 3, 0)
-  half = shelves.stock(1, 3, 4)
-  nearly_full = shelves.stock(2, 3, 7)
-  _ = shelves.stock(3, 3, 8)
-  sparse = shelves.stock(4, 3, 1)
-  for slot in [nearly_full, half, sparse, empty] {
-    expect shelves.fullest_with_room(3) == slot
-    _ = shelves.remove(slot)
+  (empty, half, nearly_full, sparse) = (SlabId(0), SlabId(1), SlabId(2), SlabId(4))
+  for (id, blocks) in [(empty, 0), (half, 4), (nearly_full, 7), (3, 8), (sparse, 1)] {
+    _ = shelves.stock(id, 3, blocks)
+  }
+
+  for id in [nearly_full, half, sparse, empty] {
+    expect shelves.fullest_with_room(3) == shelves.slot_of(id)
+    expect shelves.remove(shelves.slot_of(id)).id == id
   }
 
   expect shelves.fullest_with_room(3) is none and shelves.fullest_with_room(2) is none
@@ -45,7 +47,7 @@ test "a heap that's exactly at its fraction keeps its slabs" {
 }
 
 // The model keeps each slab's live blocks in a plain list, and searches all of the slabs.
-data ModelSlab { id: SlabId, slot: Slot, class: Class, live: List<u32> = [] }
+data ModelSlab { id: SlabId, class: Class, live: List<u32> = [] }
 
 fn ModelSlab.used(self) -> Int { 16 * (@class + 1) * @live.size }
 
@@ -65,11 +67,12 @@ test "the shelves agree with a plain list of slabs" (steps: List<Step>) {
     match step {
       :insert(class) => {
         id = SlabId(number)
-        model.push(ModelSlab { id, slot: shelves.stock(id, class, 0), class })
+        _ = shelves.stock(id, class, 0)
+        model.push(ModelSlab { id, class })
       }
       :remove(pick) => if not model.is_empty() {
         gone = model.swap_remove(Int(pick) % model.size)
-        slab = shelves.remove(gone.slot)
+        slab = shelves.remove(shelves.slot_of(gone.id))
         expect slab.id == gone.id and slab.used() == gone.used()
         expect shelves.find(gone.id) is none
       }
@@ -88,11 +91,13 @@ test "the shelves agree with a plain list of slabs" (steps: List<Step>) {
       }
       :free(pick, count) => if not model.is_empty() {
         edit slab = model[Int(pick) % model.size]
-        for _ in 0..count { shelves.free(slab.slot, slab.live.pop() else break) }
+        for _ in 0..count {
+          shelves.free(shelves.slot_of(slab.id), slab.live.pop() else break)
+        }
       }
     }
 
     expect shelves.usage == Usage { held: 512 * model.size, used: model.sum(ModelSlab.used) }
-    expect model.all(slab => shelves.find(slab.id) == slab.slot)
+    expect model.all(slab => shelves.slab(shelves.slot_of(slab.id)).id == slab.id)
   }
 }

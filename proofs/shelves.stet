@@ -10,26 +10,26 @@ spec fn group_for(slab: Slab) -> Int {
   if slab.has_room() { 1 + fullness(slab) } else { full }
 }
 
-// An entry's fields, for any slot. A vacant slot is in no list.
+// An entry's fields, for any slot. A slot that's past the end is in no list.
 
 spec fn Shelves.group_at(self, slot: Int) -> Int {
-  if @entries.get(slot) is some(some(entry)) { Int(entry.group) } else { full }
+  if @entries.get(slot) is some(entry) { Int(entry.group) } else { full }
 }
 
 spec fn Shelves.class_at(self, slot: Int) -> Int {
-  if @entries.get(slot) is some(some(entry)) { entry.slab.class() } else { 0 }
+  if @entries.get(slot) is some(entry) { entry.slab.class() } else { 0 }
 }
 
 spec fn Shelves.previous_at(self, slot: Int) -> Int {
-  if @entries.get(slot) is some(some(entry)) { Int(entry.previous) } else { no_slot }
+  if @entries.get(slot) is some(entry) { Int(entry.previous) } else { no_slot }
 }
 
 spec fn Shelves.next_at(self, slot: Int) -> Int {
-  if @entries.get(slot) is some(some(entry)) { Int(entry.next) } else { no_slot }
+  if @entries.get(slot) is some(entry) { Int(entry.next) } else { no_slot }
 }
 
 spec fn Shelves.filed_at(self, slot: Int) -> Int {
-  if @entries.get(slot) is some(some(entry)) { entry.filed.count } else { 0 }
+  if @entries.get(slot) is some(entry) { entry.filed.count } else { 0 }
 }
 
 spec fn Shelves.first(self, class: Int, group: Int) -> Int {
@@ -40,27 +40,18 @@ spec fn Shelves.first(self, class: Int, group: Int) -> Int {
   }
 }
 
-// Each slab is found by its id, each id leads to its slab, and every other slot is listed as
-// vacant.
+// Each slab is found by its id, and each id leads to its slab.
 spec fn Shelves.knows_each_slot(self) -> Bool {
   @entries.size <= no_slot
     and @shelves.size == @options.class_count()
     and @used_by_class.size == @shelves.size
-    and (every slot, place in @entries {
-      if place is some(entry) {
-        @slots.get(entry.slab.id) == slot
-          and entry.slab.class() < @shelves.size
-          and entry.slab.size() == @options.slab_size
-      } else {
-        any vacant in @vacant { vacant == slot }
-      }
+    and (every slot, entry in @entries {
+      @slots.get(entry.slab.id) == slot
+        and entry.slab.class() < @shelves.size
+        and entry.slab.size() == @options.slab_size
     })
-    and (every id, slot in @slots {
+    and every id, slot in @slots {
       slot == no_slot or (@in_slot(slot) is some(slab) and slab.id == id)
-    })
-    and (every slot in @vacant { slot < @entries.size and @entries[slot] is none })
-    and every j in 0..@vacant.size {
-      every i in 0..j { @vacant[i] != @vacant[j] }
     }
 }
 
@@ -99,9 +90,7 @@ spec fn Shelves.is_in(self, slot: Int, class: Int, group: Int) -> Bool {
 
 // Every slab is in the group that it belongs in.
 spec fn Shelves.files_each_slab(self) -> Bool {
-  every place in @entries {
-    if place is some(entry) { entry.group == group_for(entry.slab) }
-  }
+  every entry in @entries { entry.group == group_for(entry.slab) }
 }
 
 spec fn Shelves.counts_each_slab(self) -> Bool {
@@ -111,12 +100,12 @@ spec fn Shelves.counts_each_slab(self) -> Bool {
     and every class, used in @used_by_class { used == @used_in(class) }
 }
 
-spec fn held_by(place: Entry?, class: Int) -> Int {
-  if place is some(entry) and entry.slab.class() == class { entry.slab.size() } else { 0 }
+spec fn held_by(entry: Entry, class: Int) -> Int {
+  if entry.slab.class() == class { entry.slab.size() } else { 0 }
 }
 
-spec fn used_by(place: Entry?, class: Int) -> Int {
-  if place is some(entry) and entry.slab.class() == class { entry.slab.used() } else { 0 }
+spec fn used_by(entry: Entry, class: Int) -> Int {
+  if entry.slab.class() == class { entry.slab.used() } else { 0 }
 }
 
 // Only the links have changed, and this slot's group.
@@ -130,6 +119,19 @@ spec fn Shelves.relinked(self, slot: Int, before: Shelves) -> Bool {
     and every other in 0..@entries.size {
       identical(@in_slot(other), before.in_slot(other))
         and (other == slot or @group_at(other) == before.group_at(other))
+    }
+}
+
+// The entry in this slot has gone, and the last has taken its place. No total has changed yet.
+spec fn Shelves.closed_gap(self, slot: Int, before: Shelves) -> Bool {
+  identical(self, Shelves { ..before, entries: @entries, shelves: @shelves, slots: @slots })
+    and @entries.size == before.entries.size - 1
+    and @shelves.sum(shelf => shelf.held) == before.shelves.sum(shelf => shelf.held)
+    and @shelves.size == before.shelves.size
+    and (every class in 0..@shelves.size { @shelves[class].held == before.shelves[class].held })
+    and every now in 0..@entries.size {
+      was = if now == slot { @entries.size } else { now }
+      identical(@in_slot(now), before.in_slot(was)) and @group_at(now) == before.group_at(was)
     }
 }
 
@@ -167,10 +169,10 @@ proof fn sparsest_is_sparse(shelves: Shelves, class: Int) {
     prove shelves.starts_list(class, group)
     if shelves.in_slot(shelf.firsts[group]) is some(slab) { low_groups_are_sparse(slab, eighths) }
   } else {
-    prove every slot, place in shelves.entries {
-      (8 - eighths) * held_by(place, class) <= 8 * used_by(place, class)
+    prove every slot, entry in shelves.entries {
+      (8 - eighths) * held_by(entry, class) <= 8 * used_by(entry, class)
     } by {
-      if place is some(entry) and entry.slab.class() == class {
+      if entry.slab.class() == class {
         if entry.group != full {
           list_has_a_first(shelves, slot)
           prove shelves.starts_list(class, entry.group)
@@ -188,13 +190,13 @@ proof fn low_groups_are_sparse(slab: Slab, eighths: Eighths) {
   claim (group_for(slab) <= 8 - eighths) == (8 * slab.used() < (8 - eighths) * slab.size())
 }
 
-proof fn fractions_add_up(entries: [Entry?], class: Int, eighths: Eighths) {
-  require every place in entries {
-    (8 - eighths) * held_by(place, class) <= 8 * used_by(place, class)
+proof fn fractions_add_up(entries: [Entry], class: Int, eighths: Eighths) {
+  require every entry in entries {
+    (8 - eighths) * held_by(entry, class) <= 8 * used_by(entry, class)
   }
 
-  claim (8 - eighths) * entries.sum(place => held_by(place, class))
-    <= 8 * entries.sum(place => used_by(place, class))
+  claim (8 - eighths) * entries.sum(entry => held_by(entry, class))
+    <= 8 * entries.sum(entry => used_by(entry, class))
 
   if not entries.is_empty() {
     fractions_add_up(entries[..entries.size - 1], class, eighths)

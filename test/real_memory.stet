@@ -6,6 +6,7 @@ import runtime
 import tasks
 
 const megabyte = 1 << 20
+const rush_size = 100_000
 
 fn within(megabytes: Size, name: Str, work: concurrent fn() fails heaps.NoSuchThread) {
   tasks.isolated(limits: tasks.Limits { memory: megabytes * megabyte }, work) catch why {
@@ -45,7 +46,7 @@ fn left_out_after(rushes: Size, options: Options, largest: Size, seed: u64) -> I
   with Heaps = heaps.new(16, options) {
     before = memory_left()
     for thread in 0..rushes {
-      var rush = List.filled_by(20_000, _ => heaps.allocate(thread, rng.between(0, largest)))
+      var rush = List.filled_by(rush_size, _ => heaps.allocate(thread, rng.between(0, largest)))
       kept.push(rush.swap_remove(rush.size - 1))
       if rng.below(2) == 0 { rng.shuffle(edit rush) }
       for _ in 0..rng.below(4) { kept.push(rush.swap_remove(rng.below(rush.size))) }
@@ -71,12 +72,15 @@ fn forget_rushes(seed: u64) {
   largest = slab_size >> rng.between(1, 3)
   each_keeps =
     (left_out_after(16, options, largest, seed) - left_out_after(1, options, largest, seed)) / 15
-  if each_keeps > 16 * 1024 { panic("a thread kept memory from a rush that's over") }
+
+  // It isn't nothing. The heap keeps 4 bytes for each slab id, and whatever is still alive keeps
+  // one of the runtime's own pages.
+  if each_keeps > 2 * rush_size { panic("a thread kept memory from a rush that's over") }
 }
 
 fn main() {
   for seed in 0..24 {
-    within(256, "forgetting rushes", () => forget_rushes(u64(seed)))
+    within(512, "forgetting rushes", () => forget_rushes(u64(seed)))
   }
 
   within(20, "taking turns with small blocks", () => take_turns(4096))
