@@ -2,6 +2,7 @@
 import cores
 import heaps { Block, Heaps, Options }
 import random
+import tasks
 
 type Job { block: Block, mark: u8 }
 type JobPile { jobs: List<Job> = [] }
@@ -104,6 +105,19 @@ fn number_many_blocks(count: Size, options: Options) {
   }
 }
 
+// An isolated call has its own memory, so the runtime copies each slab that it moves. This takes
+// some 20 ms, and would take many minutes if each allocation moved the slab that it fills.
+fn fill_large_slab_in_isolated_call() {
+  with Heaps = heaps.new(1, Options { slab_size: 1 << 26 }) {
+    tasks.isolated(limits: tasks.Limits { cpu: :total(10s) }, () => {
+      var jobs = List.filled_by(100_000, n => start_job(0, 256, u8.wrap(n)))
+      for job in take jobs { job.finish() }
+    })
+
+    check_nothing_is_used()
+  }
+}
+
 fn main() {
   pass_jobs_around(4, 300_000, Options {})
   pass_jobs_around(4, 300_000, Options { slab_size: 1024, allowance: 0 })
@@ -112,6 +126,7 @@ fn main() {
   // Past 128 heaps, some of them share a lock.
   pass_jobs_around(140, 2000, Options { slab_size: 1024, allowance: 2048 })
   use_largest_slabs()
+  fill_large_slab_in_isolated_call()
   use_last_of_many_heaps()
 
   // Neither a slab's id nor a block's number in its slab fits in 16 bits here.
