@@ -272,3 +272,43 @@ test "a call follows its slab however often that changes owners" {
     expect dodger.moves == 0 and report().used() == 16 and neighbor.is_marked(2)
   }
 }
+
+type SmallSize = Int where 0 <= it <= 64
+type Run = Int where 1 <= it <= 30
+type Spell = allocate(Bool, SmallSize, Run) | free(u8, Run)
+type Spells = List<Spell> where it.size <= 16
+type Allowance = Int where 0 <= it <= 2048
+
+// What a heap holds, and what it uses of each block size, when slabs are of 512 bytes.
+fn holdings(heap: Int) -> (Usage, List<Size>) {
+  (Heaps.usage(heap), List.filled_by(4, class => Heaps.used_in_class(heap, class)))
+}
+
+// Each move of a slab may copy all of its blocks.
+test "a call that leaves its thread's heap as it was moves no blocks in or out of it" (
+  spells: Spells,
+  allowance: Allowance,
+  unused_eighths: Eighths,
+) {
+  var live = List<Block>()
+  with Heaps = new(2, Options { slab_size: 512, allowance, unused_eighths }) {
+    for spell in spells {
+      match spell {
+        :allocate(is_second, size, run) => for _ in 0..run {
+          heap = 1 + Int(is_second)
+          (before, adoptions) = (holdings(heap), Heaps.adopt.calls.size)
+          can_adopt_blocks = Heaps.used_in_class(common, size_class.of(size)) > 0
+          live.push(allocate(heap - 1, size))
+          if can_adopt_blocks and holdings(heap) == before {
+            expect Heaps.adopt.calls.size == adoptions
+          }
+        }
+        :free(pick, run) => for _ in 0..min(run, live.size) {
+          (before, surrenders) = ([holdings(1), holdings(2)], Heaps.accept.calls.size)
+          live.swap_remove(Int(pick) % live.size).free()
+          if [holdings(1), holdings(2)] == before { expect Heaps.accept.calls.size == surrenders }
+        }
+      }
+    }
+  }
+}
