@@ -21,7 +21,7 @@
 - A block may have no bytes. It still takes 16.
 - Several threads may use one thread number. They then share that heap, its lock and its limits.
 - A heap that's over its limits gives up the emptiest slab of the block size with the most unused space, and repeats that until it's within them. An allocation can cause this, as well as a free.
-- A thread adopts the common heap's fullest slab of the size before any new one is made.
+- A thread adopts the common heap's fullest slab of the size before any new one is made. If that's the first slab that it would then have to give up, it takes its block and leaves the slab there.
 - When a block size is at its bound, other threads lose sparse slabs of that size even if they're within their allowance. Each may keep one slab's worth unused, or its fraction.
 - The common heap keeps no empty slab. Its memory goes straight back to the runtime.
 - Large blocks don't count toward a thread's fraction, and allocating one counts as a call with more than one lock.

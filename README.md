@@ -70,6 +70,8 @@ From bench/main.stet on four cores, this is roughly the time that one thread tak
 
 A free, a read or a write locks the heap that owns the slab. So it can wait for a thread that's allocating there at that moment, as in the fourth row, and frees into surrendered slabs all share the common heap's lock, as in the fifth.
 
+In `tasks.isolated`, a worker or a server's request, the runtime copies a slab each time that it changes owners. A thread that's right at its limits can cause that with every call, so keep to small slabs there, or give a large allowance. With slabs of 32 MiB and the default allowance, such a call takes over 3 ms.
+
 ## What's proved, and what's tested
 The proofs cover calls that return, with any options and any number of threads.
 

@@ -77,7 +77,11 @@ pub fn new(threads: Size, options: Options = Options {}) -> List<LockedHeap> use
 // those of a block that was freed.
 pub fn allocate(thread: Size, size: Size) -> Block fails NoSuchThread uses Heaps {
   // It asks the thread's own heap, and only looks for another slab if that has no room.
-  claim before Heaps.allocate(heap, wanted, _) { heap == thread + 1 and wanted == size }
+  claim before Heaps.allocate(heap, wanted, _) {
+    wanted == size
+      and (heap == thread + 1 or (heap == common and last Heaps.would_give_up returned true))
+  }
+
   claim before allocate_with_more_locks(_, _) { Heaps.allocate returned :no_room }
 
   heap = thread + 1
@@ -241,7 +245,16 @@ fn restock_and_allocate(heap: Int, size: Size) -> Block? {
 
   // Another thread may have freed a block since the first try, so this tries again first.
   if take Heaps.allocate(heap, size, :with_common) is :done(block) { return block }
-  if not restock(heap, size_class.of(size)) { return none }
+
+  // Moving a slab may copy it, so one that would come straight back stays in the common heap.
+  class = size_class.of(size)
+  if Heaps.used_in_fullest(common, class) is some(used)
+      and Heaps.would_give_up(heap, class, used + size_class.block_size(class)) {
+    :done(block) = take Heaps.allocate(common, size, :with_common) else panic("that slab has room")
+    return block
+  }
+
+  if not restock(heap, class) { return none }
   :done(block) = take Heaps.allocate(heap, size, :with_common) else panic("the new slab has room")
   surrender_excess(heap)
   block

@@ -227,10 +227,12 @@ Dodger is Heaps {
     used_in_class,
     keep_large,
     large_size,
+    would_give_up,
     adopt,
     give_up_excess,
     give_up_excess_in_class,
     can_supply,
+    used_in_fullest,
     supply,
     record_adoption,
     accept,

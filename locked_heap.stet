@@ -23,12 +23,14 @@ pub port Heaps {
   internal large_size(heap: Int) -> Size
 
   // These are for a thread's heap alone.
+  internal would_give_up(heap: Int, class: Class, used: Size) -> Bool
   internal adopt(heap: Int, take slab: Slab)
   internal give_up_excess(heap: Int) -> Slab?
   internal give_up_excess_in_class(heap: Int, class: Class) -> Slab?
 
   // These are for the common heap alone.
   internal can_supply(heap: Int, class: Class) -> Bool
+  internal used_in_fullest(heap: Int, class: Class) -> Size?
   internal supply(heap: Int, class: Class) -> Slab?
   internal record_adoption(heap: Int, slab: SlabId, owner: u32)
   internal accept(heap: Int, take slab: Slab)
@@ -271,6 +273,10 @@ pub LockedHeap is Heaps {
 
   fn large_size(self, _heap: Int) -> Size { @large.total_size }
 
+  fn would_give_up(self, _heap: Int, class: Class, used: Size) -> Bool {
+    @shelves.would_give_up(class, used)
+  }
+
   fn adopt(edit self, _heap: Int, take slab: Slab) {
     claim @shelves.adds(slab, old @shelves) and @changed_only_shelves(old self)
 
@@ -303,6 +309,10 @@ pub LockedHeap is Heaps {
 
   fn can_supply(self, _heap: Int, class: Class) -> Bool {
     @shelves.fullest_with_room(class) is not none or @ledger.has_room(class)
+  }
+
+  fn used_in_fullest(self, _heap: Int, class: Class) -> Size? {
+    @shelves.slab(try @shelves.fullest_with_room(class)).used()
   }
 
   fn supply(edit self, _heap: Int, class: Class) -> Slab? {

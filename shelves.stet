@@ -110,9 +110,10 @@ pub spec fn Shelves.adds(self, slab: Slab, without: Shelves) -> Bool {
 }
 
 // The spec's rule for a thread's heap.
-pub spec fn Shelves.keeps_limits(self) -> Bool {
-  unused = @usage.held - @usage.used
-  unused <= @options.allowance or 8 * unused <= @options.unused_eighths * @usage.held
+pub spec fn Shelves.keeps_limits(self) -> Bool { within_limits(@usage.held, @usage.used, @options) }
+
+spec fn within_limits(held: Int, used: Int, options: Options) -> Bool {
+  held - used <= options.allowance or 8 * (held - used) <= options.unused_eighths * held
 }
 
 // Whether the slab in this slot has more than the permitted fraction unused.
@@ -245,13 +246,36 @@ pub fn Shelves.excess(self) -> Slot? {
     }
 
     proof sparsest_is_sparse(self, class)
-    unused = shelf.held - @used_by_class[class]
+    unused = @unused_in(class)
     if unused > most_unused and shelf.sparsest(@options) is some(slot) {
       (choice, most_unused) = (some(slot), unused)
     }
   }
 
   choice else panic("a heap that's over its fraction has a slab that's over it too")
+}
+
+// Whether a slab with this much in use would be the first that `excess` chose, if it were added.
+// The class's other slabs have to be full.
+pub fn Shelves.would_give_up(self, class: Class, used: Size) -> Bool {
+  // A slab that the thread may keep is never turned down.
+  claim if result {
+    8 * (@options.slab_size - used) > @options.unused_eighths * @options.slab_size
+      and not within_limits(@usage.held + @options.slab_size, @usage.used + used, @options)
+  }
+
+  (size, eighths) = (@options.slab_size, @options.unused_eighths)
+  usage = Usage { held: @usage.held + size, used: @usage.used + used }
+  if usage.is_within(@options.allowance, eighths) { return false }
+  if Usage { held: size, used }.is_within(0, eighths) { return false }
+
+  unused = @unused_in(class) + size - used
+  for other, shelf in @shelves {
+    goes_first = (@unused_in(other), -other) > (unused, -class)
+    if goes_first and shelf.sparsest(@options) is not none { return false }
+  }
+
+  true
 }
 
 // Like `excess`, for a class that has reached its bound. A thread may then keep only one slab's
@@ -365,6 +389,8 @@ inline fn group_of(slab: Slab) -> Group {
     full
   }
 }
+
+fn Shelves.unused_in(self, class: Int) -> Int { @shelves[class].held - @used_by_class[class] }
 
 fn Shelves.count_held(edit self, class: Class, change: Int) {
   @usage.held += change

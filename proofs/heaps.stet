@@ -39,6 +39,10 @@ Held is Heaps {
 
   fn large_size(self, heap: Int) -> Size { @heap.large_size(heap) }
 
+  fn would_give_up(self, heap: Int, class: Class, used: Size) -> Bool {
+    @heap.would_give_up(heap, class, used)
+  }
+
   fn adopt(edit self, heap: Int, take slab: Slab) { @heap.adopt(heap, slab) }
 
   fn give_up_excess(edit self, heap: Int) -> Slab? { @heap.give_up_excess(heap) }
@@ -48,6 +52,8 @@ Held is Heaps {
   }
 
   fn can_supply(self, heap: Int, class: Class) -> Bool { @heap.can_supply(heap, class) }
+
+  fn used_in_fullest(self, heap: Int, class: Class) -> Size? { @heap.used_in_fullest(heap, class) }
 
   fn supply(edit self, heap: Int, class: Class) -> Slab? { @heap.supply(heap, class) }
 
