@@ -86,7 +86,7 @@ The proofs cover calls that return, with any options and any number of threads.
 
 **Proved of all the heaps together,** as true of a new allocator and kept by each step that a call is made of (proofs/heaps.stet):
 - Each slab is in exactly one heap, which is the one that the directory names. A slab that has a live block changes owners with nothing in it changed.
-- The ledger counts exactly the slabs that the heaps hold. So those are within the formula, for the peaks that the ledger was told, and what it's told is the sum of what the heaps use.
+- The ledger counts exactly the slabs that the heaps hold. So those are within the formula, for the ledger's peaks. A peak starts at 0, and only rises to a count of what all the heaps use of that size.
 - Only two steps can take a thread over its limits: adopting a slab, and a free that's made together with the common heap.
 
 **Proved of each call:**

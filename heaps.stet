@@ -83,6 +83,7 @@ pub fn allocate(thread: Size, size: Size) -> Block fails NoSuchThread uses Heaps
   }
 
   claim before allocate_with_more_locks(_, _) { Heaps.allocate returned :no_room }
+  claim before Heaps.keep_large(_, bytes) { bytes.size == size }
 
   heap = thread + 1
   match Heaps.allocate(heap, size, :first) {

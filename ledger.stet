@@ -33,6 +33,8 @@ pub spec fn Ledger.gained(self, class: Int, held: Int, before: Ledger) -> Bool {
 }
 
 pub fn Ledger.new(threads: Size, options: Options) -> Ledger {
+  claim every account in result.accounts { account == Account {} }
+
   Ledger { options, threads, accounts: List.filled(options.class_count(), Account {}) }
 }
 
@@ -62,6 +64,7 @@ pub fn Ledger.remove_slab(edit self, class: Class) {
 // `used` has to have been counted in all the heaps at one moment.
 pub fn Ledger.record_use(edit self, class: Class, used: Size) {
   claim @accounts[class].peak_used == max(old @accounts[class].peak_used, used)
+  claim every other, account in @accounts { other == class or account == (old @accounts)[other] }
 
   @accounts[class].peak_used = max(@accounts[class].peak_used, used)
 }

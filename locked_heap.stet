@@ -122,6 +122,7 @@ spec fn LockedHeap.is_new(self, number: Int, threads: Int, options: Options) -> 
     and @shelves.usage == Usage {}
     and @ledger.threads == threads
     and @ledger.options == options
+    and (every account in @ledger.accounts { account.peak_used == 0 })
     and @directory.owners.is_empty()
     and (every id: SlabId { @shelves.with_id(id) is none })
     and every class: Class { @shelves.held_in(class) == 0 and @ledger.held(class) == 0 }
@@ -365,6 +366,9 @@ pub LockedHeap is Heaps {
 
   fn record_use(edit self, _heap: Int, class: Class, used: Size) {
     claim @ledger.accounts[class].peak_used == max(old @ledger.accounts[class].peak_used, used)
+    claim every other, account in @ledger.accounts {
+      other == class or account == (old @ledger.accounts)[other]
+    }
 
     @ledger.record_use(class, used)
   }

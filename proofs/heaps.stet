@@ -115,6 +115,14 @@ spec fn others_keep_limits(all: [Held], heap: Int, before: [Held]) -> Bool {
   }
 }
 
+// Only counting raises a peak, and so the bound.
+spec fn keeps_peaks(all: [Held], before: [Held]) -> Bool {
+  all.size > 0 and before.size > 0 and every class: Class {
+    all[common].heap.ledger.accounts.get(class)?.peak_used
+      == before[common].heap.ledger.accounts.get(class)?.peak_used
+  }
+}
+
 // The slab with this id, in the heap that the directory names.
 spec fn slab_in(all: [Held], id: SlabId) -> Slab? {
   owner = try (try all.get(common)).heap.directory.owner_of(id)
@@ -146,6 +154,7 @@ fn first_step(threads: Size, options: Options) -> List<Held> {
 fn allocate_step(edit all: List<Held>, heap: Int, size: Size, attempt: Attempt) {
   proved require books_agree(all) and 0 <= heap
   claim books_agree(all) and others_keep_limits(all, common, old all)
+  claim keeps_peaks(all, old all)
 
   with Heaps = edit all { _ = Heaps.allocate(heap, size, attempt) }
 }
@@ -154,6 +163,7 @@ fn free_step(edit all: List<Held>, heap: Int, block: Block, attempt: Attempt) {
   proved require books_agree(all) and 0 <= heap < all.size
   claim books_agree(all)
   claim others_keep_limits(all, if attempt is :with_common { heap } else { common }, old all)
+  claim keeps_peaks(all, old all)
 
   with Heaps = edit all { _ = Heaps.free(heap, block, attempt) }
 }
@@ -161,6 +171,7 @@ fn free_step(edit all: List<Held>, heap: Int, block: Block, attempt: Attempt) {
 fn write_step(edit all: List<Held>, heap: Int, block: Block, at: Size, bytes: [u8]) {
   proved require books_agree(all) and 0 <= heap < all.size
   claim books_agree(all) and others_keep_limits(all, common, old all)
+  claim keeps_peaks(all, old all)
 
   with Heaps = edit all { _ = Heaps.write(heap, block, at, bytes) }
 }
@@ -170,6 +181,7 @@ fn restock_step(edit all: List<Held>, heap: Int, class: Class) -> Bool {
   claim books_agree(all)
   claim others_keep_limits(all, heap, old all)
   claim keeps_blocks(all, old all)
+  claim keeps_peaks(all, old all)
 
   with Heaps = edit all { restock(heap, class) }
 }
@@ -180,6 +192,7 @@ fn surrender_step(edit all: List<Held>, heap: Int) -> Bool {
   claim others_keep_limits(all, common, old all)
   claim keeps_blocks(all, old all)
   claim result or all[heap].heap.shelves.keeps_limits()
+  claim keeps_peaks(all, old all)
 
   with Heaps = edit all { surrender_one(heap) }
 }
@@ -189,6 +202,7 @@ fn cut_back_step(edit all: List<Held>, heap: Int, class: Class) -> Bool {
   claim books_agree(all)
   claim others_keep_limits(all, common, old all)
   claim keeps_blocks(all, old all)
+  claim keeps_peaks(all, old all)
 
   with Heaps = edit all { cut_back_one(heap, class) }
 }
@@ -203,6 +217,7 @@ fn count_step(edit all: List<Held>, class: Class) {
 fn keep_large_step(edit all: List<Held>, heap: Int, take bytes: List<u8>) {
   proved require books_agree(all) and 0 <= heap < all.size
   claim books_agree(all) and others_keep_limits(all, common, old all)
+  claim keeps_peaks(all, old all)
 
   with Heaps = edit all { _ = Heaps.keep_large(heap, bytes) }
 }
