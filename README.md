@@ -96,9 +96,10 @@ The proofs cover calls that return, with any options and any number of threads.
 **Where the proofs stop.** No claim can see which locks are held. The proof of each step supposes that no other thread is in its heaps meanwhile, and that it's given the number of one of this allocator's heaps, and of a thread's where it needs one. That the steps add up to the rules for whole calls is an argument, and not one proof. So these are only tested, against plain models, in simulated races and on real threads:
 - The locks are held for long enough. No other thread sees a slab between owners or a thread over its limits, and a peak is counted at one moment.
 - A block stays live from its allocation to its free, across all the calls between, and a call that's chasing a slab catches it.
+- A call hands you the block or the bytes that the heap answered with.
 - Cutting other threads back always makes room at the bound. Only its arithmetic is proved, and the process would end if it failed.
 - A report's numbers, which are those of a plain version that searches for every slab. That also covers which sparse slab is given up.
-- Steady work within the allowance takes one lock for each call.
+- Steady work within the allowance takes one lock for each call, and no call moves a slab for nothing.
 - The memory that's really taken from the runtime, spare capacity included. test/real_memory.stet limits that through heavy turns and a long run, and checks that a heap's records shrink after a rush.
 
 **Checked at run time:** reads and writes stay inside their block, a block goes back to the allocator that it came from, a block that's freed is live, a slab is never put on a heap's shelves twice, and the allocator's own indexes and sums are in range. If one of the last three fails, or memory runs out, under a lock, the process ends.
