@@ -6,7 +6,7 @@
 - **Is rounding "use"?** A block counts as used at its rounded size. The end of a slab that's too short for a block counts as unused.
 - **May each heap keep 4 bytes for every slab that the allocator had at its peak?** It's the table that takes a handle to its slab, and the one record of a heap that doesn't shrink after a rush. That's under 0.01% of the peak for each thread with the default slabs, but 3% with the smallest. A map would shrink, but made bench/service.stet about 8% slower, so the table was kept.
 - **May a free from another thread be put off?** It would spare the two threads their turns at one lock, which is most of what's left of the time when jobs pass between threads. But an allocation could then miss the fullest group with room, so every free takes effect before it returns.
-- **Which comes first, a thread's limit or one lock for most calls?** The limit does, since the spec says "after every call". A thread that's past its allowance and right at its fraction can't keep one more slab. If it then allocates and frees one block over and over, every call takes the common heap's lock, and about eight times as long. Freeing every fourth block of 64 MB gets there. Where the slab changes owners with each such call, an isolated call also copies it (README.md, Speed). Letting a thread go one slab over would stop both.
+- **Which comes first, a thread's limit or one lock for most calls?** The limit does, since the spec says "after every call". A thread that's past its allowance and right at its fraction can't keep one more slab. If it then allocates and frees one block over and over, every call takes the common heap's lock, and about eight times as long. Freeing every fourth block of 64 MB gets there. Where the slab changes owners with each such call, an isolated call also copies it (README.md, Speed). The alternative is to let a thread go a slab over its limit for a while.
 - **May the package need `trusted`?** Stet only lets a trusted package hold two locks at once. That is what keeps a slab from ever being between owners, and makes a report exact, so it was chosen over a design that needs no trust.
 
 ## Rules that must always hold
