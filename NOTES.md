@@ -1,13 +1,8 @@
 # Notes
 
 ## Open questions about the spec
-- **Is "actual use" the use now, or at its peak?** Blocks never move, so one live block keeps a whole slab, and no useful bound on the total can follow the present use. So each thread's limit is on its present use, and the bound on the total is on each block size's peak across all threads together. It never adds up the threads' separate peaks.
-- **Is a thread's limit on its whole heap, or on each block size?** The spec says "each thread's unused space", so it's on the whole heap.
-- **Is rounding "use"?** A block counts as used at its rounded size. The end of a slab that's too short for a block counts as unused.
-- **May each heap keep 4 bytes for every slab that the allocator had at its peak?** It's the table that takes a handle to its slab, and the one record of a heap that doesn't shrink after a rush. That's under 0.01% of the peak for each thread with the default slabs, but 3% with the smallest. A map would shrink, but made bench/service.stet about 8% slower, so the table was kept.
-- **May a free from another thread be put off?** It would spare the two threads their turns at one lock, which is most of what's left of the time when jobs pass between threads. But an allocation could then miss the fullest group with room, so every free takes effect before it returns.
-- **Which comes first, a thread's limit or one lock for most calls?** The limit does, since the spec says "after every call". A thread that's past its allowance and right at its fraction can't keep one more slab. If it then allocates and frees one block over and over, every call takes the common heap's lock, and about eight times as long. Freeing every fourth block of 64 MB gets there. Where the slab changes owners with each such call, an isolated call also copies it (README.md, Speed). The alternative is to let a thread go a slab over its limit for a while.
-- **May the package need `trusted`?** Stet only lets a trusted package hold two locks at once. That is what keeps a slab from ever being between owners, and makes a report exact, so it was chosen over a design that needs no trust.
+- **Does the most ever held count a moment inside a call?** An allocation can make a slab, and then give up an empty one to get within its thread's limits. No report can see both at once, but the cap has to have room for both. So it counts, and a run under a cap of that size goes just as it did under a huge one.
+- **When does a large block start to be held?** Under a cap, from the moment that it's granted, which is just before its memory is taken. So a report or another thread's refusal can count a block whose call hasn't returned. If the runtime stops that call for lack of memory, the room comes back, and the block is taken out of the most ever held. Of two calls that are stopped at once, one may stay in that figure.
 
 ## Rules that must always hold
 1. My block is mine alone. It's as large as I asked, and keeps what I wrote until I free it, whoever owns its slab.
@@ -16,6 +11,9 @@
 4. An allocation comes from the fullest group of slabs that has room.
 5. A free reaches the right slab, exactly once, even while that slab is changing owners.
 6. Most calls take one lock, that of a single thread's heap.
+7. What's held is never over my cap, even for a moment, however many threads ask at once.
+8. I'm never refused while there's a free block of my size anywhere, or while releasing empty slabs would make room.
+9. Making room loses nobody's bytes or frees, and keeps each thread's limits and the bound.
 
 ## Other rules that a user would notice
 - A block that's dropped without `free` stays in use until the allocator's `with` ends.
@@ -30,3 +28,17 @@
 - A block's handle can name the heaps of the first 65,535 threads. Later threads work the same, but their reads, writes and frees all go through the common heap's lock.
 - A report records the present use as a peak if it's the highest yet, so asking for one can raise the bound toward the true one.
 - The report's counts of calls cover allocations and frees, and not reads or writes.
+- A refusal changes nothing but the count of refusals. It doesn't record a peak, so it never raises the bound.
+- A block size that's at its bound cuts other threads back before the cap makes any room, unless the request is refused.
+- When a thread adopts another's slab under a cap, it gives up its own excess first, and then the other thread does.
+- Under a cap, freeing a large block counts as a call with more than one lock.
+- A refusal, or making room, briefly holds every heap's lock.
+
+### Decided by the owner
+- **The bound on the total follows the peak use,** of each block size across all threads together. It never adds up the threads' separate peaks. Each thread's limit is on its present use.
+- **A thread's limit is on its whole heap,** and not on each block size.
+- **Rounding is use.** A block counts as used at its rounded size. The end of a slab that's too short for a block counts as unused.
+- **Each heap keeps 4 bytes for every slab that the allocator had at its peak.** A map in that table's place would shrink, but was about 8% slower.
+- **A free from another thread is never put off.** It takes effect before it returns, so that no allocation misses the fullest group with room.
+- **A thread's limit comes before one lock for most calls.** A thread that's past its allowance and right at its fraction can't keep one more slab. If it then allocates and frees one block over and over, every call takes the common heap's lock, and about eight times as long.
+- **The package needs `trusted`,** since it holds several locks at once. That keeps a slab from ever being between owners, and makes a report exact.
