@@ -28,6 +28,7 @@ pub type SlabSize = limits.SlabSize
 pub type Eighths = limits.Eighths
 pub type Usage = limits.Usage
 pub type Calls = reports.Calls
+pub type BlockSizeUsage = reports.BlockSizeUsage
 pub type Report = reports.Report
 
 // A slab only moves, and the ledger only changes, by the steps that proofs/heaps.stet covers.
@@ -170,7 +171,7 @@ pub fn Block.write(edit self, at: Size, bytes: [u8]) uses Heaps {
 // Counts what's held and used. It holds every heap's lock meanwhile, so its numbers agree.
 pub fn report() -> Report uses Heaps {
   atomic Heaps {
-    for class in 0..Heaps.ledger(common).accounts.size { count_use(class) }
+    used = List.filled_by(Heaps.ledger(common).accounts.size, class => count_use(class))
     ledger = Heaps.ledger(common)
     large = List.filled_by(ledger.threads + 1, heap => Heaps.large_size(heap)).sum()
     calls = List.filled_by(ledger.threads + 1, heap => Heaps.calls(heap))
@@ -184,6 +185,7 @@ pub fn report() -> Report uses Heaps {
         one_lock: calls.sum(count => count.one_lock),
         more_locks: calls.sum(count => count.more_locks),
       },
+      block_sizes: reports.block_sizes(ledger.accounts, used),
     }
   }
 }
@@ -195,7 +197,7 @@ fn allocate_with_more_locks(heap: Int, size: Size) -> Block {
   // The class is at its bound. Either its use has grown, or other threads are sitting on its slabs.
   class = size_class.of(size)
   atomic Heaps {
-    count_use(class)
+    _ = count_use(class)
     if not Heaps.can_supply(common, class) { cut_back(class) }
     restock_and_allocate(heap, size) else panic("see ledger.cutting_back_makes_room")
   }
@@ -213,7 +215,8 @@ fn free_and_surrender(heap: Int, block: Block) -> Reply {
 
 // The caller of these two holds every heap.
 
-fn count_use(class: Class) {
+// Returns the bytes of this class that are in use, which the ledger may record as a peak.
+fn count_use(class: Class) -> Size {
   // The ledger is told the sum over all the heaps, with each counted once.
   claim before Heaps.record_use(_, recorded, total) {
     recorded == class
@@ -226,9 +229,12 @@ fn count_use(class: Class) {
     heap == Heaps.used_in_class.calls.size and counted == class
   }
 
+  claim Heaps.record_use(common, class, result) called
+
   var used = 0
   for heap in 0..=Heaps.thread_count(common) { used += Heaps.used_in_class(heap, class) }
   Heaps.record_use(common, class, used)
+  used
 }
 
 fn cut_back(class: Class) {

@@ -139,6 +139,19 @@ test "a new allocator holds nothing" with Heaps = new(2) {
   }
 }
 
+test "a report gives each block size that has a slab, over all heaps, smallest first" {
+  with Heaps = new(2, Options { slab_size: 1024, allowance: 1024 }) {
+    // The slab of 32 is released, and one of the others ends up in the common heap.
+    allocate(0, 32).free()
+    for (thread, size) in [(0, 128), (0, 100), (1, 120), (1, 500)] { _ = allocate(thread, size) }
+    expect report().common.held == 1024
+      and report().block_sizes == [
+        BlockSizeUsage { block_size: 112, held: 1024, used: 112 },
+        BlockSizeUsage { block_size: 128, held: 2048, used: 256 },
+      ]
+  }
+}
+
 test "a large block holds just its size, until it's freed" with Heaps = new(2, tiny) {
   first = allocate_marked(0, 17, 1)
   var second = allocate_marked(1, 5000, 2)

@@ -1,5 +1,7 @@
 // What an allocator holds and uses at one moment, beside its bound. All amounts are in bytes.
+import ./ledger { Account }
 import ./limits { Usage }
+import ./size_class
 
 pub data Report {
   // Each thread's slabs, by the thread's number.
@@ -13,10 +15,27 @@ pub data Report {
   // The most that `held` may be.
   bound: Size,
   calls: Calls,
+  // Each block size that has a slab, smallest first.
+  block_sizes: List<BlockSizeUsage> = [],
 }
+
+// The slabs of one block size in all the heaps, and the live blocks in them.
+pub data BlockSizeUsage { block_size: Size, held: Size, used: Size }
 
 // The allocations and frees so far, by how many times they took a lock.
 pub data Calls { one_lock: Int = 0, more_locks: Int = 0 }
+
+// Both lists are by class.
+pub fn block_sizes(accounts: [Account], used: [Size]) -> List<BlockSizeUsage> {
+  var sizes = List<BlockSizeUsage>()
+  for class, account in accounts {
+    if account.held == 0 { continue }
+    block_size = size_class.block_size(class)
+    sizes.push(BlockSizeUsage { block_size, held: account.held, used: used[class] })
+  }
+
+  sizes
+}
 
 pub fn Report.held(self) -> Int { @threads.sum(heap => heap.held) + @common.held + @large }
 
@@ -35,6 +54,11 @@ Report is Shown {
     lines.push(if @is_within_bound() { "within the bound" } else { "OVER THE BOUND" })
     all_calls = @calls.one_lock + @calls.more_locks
     lines.push("{@calls.one_lock.with_commas()} of {all_calls.with_commas()} calls took one lock")
+    if not @block_sizes.is_empty() { lines.push(row("block size", "held", "used")) }
+    for BlockSizeUsage { block_size, held, used } in @block_sizes {
+      lines.push(usage_row(block_size.with_commas(), Usage { held, used }))
+    }
+
     lines.join("\n")
   }
 }

@@ -22,3 +22,25 @@ test "a report compares what's held with the bound" {
   expect Report { ..report, bound: 3572 }.is_within_bound()
   expect "{Report { ..report, bound: 3571 }}".contains("OVER THE BOUND")
 }
+
+const empty = Report {
+  threads: [Usage {}],
+  common: Usage {},
+  large: 0,
+  peak_used: 0,
+  bound: 0,
+  calls: Calls {},
+}
+
+test "the block sizes are printed below the rest" {
+  block_sizes: List<BlockSizeUsage> = [
+    BlockSizeUsage { block_size: 48, held: 65_536, used: 0 },
+    BlockSizeUsage { block_size: 1280, held: 131_072, used: 70_400 },
+  ]
+
+  expect "{Report { ..empty, block_sizes }}".strip_prefix("{empty}\n") == """
+    block size                  held            used
+    48                        65,536               0
+    1,280                    131,072          70,400
+    """
+}

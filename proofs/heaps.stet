@@ -211,7 +211,7 @@ fn count_step(edit all: List<Held>, class: Class) {
   proved require books_agree(all)
   claim books_agree(all) and others_keep_limits(all, common, old all) and keeps_blocks(all, old all)
 
-  with Heaps = edit all { count_use(class) }
+  with Heaps = edit all { _ = count_use(class) }
 }
 
 fn keep_large_step(edit all: List<Held>, heap: Int, take bytes: List<u8>) {

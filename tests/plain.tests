@@ -159,11 +159,14 @@ fn Plain.free(edit self, slab: Int?, size: Int) {
 }
 
 fn Plain.expect_same_report(edit self) {
-  var bound = @large
-  for block_size in @peaks.keys() {
+  var bound = @large, block_sizes = List<heaps.BlockSizeUsage>()
+  for block_size in @peaks.keys().sorted() {
     @count_use(block_size)
-    is_used = @peaks[block_size] > 0 or @usage(slab => slab.block_size == block_size).held > 0
-    if is_used { bound += @bound(block_size) }
+    Usage { held, used } = @usage(slab => slab.block_size == block_size)
+    if @peaks[block_size] > 0 or held > 0 { bound += @bound(block_size) }
+    if held > 0 {
+      block_sizes.push(heaps.BlockSizeUsage { block_size, held, used })
+    }
   }
 
   report = heaps.report()
@@ -171,6 +174,7 @@ fn Plain.expect_same_report(edit self) {
   expect report.common == @usage(slab => slab.owner == common) and report.large == @large
   expect report.peak_used == @peaks.values().sum() and report.bound == bound
   expect report.calls.one_lock + report.calls.more_locks == @calls
+  expect report.block_sizes == block_sizes
 }
 
 type Live { block: Block, slab: Int?, mark: u8 }
