@@ -42,7 +42,9 @@ type Shelf {
   firsts: [Slot; 9] = [no_slot; 9],
   occupied: u16 = 0,
   held: Size = 0,
-  padding: [u8; 16] = [0; 16],
+  // The length of group 0's list, which can be too long to walk each time that a cap needs room.
+  empty_slabs: Size = 0,
+  padding: [u8; 8] = [0; 8],
 }
 
 pub type Shelves {
@@ -298,6 +300,14 @@ pub fn Shelves.excess_in_class(self, class: Class) -> Slot? {
   shelf.sparsest(@options) else panic("a class that's over its fraction has a slab that's over it")
 }
 
+pub fn Shelves.empty_slab_count(self) -> Size { @shelves.sum(shelf => shelf.empty_slabs) }
+
+// Returns an empty slab of the class that has the most, or of the smallest such class.
+pub fn Shelves.empty_slab(self) -> Slot? {
+  shelf = try @shelves.max_by(candidate => candidate.empty_slabs)
+  if shelf.empty_slabs == 0 { none } else { shelf.firsts[0] }
+}
+
 pub fn Shelves.used_in_class(self, class: Class) -> Size {
   proved require @is_valid()
   claim result == @used_in(class)
@@ -418,6 +428,7 @@ fn Shelves.refile(edit self, slot: Slot) {
   next = replace(edit shelf.firsts[group], slot)
   proof group_bit(shelf.occupied, group)
   shelf.occupied |= 1 << group
+  if group == 0 { shelf.empty_slabs += 1 }
 
   @entries[slot].previous = no_slot
   @entries[slot].next = next
@@ -436,6 +447,7 @@ inline fn Shelves.unlink(edit self, slot: Slot) {
   if group == full { return }
 
   @entries[slot].group = full
+  if group == 0 { @shelves[class].empty_slabs -= 1 }
   if next != no_slot { @entries[next].previous = previous }
   if previous != no_slot {
     @entries[previous].next = next

@@ -46,6 +46,14 @@ test "a heap that's exactly at its fraction keeps its slabs" {
   expect shelves.excess() == slot
 }
 
+test "an empty slab comes from the class with the most, and a tie goes to the smallest" {
+  var shelves = Shelves.new(small), classes = List<Class>()
+  for id, class in [3, 1, 2, 2, 3, 2] { _ = shelves.stock(SlabId(id), class, 0) }
+  _ = shelves.stock(6, 0, 1)
+  while shelves.empty_slab() is some(slot) { classes.push(shelves.remove(slot).class()) }
+  expect classes == [2, 2, 3, 1, 2, 3] and shelves.usage.held == 512
+}
+
 // The model keeps each slab's live blocks in a plain list, and searches all of the slabs.
 data ModelSlab { id: SlabId, class: Class, live: List<u32> = [] }
 
@@ -98,6 +106,7 @@ test "the shelves agree with a plain list of slabs" (steps: List<Step>) {
     }
 
     expect shelves.usage == Usage { held: 512 * model.size, used: model.sum(ModelSlab.used) }
+    expect shelves.empty_slab_count() == model.count(slab => slab.live.is_empty())
     expect model.all(slab => shelves.slab(shelves.slot_of(slab.id)).id == slab.id)
   }
 }
