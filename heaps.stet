@@ -23,6 +23,8 @@ import ./shelves { Shelves, Slot }
 import ./size_class { Class }
 import ./slab { Slab, SlabId }
 
+pub type Amount = limits.Amount
+
 pub type Options = limits.Options
 pub type SlabSize = limits.SlabSize
 pub type Eighths = limits.Eighths

@@ -1,10 +1,10 @@
-// Decides whether another slab may be made, and so keeps the total within the bound.
+// Decides whether more memory may be taken, and so keeps the total within the bound and any cap.
 //
 // Each class has its own bound, since a slab with a live block can't serve any other size. That
 // bound comes from the most that all the threads together were ever counted using. Counting takes
 // every lock, so it's only done when a class reaches its bound, and for a report. The counts may
 // miss the true peak, but that only makes the bound tighter.
-import ./limits { Options, Usage }
+import ./limits { Amount, Options, Usage }
 import ./size_class { Class }
 
 pub data Account { held: Size = 0, peak_used: Size = 0 }
@@ -13,6 +13,9 @@ pub type Ledger {
   pub readonly options: Options,
   pub readonly threads: Size,
   pub readonly accounts: List<Account>,
+  // These two stay at 0 without a cap, so that a large block needs only its own heap's lock.
+  pub readonly large: Amount = 0,
+  pub readonly most_held: Amount = 0,
 }
   claim @accounts.size == @options.class_count()
   // The bound, without rounding: held <= peak / (1 - fraction) + a slab for each thread.
@@ -20,6 +23,9 @@ pub type Ledger {
     (account.held - @threads * @options.slab_size) * (8 - @options.unused_eighths)
       <= 8 * account.peak_used
   }
+  claim if @options.cap is some(cap) { @total() <= @most_held <= cap }
+
+pub spec fn Ledger.total(self) -> Int { @accounts.sum(account => account.held) + @large }
 
 pub spec fn Ledger.held(self, class: Int) -> Int { @accounts.get(class)?.held else 0 }
 
@@ -43,15 +49,24 @@ pub fn Ledger.has_room(self, class: Class) -> Bool {
   account.held + @options.slab_size <= class_bound(account.peak_used, @threads, @options)
 }
 
-// Counts a new slab, or returns false if the bound has no room for one.
+// The bytes that would have to be released for this many more to fit under the cap.
+pub fn Ledger.shortfall(self, bytes: Size) -> Size {
+  claim result == if @options.cap is some(cap) { max(@total() + bytes - cap, 0) } else { 0 }
+
+  cap = @options.cap else return 0
+  max(bytes - (cap - total_of(@accounts, @large)), 0)
+}
+
+// Counts a new slab, or returns false if the bound or the cap has no room for one.
 pub fn Ledger.add_slab(edit self, class: Class) -> Bool {
-  claim result == (old self).has_room(class)
+  claim result == ((old self).has_room(class) and (old self).shortfall(@options.slab_size) == 0)
   claim @accounts[class].held
     == old @accounts[class].held + if result { @options.slab_size } else { 0 }
   claim @gained(class, if result { @options.slab_size } else { 0 }, old self)
 
-  if not @has_room(class) { return false }
+  if not @has_room(class) or @shortfall(@options.slab_size) > 0 { return false }
   @accounts[class].held += @options.slab_size
+  if @options.cap is not none { @most_held = max(@most_held, total_of(@accounts, @large)) }
   true
 }
 
@@ -60,6 +75,18 @@ pub fn Ledger.remove_slab(edit self, class: Class) {
 
   @accounts[class].held -= @options.slab_size
 }
+
+// Counts a new large block, or returns false if the cap has no room for it.
+pub fn Ledger.add_large(edit self, size: Size) -> Bool {
+  require @options.cap is not none
+
+  if @shortfall(size) > 0 { return false }
+  @large += size
+  @most_held = max(@most_held, total_of(@accounts, @large))
+  true
+}
+
+pub fn Ledger.remove_large(edit self, size: Size) { @large -= size }
 
 // `used` has to have been counted in all the heaps at one moment.
 pub fn Ledger.record_use(edit self, class: Class, used: Size) {
@@ -76,6 +103,10 @@ pub fn Ledger.bound(self) -> Int {
   @accounts.sum(account => {
     if account == Account {} { 0 } else { class_bound(account.peak_used, @threads, @options) }
   })
+}
+
+fn total_of(accounts: [Account], large: Amount) -> Int {
+  accounts.sum(account => account.held) + large
 }
 
 fn class_bound(peak_used: Size, threads: Size, options: Options) -> Int {

@@ -17,3 +17,20 @@ test "a class gets a slab for each thread, and more only as its peak rises" {
   expect ledger.add_slabs_until_refused(0) == 1
   expect ledger.add_slabs_until_refused(1) == 3 and ledger.bound() == 10 * 1024
 }
+
+test "slabs and large blocks share the cap, to the byte" {
+  var ledger = Ledger.new(3, Options { slab_size: 1024, cap: 3071 })
+  expect ledger.add_slabs_until_refused(0) == 2 and ledger.most_held == 2048
+  expect ledger.shortfall(1023) == 0 and ledger.shortfall(1024) == 1
+  expect not ledger.add_large(1024) and ledger.add_large(1023) and ledger.most_held == 3071
+
+  ledger.remove_slab(0)
+  ledger.remove_large(1023)
+  expect ledger.add_slabs_until_refused(1) == 1 and ledger.most_held == 3071
+}
+
+test "the largest cap has room for the largest size" {
+  var ledger = Ledger.new(1, Options { cap: Int.max_value() })
+  expect ledger.add_large(1 << 56) and ledger.add_large(1 << 56) and ledger.add_slab(0)
+  expect ledger.most_held == (1 << 57) + 65_536
+}

@@ -7,12 +7,18 @@ pub type SlabSize = Int where 128 <= it <= 1 << 30 and it.is_power_of_two()
 // A permitted fraction, in eighths.
 pub type Eighths = Int where 1 <= it <= 7
 
+// A number of bytes that a cap could be. It isn't a Size, so that the largest Int will do for one
+// that's never reached.
+pub type Amount = Int where it >= 0
+
 pub data Options {
   slab_size: SlabSize = 64 * 1024,
   // The bytes that a thread may always leave unused.
   allowance: Size = 4 * 1024 * 1024,
   // The part of its slabs that a thread may leave unused, where that's more than its allowance.
   unused_eighths: Eighths = 2,
+  // The most bytes that all the slabs and large blocks may come to.
+  cap: Amount? = none,
 }
 
 // The size of some slabs, and of the live blocks in them, in bytes.
