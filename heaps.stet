@@ -23,14 +23,14 @@ import ./shelves { Shelves, Slot }
 import ./size_class { Class }
 import ./slab { Slab, SlabId }
 
-pub type Amount = limits.Amount
-
 pub type Options = limits.Options
 pub type SlabSize = limits.SlabSize
 pub type Eighths = limits.Eighths
+pub type Amount = limits.Amount
 pub type Usage = limits.Usage
 pub type Calls = reports.Calls
 pub type BlockSizeUsage = reports.BlockSizeUsage
+pub type CapReport = reports.CapReport
 pub type Report = reports.Report
 
 // A slab only moves, and the ledger only changes, by the steps that proofs/heaps.stet covers.
@@ -57,6 +57,15 @@ NoSuchThread is Shown {
   fn text(self) -> Text { "the allocator has no heap for thread {@thread}" }
 }
 
+// There's no room under the cap for a block of this size. There may be once some blocks are freed.
+pub data OverCap { size: Size, cap: Amount }
+
+OverCap is Shown {
+  fn text(self) -> Text {
+    "no room for {@size.with_commas()} bytes under the cap of {@cap.with_commas()}"
+  }
+}
+
 // Returns an allocator for the threads numbered from 0 up to, but not including, `threads`.
 pub fn new(threads: Size, options: Options = Options {}) -> List<LockedHeap> uses tasks {
   require threads >= 1
@@ -78,7 +87,7 @@ pub fn new(threads: Size, options: Options = Options {}) -> List<LockedHeap> use
 
 // Returns a block of `size` bytes from that thread's heap. Until they're written, its bytes may be
 // those of a block that was freed.
-pub fn allocate(thread: Size, size: Size) -> Block fails NoSuchThread uses Heaps {
+pub fn allocate(thread: Size, size: Size) -> Block fails NoSuchThread | OverCap uses Heaps {
   // It asks the thread's own heap, and only looks for another slab if that has no room.
   claim before Heaps.allocate(heap, wanted, _) {
     wanted == size
@@ -93,6 +102,7 @@ pub fn allocate(thread: Size, size: Size) -> Block fails NoSuchThread uses Heaps
     :done(block) => block
     :no_room => allocate_with_more_locks(heap, size)
     :too_large_for_a_slab => Heaps.keep_large(hint_for(heap), List.filled(size, 0))
+    :needs_ledger => allocate_large_under_cap(heap, size)
     :no_such_heap => fail NoSuchThread { thread }
   }
 }
@@ -117,6 +127,7 @@ pub fn Block.free(take self) uses Heaps {
 
     var reply = Heaps.free(heap, self, attempt)
     if reply is :needs_common { reply = free_and_surrender(heap, self) }
+    if reply is :needs_ledger { reply = free_large_under_cap(heap, self) }
     if reply is :done { return }
     (heap, attempt) = (reply.next_heap(), :later)
   }
@@ -175,7 +186,14 @@ pub fn report() -> Report uses Heaps {
   atomic Heaps {
     used = List.filled_by(Heaps.ledger(common).accounts.size, class => count_use(class))
     ledger = Heaps.ledger(common)
-    large = List.filled_by(ledger.threads + 1, heap => Heaps.large_size(heap)).sum()
+
+    // A cap counts a large block from when it's granted, which is before any heap has it.
+    large = if ledger.options.cap is none {
+      List.filled_by(ledger.threads + 1, heap => Heaps.large_size(heap)).sum()
+    } else {
+      ledger.large
+    }
+
     calls = List.filled_by(ledger.threads + 1, heap => Heaps.calls(heap))
     Report {
       threads: List.filled_by(ledger.threads, thread => Heaps.usage(thread + 1)),
@@ -188,6 +206,9 @@ pub fn report() -> Report uses Heaps {
         more_locks: calls.sum(count => count.more_locks),
       },
       block_sizes: reports.block_sizes(ledger.accounts, used),
+      cap: ledger.options.cap.map(size => {
+        CapReport { size, refusals: ledger.refusals, most_held: ledger.most_held }
+      }),
     }
   }
 }
@@ -196,12 +217,28 @@ fn allocate_with_more_locks(heap: Int, size: Size) -> Block {
   found = atomic Heaps[common, heap] { restock_and_allocate(heap, size) }
   if take found is some(block) { return block }
 
-  // The class is at its bound. Either its use has grown, or other threads are sitting on its slabs.
   class = size_class.of(size)
   atomic Heaps {
-    _ = count_use(class)
+    if Heaps.slabs_in_the_way(common, size) > 0 { fail Heaps.refuse(common, size) }
+
+    // If the class is at its bound, either its use has grown, or other threads are sitting on its
+    // slabs.
+    if not Heaps.can_supply(common, class) { _ = count_use(class) }
     if not Heaps.can_supply(common, class) { cut_back(class) }
     restock_and_allocate(heap, size) else panic("see ledger.cutting_back_makes_room")
+  }
+}
+
+fn allocate_large_under_cap(heap: Int, size: Size) -> Block {
+  if not Heaps.add_large(common, size) { fail Heaps.refuse(common, size) }
+  Heaps.keep_large(hint_for(heap), List.filled(size, 0))
+}
+
+fn free_large_under_cap(heap: Int, block: Block) -> Reply {
+  atomic Heaps[common, heap] {
+    reply = Heaps.free(heap, block, :with_ledger)
+    if reply is :done { Heaps.remove_large(common, block.size) }
+    reply
   }
 }
 
@@ -248,7 +285,7 @@ fn cut_back(class: Class) {
 // The caller of the functions below holds both the common heap and the thread's. So no other thread
 // ever sees a slab between owners, or a heap that's over its limits.
 
-// Returns none if it would take a new slab, and the bound has no room for one.
+// Returns none if it would take a new slab, and the bound or the cap has no room for one.
 fn restock_and_allocate(heap: Int, size: Size) -> Block? {
   claim after restock(stocked, _) returned true { surrender_one(stocked) returned false }
 

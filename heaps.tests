@@ -250,6 +250,10 @@ Dodger is Heaps {
     record_adoption,
     accept,
     record_use,
+    slabs_in_the_way,
+    add_large,
+    remove_large,
+    refuse,
     thread_count,
     ledger
 

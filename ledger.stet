@@ -13,9 +13,10 @@ pub type Ledger {
   pub readonly options: Options,
   pub readonly threads: Size,
   pub readonly accounts: List<Account>,
-  // These two stay at 0 without a cap, so that a large block needs only its own heap's lock.
+  // These stay at 0 without a cap, so that a large block needs only its own heap's lock.
   pub readonly large: Amount = 0,
   pub readonly most_held: Amount = 0,
+  pub readonly refusals: Int = 0,
 }
   claim @accounts.size == @options.class_count()
   // The bound, without rounding: held <= peak / (1 - fraction) + a slab for each thread.
@@ -87,6 +88,8 @@ pub fn Ledger.add_large(edit self, size: Size) -> Bool {
 }
 
 pub fn Ledger.remove_large(edit self, size: Size) { @large -= size }
+
+pub fn Ledger.count_refusal(edit self) { @refusals += 1 }
 
 // `used` has to have been counted in all the heaps at one moment.
 pub fn Ledger.record_use(edit self, class: Class, used: Size) {

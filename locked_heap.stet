@@ -35,11 +35,21 @@ pub port Heaps {
   internal record_adoption(heap: Int, slab: SlabId, owner: u32)
   internal accept(heap: Int, take slab: Slab)
   internal record_use(heap: Int, class: Class, used: Size)
+  internal slabs_in_the_way(heap: Int, size: Size) -> Size
+  internal add_large(heap: Int, size: Size) -> Bool
+  internal remove_large(heap: Int, size: Size)
+  internal refuse(heap: Int, size: Size) -> OverCap
   internal thread_count(heap: Int) -> Size
   internal ledger(heap: Int) -> Ledger
 }
 
-internal type Allocation = done(Block) | no_room | too_large_for_a_slab | no_such_heap
+internal type Allocation =
+  | done(Block)
+  | no_room
+  | too_large_for_a_slab
+  // It's too large for a slab, and there's a cap, so the common heap's ledger has to count it.
+  | needs_ledger
+  | no_such_heap
 
 // The answer to a request about a block. Nothing has changed unless it's `done`.
 internal type Reply =
@@ -48,11 +58,13 @@ internal type Reply =
   | ask(u32)
   // The free would leave this heap too empty, so try again while holding the common heap too.
   | needs_common
+  // It frees a large block under a cap, so try again while holding the ledger that counts it.
+  | needs_ledger
   | other_allocator
 
 // Whether this is the first lock that a call has taken, a later one, or a later one that's held
-// together with the common heap's.
-internal type Attempt = first | later | with_common
+// together with the common heap's, to surrender slabs or to change the ledger.
+internal type Attempt = first | later | with_common | with_ledger
 
 pub locked type LockedHeap {
   // The same in all of one allocator's heaps, and different in every other allocator's.
@@ -146,14 +158,20 @@ pub LockedHeap is Heaps {
     }
 
     claim (result is :no_such_heap) == (heap != @number)
-    claim if result is :too_large_for_a_slab { 8 * size > @shelves.options.slab_size }
+    claim if result is :too_large_for_a_slab | :needs_ledger {
+      8 * size > @shelves.options.slab_size and (result is :needs_ledger) == @has_cap()
+    }
+
     claim if result is :no_room {
       8 * size <= @shelves.options.slab_size and not @shelves.has_room(size_class.of(size))
     }
 
     // A position that's past the end of the list wraps around to another heap.
     if heap != @number { return :no_such_heap }
-    if @is_large(size) { return :too_large_for_a_slab }
+    if @is_large(size) {
+      return if @has_cap() { :needs_ledger } else { :too_large_for_a_slab }
+    }
+
     slot = @shelves.fullest_with_room(size_class.of(size)) else return :no_room
     (slab, number) = @shelves.allocate(slot)
     @count_call(attempt)
@@ -181,11 +199,17 @@ pub LockedHeap is Heaps {
     }
 
     claim if result is :needs_common { @number != common and attempt is not :with_common }
+    claim (result is :needs_ledger)
+      == (block.allocator == @allocator
+        and not @is_small(block)
+        and @has_cap()
+        and attempt is not :with_ledger)
     claim result is :done or identical(self, old self)
     claim (old self).answers(block, result)
 
     slot = @find(block) else return @redirect(block)
     if @is_large(block.size) {
+      if @has_cap() and attempt is not :with_ledger { return :needs_ledger }
       @large.free(slot)
     } else if @number == common {
       @shelves.free(slot, @number_of(block))
@@ -210,7 +234,7 @@ pub LockedHeap is Heaps {
       @large_for(block) is some(kept) and into == kept[at..at + into.size]
     }
 
-    claim @answers(block, result) and result is not :needs_common
+    claim @answers(block, result) and result is not :needs_common | :needs_ledger
 
     slot = @find(block) else return @redirect(block)
     if @is_large(block.size) {
@@ -238,7 +262,7 @@ pub LockedHeap is Heaps {
     }
 
     claim result is :done or identical(self, old self)
-    claim (old self).answers(block, result) and result is not :needs_common
+    claim (old self).answers(block, result) and result is not :needs_common | :needs_ledger
 
     slot = @find(block) else return @redirect(block)
     if @is_large(block.size) {
@@ -373,6 +397,21 @@ pub LockedHeap is Heaps {
     @ledger.record_use(class, used)
   }
 
+  // How many slabs would have to be released, for a new slab or large block to fit under the cap.
+  fn slabs_in_the_way(self, _heap: Int, size: Size) -> Size {
+    slab_size = @shelves.options.slab_size
+    @ledger.shortfall(if @is_large(size) { size } else { slab_size }).ceil_div(slab_size)
+  }
+
+  fn add_large(edit self, _heap: Int, size: Size) -> Bool { @ledger.add_large(size) }
+
+  fn remove_large(edit self, _heap: Int, size: Size) { @ledger.remove_large(size) }
+
+  fn refuse(edit self, _heap: Int, size: Size) -> OverCap {
+    @ledger.count_refusal()
+    OverCap { size, cap: @ledger.options.cap else panic("only a cap refuses") }
+  }
+
   fn thread_count(self, _heap: Int) -> Size {
     claim result == @ledger.threads
 
@@ -407,6 +446,8 @@ fn LockedHeap.release(edit self, take slab: Slab) {
 
 fn LockedHeap.is_large(self, size: Size) -> Bool { size > @shelves.options.largest_small_block() }
 
+fn LockedHeap.has_cap(self) -> Bool { @shelves.options.cap is not none }
+
 inline fn pack(slab: SlabId, number: u32, number_bits: Int) -> Position {
   proved require 3 <= number_bits <= 26 and number < 1 << number_bits
   claim result >> number_bits == slab and result % (1 << number_bits) == number
@@ -434,6 +475,6 @@ fn Reply.next_heap(self) -> Int {
   match self {
     :ask(heap) => heap
     :other_allocator => panic("the block came from another allocator")
-    :done | :needs_common => panic("the reply is from the block's own heap")
+    :done | :needs_common | :needs_ledger => panic("the reply is from the block's own heap")
   }
 }

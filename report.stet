@@ -8,16 +8,20 @@ pub data Report {
   threads: List<Usage>,
   common: Usage,
   // The blocks that are too large for a slab. They hold just what they use.
-  large: Size,
+  large: Int,
   // The sum over slabs' block sizes of the most that was ever counted in use, in all threads
   // together.
   peak_used: Size,
   // The most that `held` may be.
-  bound: Size,
+  bound: Int,
   calls: Calls,
   // Each block size that has a slab, smallest first.
   block_sizes: List<BlockSizeUsage> = [],
+  cap: CapReport? = none,
 }
+
+// The cap, the allocations that it has refused, and the most that was held at any moment so far.
+pub data CapReport { size: Int, refusals: Int, most_held: Int }
 
 // The slabs of one block size in all the heaps, and the live blocks in them.
 pub data BlockSizeUsage { block_size: Size, held: Size, used: Size }
@@ -54,6 +58,12 @@ Report is Shown {
     lines.push(if @is_within_bound() { "within the bound" } else { "OVER THE BOUND" })
     all_calls = @calls.one_lock + @calls.more_locks
     lines.push("{@calls.one_lock.with_commas()} of {all_calls.with_commas()} calls took one lock")
+    if @cap is some(cap) {
+      lines.push(amount_row("cap", cap.size))
+      lines.push(amount_row("most ever held", cap.most_held))
+      lines.push(amount_row("refusals", cap.refusals))
+    }
+
     if not @block_sizes.is_empty() { lines.push(row("block size", "held", "used")) }
     for BlockSizeUsage { block_size, held, used } in @block_sizes {
       lines.push(usage_row(block_size.with_commas(), Usage { held, used }))
@@ -66,6 +76,8 @@ Report is Shown {
 fn usage_row(name: Str, usage: Usage) -> Text {
   row(name, usage.held.with_commas(), usage.used.with_commas())
 }
+
+fn amount_row(name: Str, amount: Int) -> Text { row(name, amount.with_commas(), "").trim_end() }
 
 fn row(name: Str, held: Str, used: Str) -> Text {
   "{name.pad_end(16)} {held.pad_start(15)} {used.pad_start(15)}"

@@ -44,3 +44,12 @@ test "the block sizes are printed below the rest" {
     1,280                    131,072          70,400
     """
 }
+
+test "a cap's numbers are printed below the rest" {
+  cap = CapReport { size: 1_000_000, refusals: 3, most_held: 999_424 }
+  expect "{Report { ..empty, cap }}".strip_prefix("{empty}\n") == """
+    cap                    1,000,000
+    most ever held           999,424
+    refusals                       3
+    """
+}

@@ -67,6 +67,14 @@ Held is Heaps {
     @heap.record_use(heap, class, used)
   }
 
+  fn slabs_in_the_way(self, heap: Int, size: Size) -> Size { @heap.slabs_in_the_way(heap, size) }
+
+  fn add_large(edit self, heap: Int, size: Size) -> Bool { @heap.add_large(heap, size) }
+
+  fn remove_large(edit self, heap: Int, size: Size) { @heap.remove_large(heap, size) }
+
+  fn refuse(edit self, heap: Int, size: Size) -> OverCap { @heap.refuse(heap, size) }
+
   fn thread_count(self, heap: Int) -> Size { @heap.thread_count(heap) }
 
   fn ledger(self, heap: Int) -> Ledger { @heap.ledger(heap) }

@@ -8,7 +8,11 @@ import tasks
 const megabyte = 1 << 20
 const rush_size = 100_000
 
-fn within(megabytes: Size, name: Str, work: concurrent fn() fails heaps.NoSuchThread) {
+fn within(
+  megabytes: Size,
+  name: Str,
+  work: concurrent fn() fails heaps.NoSuchThread | heaps.OverCap,
+) {
   tasks.isolated(limits: tasks.Limits { memory: megabytes * megabyte }, work) catch why {
     panic("{name} didn't finish within {megabytes} MiB: {why}")
   }
