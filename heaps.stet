@@ -10,7 +10,7 @@
 
 pub module
 
-part locked_heap, proofs/heaps
+part locked_heap, making_room, proofs/heaps
 
 import tasks
 import ./address { Address, Hint, Position }
@@ -39,7 +39,8 @@ claim never uses Heaps.record_adoption except [restock]
 claim never uses Heaps.adopt except [restock]
 claim never uses Heaps.give_up_excess except [surrender_one]
 claim never uses Heaps.give_up_excess_in_class except [cut_back_one]
-claim never uses Heaps.accept except [surrender_one, cut_back_one]
+claim never uses Heaps.give_up_empty except [release_one]
+claim never uses Heaps.accept except [surrender_one, cut_back_one, release_one]
 claim never uses Heaps.record_use except [count_use]
 
 // Adopting a slab can take a thread over its limits, and this one caller brings it back.
@@ -219,18 +220,30 @@ fn allocate_with_more_locks(heap: Int, size: Size) -> Block {
 
   class = size_class.of(size)
   atomic Heaps {
-    if Heaps.slabs_in_the_way(common, size) > 0 { fail Heaps.refuse(common, size) }
+    if is_full(size) { fail Heaps.refuse(common, size) }
 
     // If the class is at its bound, either its use has grown, or other threads are sitting on its
     // slabs.
     if not Heaps.can_supply(common, class) { _ = count_use(class) }
     if not Heaps.can_supply(common, class) { cut_back(class) }
+    if take restock_and_allocate(heap, size) is some(block) { return block }
+
+    // Only the cap is in the way now.
+    _ = release_empty_slabs(size)
     restock_and_allocate(heap, size) else panic("see ledger.cutting_back_makes_room")
   }
 }
 
 fn allocate_large_under_cap(heap: Int, size: Size) -> Block {
-  if not Heaps.add_large(common, size) { fail Heaps.refuse(common, size) }
+  if not Heaps.add_large(common, size) {
+    atomic Heaps {
+      if is_full(size) { fail Heaps.refuse(common, size) }
+      if not (release_empty_slabs(size) and Heaps.add_large(common, size)) {
+        panic("a request that isn't refused has enough empty slabs")
+      }
+    }
+  }
+
   Heaps.keep_large(hint_for(heap), List.filled(size, 0))
 }
 
@@ -313,7 +326,8 @@ fn surrender_excess(heap: Int) {
   while surrender_one(heap) {}
 }
 
-// A slab only changes owners in these three steps. Each returns false if it had none to move.
+// A slab only changes owners in these three steps, and those in making_room.stet. Each returns
+// false if it had none to move.
 
 fn restock(heap: Int, class: Class) -> Bool {
   slab = Heaps.supply(common, class) else return false

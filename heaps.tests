@@ -240,6 +240,8 @@ Dodger is Heaps {
     used_in_class,
     keep_large,
     large_size,
+    empty_slab_count,
+    give_up_empty,
     would_give_up,
     adopt,
     give_up_excess,

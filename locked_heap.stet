@@ -21,6 +21,8 @@ pub port Heaps {
   internal used_in_class(heap: Int, class: Class) -> Size
   internal keep_large(heap: Int, take bytes: List<u8>) -> Block
   internal large_size(heap: Int) -> Size
+  internal empty_slab_count(heap: Int) -> Size
+  internal give_up_empty(heap: Int) -> Slab?
 
   // These are for a thread's heap alone.
   internal would_give_up(heap: Int, class: Class, used: Size) -> Bool
@@ -297,6 +299,10 @@ pub LockedHeap is Heaps {
   }
 
   fn large_size(self, _heap: Int) -> Size { @large.total_size }
+
+  fn empty_slab_count(self, _heap: Int) -> Size { @shelves.empty_slab_count() }
+
+  fn give_up_empty(edit self, _heap: Int) -> Slab? { @shelves.remove(try @shelves.empty_slab()) }
 
   fn would_give_up(self, _heap: Int, class: Class, used: Size) -> Bool {
     @shelves.would_give_up(class, used)

@@ -39,6 +39,10 @@ Held is Heaps {
 
   fn large_size(self, heap: Int) -> Size { @heap.large_size(heap) }
 
+  fn empty_slab_count(self, heap: Int) -> Size { @heap.empty_slab_count(heap) }
+
+  fn give_up_empty(edit self, heap: Int) -> Slab? { @heap.give_up_empty(heap) }
+
   fn would_give_up(self, heap: Int, class: Class, used: Size) -> Bool {
     @heap.would_give_up(heap, class, used)
   }

@@ -48,3 +48,34 @@ test "a cap that's smaller than a slab only has room for large blocks" {
 test "a refusal gives the size and the cap" {
   expect "{OverCap { size: 4096, cap: 1000 }}" == "no room for 4,096 bytes under the cap of 1,000"
 }
+
+fn held_by_threads() -> List<Size> { heaps.report().threads.map(heap => heap.held) }
+
+test "empty slabs are released from whoever has the most, and no more than needed" {
+  with Heaps = heaps.new(3, capped_at(4096)) {
+    for (thread, size) in [(0, 16), (1, 16), (1, 32), (1, 48)] {
+      heaps.allocate(thread, size).free()
+    }
+
+    _ = heaps.allocate(2, 64)
+    expect held_by_threads() == [1024, 2048, 1024]
+    expect heaps.allocate(2, 3073) fails OverCap { size: 3073, cap: 4096 }
+    expect held_by_threads() == [1024, 2048, 1024]
+
+    _ = heaps.allocate(2, 1025)
+    report = heaps.report()
+    expect held_by_threads() == [0, 1024, 1024] and report.held() == 3073
+    expect report.cap == CapReport { size: 4096, refusals: 1, most_held: 4096 }
+    expect report.block_sizes == [
+      BlockSizeUsage { block_size: 48, held: 1024, used: 0 },
+      BlockSizeUsage { block_size: 64, held: 1024, used: 64 },
+    ]
+  }
+}
+
+test "the most ever held counts a slab that's made just before an empty one is given up" {
+  with Heaps = heaps.new(1, Options { ..capped_at(absurd), allowance: 1024 }) {
+    for size in [16, 32] { heaps.allocate(0, size).free() }
+    expect heaps.report().held() == 1024 and heaps.report().cap?.most_held == 2048
+  }
+}
