@@ -40,7 +40,8 @@ claim never uses Heaps.adopt except [restock]
 claim never uses Heaps.give_up_excess except [surrender_one]
 claim never uses Heaps.give_up_excess_in_class except [cut_back_one]
 claim never uses Heaps.give_up_empty except [release_one]
-claim never uses Heaps.accept except [surrender_one, cut_back_one, release_one]
+claim never uses Heaps.give_up_fullest except [hand_over_one]
+claim never uses Heaps.accept except [surrender_one, cut_back_one, release_one, hand_over_one]
 claim never uses Heaps.record_use except [count_use]
 
 // Adopting a slab can take a thread over its limits, and this one caller brings it back.
@@ -229,7 +230,7 @@ fn allocate_with_more_locks(heap: Int, size: Size) -> Block {
     if take restock_and_allocate(heap, size) is some(block) { return block }
 
     // Only the cap is in the way now.
-    _ = release_empty_slabs(size)
+    if not release_empty_slabs(size) { return allocate_from_another_thread(heap, size) }
     restock_and_allocate(heap, size) else panic("see ledger.cutting_back_makes_room")
   }
 }

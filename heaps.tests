@@ -242,10 +242,12 @@ Dodger is Heaps {
     large_size,
     empty_slab_count,
     give_up_empty,
+    fullest_group,
     would_give_up,
     adopt,
     give_up_excess,
     give_up_excess_in_class,
+    give_up_fullest,
     can_supply,
     used_in_fullest,
     supply,

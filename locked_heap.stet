@@ -23,12 +23,14 @@ pub port Heaps {
   internal large_size(heap: Int) -> Size
   internal empty_slab_count(heap: Int) -> Size
   internal give_up_empty(heap: Int) -> Slab?
+  internal fullest_group(heap: Int, size: Size) -> Int?
 
   // These are for a thread's heap alone.
   internal would_give_up(heap: Int, class: Class, used: Size) -> Bool
   internal adopt(heap: Int, take slab: Slab)
   internal give_up_excess(heap: Int) -> Slab?
   internal give_up_excess_in_class(heap: Int, class: Class) -> Slab?
+  internal give_up_fullest(heap: Int, class: Class) -> Slab?
 
   // These are for the common heap alone.
   internal can_supply(heap: Int, class: Class) -> Bool
@@ -304,6 +306,11 @@ pub LockedHeap is Heaps {
 
   fn give_up_empty(edit self, _heap: Int) -> Slab? { @shelves.remove(try @shelves.empty_slab()) }
 
+  fn fullest_group(self, _heap: Int, size: Size) -> Int? {
+    if @is_large(size) { return none }
+    @shelves.group(try @shelves.fullest_with_room(size_class.of(size)))
+  }
+
   fn would_give_up(self, _heap: Int, class: Class, used: Size) -> Bool {
     @shelves.would_give_up(class, used)
   }
@@ -336,6 +343,10 @@ pub LockedHeap is Heaps {
     claim if (old @shelves).keeps_limits() { @shelves.keeps_limits() }
 
     @shelves.remove(try @shelves.excess_in_class(class))
+  }
+
+  fn give_up_fullest(edit self, _heap: Int, class: Class) -> Slab? {
+    @shelves.remove(try @shelves.fullest_with_room(class))
   }
 
   fn can_supply(self, _heap: Int, class: Class) -> Bool {

@@ -6,7 +6,7 @@ part of heaps
 // Whether a request of this size has to be refused.
 fn is_full(size: Size) -> Bool {
   needed = Heaps.slabs_in_the_way(common, size)
-  needed > 0 and needed > count_empty_slabs().sum()
+  needed > 0 and needed > count_empty_slabs().sum() and heap_with_fullest_slab(size) is none
 }
 
 // Releases just enough empty slabs for a request of this size, or returns false if they run out.
@@ -21,13 +21,36 @@ fn release_empty_slabs(size: Size) -> Bool {
   true
 }
 
+// Allocates from another thread's slab. The slab goes by way of the common heap, which has no other
+// with room for this size, so it's adopted or left there just as any other would be.
+fn allocate_from_another_thread(heap: Int, size: Size) -> Block {
+  other = heap_with_fullest_slab(size) else panic("a request that isn't refused has a free block")
+  _ = hand_over_one(other, size_class.of(size))
+  block = restock_and_allocate(heap, size) else panic("the slab that was handed over has room")
+  surrender_excess(other)
+  block
+}
+
+// Returns the first heap that has a slab in the fullest group with room for a block of this size.
+fn heap_with_fullest_slab(size: Size) -> Int? {
+  groups = List.filled_by(Heaps.thread_count(common) + 1, heap => Heaps.fullest_group(heap, size))
+  heap = try groups.find_max_by(group => group else -1)
+  if groups[heap] is none { none } else { heap }
+}
+
 // By heap. The common heap has none.
 fn count_empty_slabs() -> List<Size> {
   List.filled_by(Heaps.thread_count(common) + 1, heap => Heaps.empty_slab_count(heap))
 }
 
-// Returns false if the heap has no empty slab.
+// These two steps each return false if the heap has no such slab.
+
 fn release_one(heap: Int) -> Bool {
   Heaps.accept(common, Heaps.give_up_empty(heap) else return false)
+  true
+}
+
+fn hand_over_one(heap: Int, class: Class) -> Bool {
+  Heaps.accept(common, Heaps.give_up_fullest(heap, class) else return false)
   true
 }

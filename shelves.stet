@@ -166,6 +166,9 @@ pub inline fn Shelves.find(self, id: SlabId) -> Slot? {
 
 pub inline fn Shelves.slab(self, slot: Slot) -> read Slab { @entries[slot].slab }
 
+// The fuller a slab is, the higher its group.
+pub fn Shelves.group(self, slot: Slot) -> Int { @entries[slot].group }
+
 pub inline fn Shelves.read(self, slot: Slot, block: u32, at: Size, edit into: [u8]) {
   claim @in_slot(slot) is some(slab) and every i, byte in into { byte == slab.byte(block, at + i) }
 

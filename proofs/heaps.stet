@@ -43,6 +43,8 @@ Held is Heaps {
 
   fn give_up_empty(edit self, heap: Int) -> Slab? { @heap.give_up_empty(heap) }
 
+  fn fullest_group(self, heap: Int, size: Size) -> Int? { @heap.fullest_group(heap, size) }
+
   fn would_give_up(self, heap: Int, class: Class, used: Size) -> Bool {
     @heap.would_give_up(heap, class, used)
   }
@@ -53,6 +55,10 @@ Held is Heaps {
 
   fn give_up_excess_in_class(edit self, heap: Int, class: Class) -> Slab? {
     @heap.give_up_excess_in_class(heap, class)
+  }
+
+  fn give_up_fullest(edit self, heap: Int, class: Class) -> Slab? {
+    @heap.give_up_fullest(heap, class)
   }
 
   fn can_supply(self, heap: Int, class: Class) -> Bool { @heap.can_supply(heap, class) }

@@ -79,3 +79,52 @@ test "the most ever held counts a slab that's made just before an empty one is g
     expect heaps.report().held() == 1024 and heaps.report().cap?.most_held == 2048
   }
 }
+
+test "with no empty slab, a thread adopts another's fullest, live blocks and all" {
+  with Heaps = heaps.new(3, capped_at(2048)) {
+    var blocks = allocate_many(0, 128, 2)
+    blocks.append(allocate_many(1, 128, 6))
+    for n, edit block in blocks { block.write(0, [u8(n); 128]) }
+
+    blocks.push(heaps.allocate(2, 128))
+    expect heaps.report().threads
+      == [Usage { held: 1024, used: 256 }, Usage {}, Usage { held: 1024, used: 896 }]
+
+    blocks.append(allocate_many(2, 128, 7))
+    expect heaps.allocate(2, 128) fails OverCap { size: 128, cap: 2048 }
+    expect held_by_threads() == [0, 0, 2048]
+    for edit block in blocks[8..] { block.write(0, [0xff; 128]) }
+    for n, block in blocks[..8] { expect block.contents() == List.filled(128, u8(n)) }
+
+    for block in take blocks { block.free() }
+    expect heaps.report().used() == 0
+  }
+}
+
+test "a thread that loses a slab gives up what it then can't keep" {
+  with Heaps = heaps.new(2, Options { ..capped_at(2048), allowance: 0 }) {
+    var wide = allocate_many(0, 128, 8), narrow = allocate_many(0, 64, 16)
+    wide.remove(0).free()
+    for _ in 0..6 { narrow.remove(0).free() }
+    expect heaps.report().threads[0] == Usage { held: 2048, used: 1536 }
+
+    _ = heaps.allocate(1, 128)
+    expect heaps.report().threads == [Usage {}, Usage { held: 1024, used: 1024 }]
+    expect heaps.report().common == Usage { held: 1024, used: 640 }
+  }
+}
+
+test "of two slabs in one group, the lower thread's is adopted, even if the other has more in it" {
+  with Heaps = heaps.new(3, capped_at(2048)) {
+    _ = (allocate_many(1, 16, 1), allocate_many(2, 16, 7), heaps.allocate(0, 16))
+    expect heaps.report().threads.map(heap => heap.used) == [32, 0, 112]
+  }
+}
+
+test "an empty slab is released before another thread's is adopted" {
+  with Heaps = heaps.new(2, capped_at(2048)) {
+    heaps.allocate(0, 32).free()
+    _ = (heaps.allocate(0, 16), heaps.allocate(1, 16))
+    expect heaps.report().threads == List.filled(2, Usage { held: 1024, used: 16 })
+  }
+}
