@@ -235,17 +235,27 @@ fn allocate_with_more_locks(heap: Int, size: Size) -> Block {
   }
 }
 
+// The memory is taken with no lock held. So, as without a cap, running out only stops an isolated
+// call, and not the process.
 fn allocate_large_under_cap(heap: Int, size: Size) -> Block {
-  if not Heaps.add_large(common, size) {
-    atomic Heaps {
-      if is_full(size) { fail Heaps.refuse(common, size) }
-      if not (release_empty_slabs(size) and Heaps.add_large(common, size)) {
-        panic("a request that isn't refused has enough empty slabs")
-      }
-    }
+  grant = grant_large(size) else atomic Heaps {
+    if is_full(size) { fail Heaps.refuse(common, size) }
+    _ = release_empty_slabs(size)
+    grant_large(size) else panic("a request that isn't refused has enough empty slabs")
   }
 
-  Heaps.keep_large(hint_for(heap), List.filled(size, 0))
+  block = Heaps.keep_large(hint_for(heap), List.filled(size, 0))
+  grant.cancel_cleanup()
+  block
+}
+
+// Room under the cap for a large block that no heap has yet. It's given back if the call is
+// stopped.
+unique type Grant { size: Size, most_held_before: Amount }
+  cleanup Heaps.withdraw_large(common, size, most_held_before)
+
+fn grant_large(size: Size) -> Grant? {
+  Grant { size, most_held_before: try Heaps.add_large(common, size) }
 }
 
 fn free_large_under_cap(heap: Int, block: Block) -> Reply {

@@ -257,6 +257,7 @@ Dodger is Heaps {
     slabs_in_the_way,
     add_large,
     remove_large,
+    withdraw_large,
     refuse,
     thread_count,
     ledger

@@ -77,17 +77,25 @@ pub fn Ledger.remove_slab(edit self, class: Class) {
   @accounts[class].held -= @options.slab_size
 }
 
-// Counts a new large block, or returns false if the cap has no room for it.
-pub fn Ledger.add_large(edit self, size: Size) -> Bool {
+// Counts a new large block, and returns the most that was held before it. Returns none if the cap
+// has no room for it.
+pub fn Ledger.add_large(edit self, size: Size) -> Amount? {
   require @options.cap is not none
 
-  if @shortfall(size) > 0 { return false }
+  if @shortfall(size) > 0 { return none }
+  before = @most_held
   @large += size
-  @most_held = max(@most_held, total_of(@accounts, @large))
-  true
+  @most_held = max(before, total_of(@accounts, @large))
+  before
 }
 
 pub fn Ledger.remove_large(edit self, size: Size) { @large -= size }
+
+// Undoes `add_large`, for a block that never got its memory. Any higher total since then had it in.
+pub fn Ledger.withdraw_large(edit self, size: Size, most_held_before: Amount) {
+  @large -= size
+  if @most_held > most_held_before { @most_held = max(most_held_before, @most_held - size) }
+}
 
 pub fn Ledger.count_refusal(edit self) { @refusals += 1 }
 

@@ -40,8 +40,9 @@ pub port Heaps {
   internal accept(heap: Int, take slab: Slab)
   internal record_use(heap: Int, class: Class, used: Size)
   internal slabs_in_the_way(heap: Int, size: Size) -> Size
-  internal add_large(heap: Int, size: Size) -> Bool
+  internal add_large(heap: Int, size: Size) -> Amount?
   internal remove_large(heap: Int, size: Size)
+  internal withdraw_large(heap: Int, size: Size, most_held_before: Amount)
   internal refuse(heap: Int, size: Size) -> OverCap
   internal thread_count(heap: Int) -> Size
   internal ledger(heap: Int) -> Ledger
@@ -420,9 +421,13 @@ pub LockedHeap is Heaps {
     @ledger.shortfall(if @is_large(size) { size } else { slab_size }).ceil_div(slab_size)
   }
 
-  fn add_large(edit self, _heap: Int, size: Size) -> Bool { @ledger.add_large(size) }
+  fn add_large(edit self, _heap: Int, size: Size) -> Amount? { @ledger.add_large(size) }
 
   fn remove_large(edit self, _heap: Int, size: Size) { @ledger.remove_large(size) }
+
+  fn withdraw_large(edit self, _heap: Int, size: Size, most_held_before: Amount) {
+    @ledger.withdraw_large(size, most_held_before)
+  }
 
   fn refuse(edit self, _heap: Int, size: Size) -> OverCap {
     @ledger.count_refusal()

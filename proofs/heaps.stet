@@ -79,9 +79,13 @@ Held is Heaps {
 
   fn slabs_in_the_way(self, heap: Int, size: Size) -> Size { @heap.slabs_in_the_way(heap, size) }
 
-  fn add_large(edit self, heap: Int, size: Size) -> Bool { @heap.add_large(heap, size) }
+  fn add_large(edit self, heap: Int, size: Size) -> Amount? { @heap.add_large(heap, size) }
 
   fn remove_large(edit self, heap: Int, size: Size) { @heap.remove_large(heap, size) }
+
+  fn withdraw_large(edit self, heap: Int, size: Size, most_held_before: Amount) {
+    @heap.withdraw_large(heap, size, most_held_before)
+  }
 
   fn refuse(edit self, heap: Int, size: Size) -> OverCap { @heap.refuse(heap, size) }
 

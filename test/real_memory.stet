@@ -82,7 +82,27 @@ fn forget_rushes(seed: u64) {
   if each_keeps > 2 * rush_size { panic("a thread kept memory from a rush that's over") }
 }
 
+// The cap grants more than the call may have, so the runtime stops it. No room is lost by that.
+fn survive_a_stopped_call() {
+  cap = 1 << 50
+  with Heaps = heaps.new(1, Options { cap }) {
+    for size in [64 * megabyte, cap] {
+      was_stopped = tasks.isolated(limits: tasks.Limits { memory: megabyte }, () => {
+        heaps.allocate(0, size).free()
+        false
+      }) catch tasks.StopReport(_) {
+        true
+      }
+
+      report = heaps.report()
+      if not was_stopped { panic("a call got more memory than its limit") }
+      if report.held() != 0 or report.cap?.most_held != 0 { panic("a stopped call kept its room") }
+    }
+  }
+}
+
 fn main() {
+  survive_a_stopped_call()
   for seed in 0..24 {
     within(512, "forgetting rushes", () => forget_rushes(u64(seed)))
   }
