@@ -1,5 +1,6 @@
 // What a cap grants and refuses, and how it makes room, as a user sees it.
 import heaps { Block, BlockSizeUsage, CapReport, Heaps, NoSuchThread, Options, OverCap, Usage }
+import random
 
 const absurd = 1 << 40
 
@@ -126,5 +127,31 @@ test "an empty slab is released before another thread's is adopted" {
     heaps.allocate(0, 32).free()
     _ = (heaps.allocate(0, 16), heaps.allocate(1, 16))
     expect heaps.report().threads == List.filled(2, Usage { held: 1024, used: 16 })
+  }
+}
+
+// Four threads take turns to fill their heaps with small blocks, and to thin out everyone's.
+fn reports_of_a_run(options: Options) -> List<heaps.Report> {
+  var rng = random.new(8), live = List<Block>()
+  with Heaps = heaps.new(4, options) {
+    List.filled_by(12, turn => {
+      for _ in 0..1500 { live.push(heaps.allocate(turn % 4, rng.between(0, 8192))) }
+      while live.size > 200 { live.swap_remove(rng.below(live.size)).free() }
+      heaps.report()
+    })
+  }
+}
+
+test "a cap that's never reached changes nothing for small blocks" {
+  options = Options { allowance: each(0, Options {}.allowance) }
+  capped = reports_of_a_run(Options { ..options, cap: each(1 << 30, Int.max_value()) })
+  expect capped.map(report => heaps.Report { ..report, cap: none }) == reports_of_a_run(options)
+}
+
+test "a cap of the most that a run ever held changes nothing in that run" {
+  measured = reports_of_a_run(Options { cap: absurd })
+  cap = measured.last()?.cap?.most_held else panic("there's a cap")
+  for turn, report in reports_of_a_run(Options { cap }) {
+    expect report == heaps.Report { ..measured[turn], cap: report.cap }
   }
 }

@@ -1,7 +1,7 @@
 // Compares the allocator's reports with those of a plain version, which has no locks, keeps all of
 // its slabs in one list, and searches it for every choice. One different choice of a slab soon
 // shows in what some heap holds or uses.
-import heaps { Block, Heaps, Options, Usage }
+import heaps { Block, Heaps, Options, OverCap, Usage }
 import random
 
 const threads = 3
@@ -17,6 +17,8 @@ type Plain {
   peaks: Map<Int, Int> = Map(),
   large: Int = 0,
   calls: Int = 0,
+  refusals: Int = 0,
+  most_held: Int = 0,
   clock: Int = 0,
 }
 
@@ -109,6 +111,43 @@ fn Plain.is_at_bound(self, block_size: Int) -> Bool {
   @usage(slab => slab.block_size == block_size).held + @options.slab_size > @bound(block_size)
 }
 
+fn Plain.fits(self, slabs: Int, bytes: Int) -> Bool {
+  cap = @options.cap else return true
+  slabs * @options.slab_size + @large + bytes <= cap
+}
+
+fn Plain.refuses(self, size: Int) -> Bool {
+  pinned = @slabs.count((_, slab) => slab.used > 0)
+  if size > @options.slab_size / 8 { return not @fits(pinned, size) }
+  not @slabs.any((_, slab) => slab.block_size == rounded(size) and @group(slab) < 9)
+    and not @fits(pinned, @options.slab_size)
+}
+
+// Releases empty slabs until this many more bytes fit. Returns false if they run out first.
+fn Plain.release_for(edit self, bytes: Int) -> Bool {
+  while not @fits(@slabs.size, bytes) {
+    empty = @slabs.values().filter(slab => slab.used == 0)
+    first = empty.max_by(slab => {
+      in_thread = empty.filter(other => other.owner == slab.owner)
+      in_size = in_thread.count(other => other.block_size == slab.block_size)
+      (in_thread.size, -slab.owner, in_size, -slab.block_size)
+    }) else return false
+
+    @change(@sparsest(first.owner, first.block_size) else panic("it's empty"), common, 0)
+  }
+
+  @most_held = max(@most_held, @slabs.size * @options.slab_size + @large + bytes)
+  true
+}
+
+fn Plain.fullest_of_all_threads(self, block_size: Int) -> Int {
+  List
+      .filled_by(threads, thread => @fullest(thread, block_size))
+      .filter_map(id => id)
+      .max_by(id => (@group(@slabs[id]), -@slabs[id].owner))
+    else panic("it wasn't refused")
+}
+
 fn Plain.supply(edit self, block_size: Int) -> Int {
   if @fullest(common, block_size) is some(id) { return id }
   _ = @peaks.get_or_insert(block_size, 0)
@@ -125,6 +164,7 @@ fn Plain.supply(edit self, block_size: Int) -> Int {
   }
 
   @fullest(common, block_size) else {
+    if not @release_for(@options.slab_size) { return @fullest_of_all_threads(block_size) }
     @clock += 1
     @slabs[@clock] = PlainSlab { owner: common, block_size }
     @clock
@@ -135,14 +175,17 @@ fn Plain.supply(edit self, block_size: Int) -> Int {
 fn Plain.allocate(edit self, thread: Int, size: Int) -> Int? {
   @calls += 1
   if size > @options.slab_size / 8 {
+    expect @release_for(size)
     @large += size
     return none
   }
 
   block_size = rounded(size)
   id = @fullest(thread, block_size) else @supply(block_size)
+  owner = @slabs[id].owner
   @change(id, thread, block_size)
   @surrender_excess(thread)
+  if owner != common { @surrender_excess(owner) }
   id
 }
 
@@ -175,6 +218,11 @@ fn Plain.expect_same_report(edit self) {
   expect report.peak_used == @peaks.values().sum() and report.bound == bound
   expect report.calls.one_lock + report.calls.more_locks == @calls
   expect report.block_sizes == block_sizes
+  expect report.cap == @options.cap.map(size => heaps.CapReport {
+    size,
+    refusals: @refusals,
+    most_held: @most_held,
+  })
 }
 
 type Live { block: Block, slab: Int?, mark: u8 }
@@ -189,10 +237,18 @@ fn compare(options: Options, seed: u64, largest: Size, spell: Size, between_repo
       (low, is_in_order) = (rng.between(0, high), rng.below(2) == 0)
       for step in 0..spell {
         if all.is_empty() or rng.below(10) < if number % 3 == 2 { 1 } else { 8 } {
-          (size, mark) = (rng.between(low, high), u8(rng.below(256)))
-          var block = heaps.allocate(thread, size)
-          block.write(0, List.filled(size, mark))
-          all.push(Live { block, slab: plain.allocate(thread, size), mark })
+          // Under a cap, a few blocks are large enough to need several slabs released.
+          is_huge = options.cap is not none and rng.below(16) == 0
+          size = if is_huge { rng.below(5 * options.slab_size) } else { rng.between(low, high) }
+          mark = u8(rng.below(256))
+          if plain.refuses(size) {
+            expect heaps.allocate(thread, size) fails OverCap { .. }
+            plain.refusals += 1
+          } else {
+            var block = heaps.allocate(thread, size)
+            block.write(0, List.filled(size, mark))
+            all.push(Live { block, slab: plain.allocate(thread, size), mark })
+          }
         } else {
           Live { block, slab, mark } = all.remove(if is_in_order { 0 } else { rng.below(all.size) })
           expect block.contents() == List.filled(block.size, mark)
@@ -234,4 +290,25 @@ test "the reports are the plain version's" (
 test "the reports are the plain version's with slabs of many blocks, and of many sizes" {
   (slab_size, largest) = each((1 << 12, 40), (1 << 16, 600), (1 << 16, 9000), (1 << 19, 70_000))
   compare(Options { slab_size, allowance: each(0, 5) * slab_size }, 1, largest, 300, 50)
+}
+
+type Quarters = Int where 0 <= it <= 64
+
+test "the reports are the plain version's under a cap" (
+  seed: u64,
+  shift: Shift,
+  allowance: Slabs,
+  unused_eighths: heaps.Eighths,
+  cap: Quarters,
+  reports_each_call: Bool,
+) {
+  slab_size = 1 << shift
+  options = Options {
+    slab_size,
+    allowance: allowance * slab_size,
+    unused_eighths,
+    cap: cap * slab_size / 4,
+  }
+
+  compare(options, seed, slab_size / 7, 40, if reports_each_call { 1 } else { 100 })
 }
