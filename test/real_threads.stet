@@ -1,6 +1,6 @@
 // Runs the allocator on real threads and at full size, which the simulated tests can't.
 import cores
-import heaps { Block, Heaps, Options }
+import heaps { Block, Heaps, Options, OverCap }
 import random
 import tasks
 
@@ -29,6 +29,10 @@ fn Job.finish(take self) {
 fn check_limits(options: Options) {
   report = heaps.report()
   if report.held() > report.bound { panic("the total is over its bound") }
+  if report.cap is some(cap) and not (report.held() <= cap.most_held <= cap.size) {
+    panic("the total is over its cap, or over the most ever held")
+  }
+
   for heap in report.threads {
     unused = heap.held - heap.used
     if unused > options.allowance and unused * 8 > heap.held * options.unused_eighths {
@@ -51,7 +55,7 @@ fn pass_jobs_around(threads: Size, steps: Size, options: Options) {
         is_busy = (step * 10 / steps + thread) % 2 == 0
         pile = rng.below(threads)
         if rng.below(10) < if is_busy { 8 } else { 1 } {
-          Piles.put(pile, start_job(thread, rng.below(140), u8(rng.below(256))))
+          Piles.put(pile, start_job(thread, rng.below(140), u8(rng.below(256)))) catch OverCap(_) {}
         } else if take Piles.pick(pile, rng.below(1 << 30)) is some(job) {
           job.finish()
         }
@@ -118,6 +122,59 @@ fn fill_large_slab_in_isolated_call() {
   }
 }
 
+// Four threads allocate until they're refused, and free nothing.
+fn fill_the_cap(size: Size, fitting: Size) {
+  options = Options { cap: 64 << 20 }
+  with Heaps = heaps.new(4, options) {
+    granted = cores.map([0, 1, 2, 3], thread => {
+      var count = 0
+      loop {
+        _ = heaps.allocate(thread, size) catch OverCap(_) { return count }
+        count += 1
+      }
+    })
+
+    check_limits(options)
+    if granted.sum() != fitting {
+      panic("the cap let {granted.sum()} blocks in, not {fitting}")
+    }
+
+    if heaps.report().cap?.refusals != 4 { panic("each thread was refused once") }
+  }
+}
+
+// Four threads each have one block at a time, under a cap of four slabs. A refusal ends the script.
+fn share_four_slabs() {
+  options = Options { cap: 262_144 }
+  with Heaps = heaps.new(4, options) {
+    cores.each(4, thread => {
+      var rng = random.new(u64(thread))
+      for n in 0..20_000 {
+        start_job(thread, rng.between(0, 65_536), u8.wrap(n)).finish()
+      }
+    })
+
+    check_limits(options)
+    check_nothing_is_used()
+  }
+}
+
+// One heap's empty slabs go one at a time to another size, and then the rest go to one large block.
+// This takes well under a second, and would take many minutes if each choice counted them.
+fn release_many_empty_slabs() {
+  slabs = 400_000
+  options = Options { slab_size: 256, allowance: 256 * slabs, cap: 256 * slabs }
+  with Heaps = heaps.new(2, options) {
+    tasks.isolated(limits: tasks.Limits { cpu: :total(20s) }, () => {
+      for block in take List.filled_by(8 * slabs, _ => heaps.allocate(0, 32)) { block.free() }
+      for block in take List.filled_by(8 * slabs, _ => heaps.allocate(1, 16)) { block.free() }
+      heaps.allocate(0, 256 * slabs).free()
+    })
+
+    if heaps.report().held() != 0 { panic("an empty slab outlasted a block of the cap's size") }
+  }
+}
+
 fn main() {
   pass_jobs_around(4, 300_000, Options {})
   pass_jobs_around(4, 300_000, Options { slab_size: 1024, allowance: 0 })
@@ -132,4 +189,14 @@ fn main() {
   // Neither a slab's id nor a block's number in its slab fits in 16 bits here.
   number_many_blocks(8 * 140_000, Options { slab_size: 128 })
   number_many_blocks(1_100_000, Options { slab_size: 1 << 24 })
+
+  fill_the_cap(64, 1_048_576)
+  fill_the_cap(1_000_000, 67)
+  share_four_slabs()
+  release_many_empty_slabs()
+  for allowance in [0, 1 << 30] {
+    pass_jobs_around(4, 100_000, Options { slab_size: 1024, allowance, cap: 100_000 })
+  }
+
+  pass_jobs_around(140, 500, Options { slab_size: 1024, allowance: 2048, cap: 100_000 })
 }

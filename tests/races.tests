@@ -1,6 +1,6 @@
 // Has several threads act at once. A simulation may switch between them at every lock.
 import cores
-import heaps { Block, Heaps, Options }
+import heaps { Block, Heaps, Options, OverCap }
 
 // A slab holds eight blocks of 16 bytes. With no allowance, slabs change owners all the time.
 const restless = Options { slab_size: 128, allowance: 0 }
@@ -32,6 +32,7 @@ fn expect_limits(options: Options) { expect_limits_in(heaps.report(), options) }
 
 fn expect_limits_in(report: heaps.Report, options: Options) {
   expect report.held() <= report.bound
+  if report.cap is some(cap) { expect report.held() <= cap.most_held <= cap.size }
   for heap in report.threads {
     unused = heap.held - heap.used
     expect unused <= options.allowance or unused * 4 <= heap.held
@@ -160,5 +161,101 @@ test "cutting other threads back and taking their slabs are seen as one" {
     expect heaps.report().threads[0].held == 3 * 128
     watch(options, 16, () => start_job(1, 24))
     expect heaps.report().threads[0].held == 128
+  }
+}
+
+test "adopting another thread's slab and both surrenders are seen as one" {
+  options = Options { ..restless, cap: 256 }
+  with Heaps = heaps.new(2, options), Pile = JobPile {} {
+    // Thread 0 has one slab with five blocks, and can only keep it beside the other, with seven.
+    for mark in 0..16 { start_job(0, u8(mark)) }
+    for n in 0..16 {
+      job = Pile.next() else panic("there are 16")
+      if n < 3 or n == 8 { (take job.block).free() } else { Pile.put(job) }
+    }
+
+    expect heaps.report().threads.map(heap => heap.held) == [256, 0]
+    watch(options, 16, () => start_job(1, 16))
+    expect heaps.report().threads.map(heap => heap.held) == [0, 128]
+    finish_all_and_expect(13)
+  }
+}
+
+test "releasing empty slabs and granting a large block are seen as one" {
+  options = Options { slab_size: 128, cap: 256 }
+  with Heaps = heaps.new(2, options) {
+    for thread in 0..2 { heaps.allocate(thread, 16).free() }
+    _ = simulate(only: [], () => cores.map([false, true], is_watcher => {
+      if is_watcher {
+        expect heaps.report().held() is 256 | 200
+      } else {
+        _ = heaps.allocate(0, 200)
+      }
+    }))
+
+    expect heaps.report().held() == 200
+  }
+}
+
+test "a free reaches its slab while other threads take it from each other" {
+  options = Options { slab_size: 128, cap: 128 }
+  with Heaps = heaps.new(3, options), Pile = JobPile {} {
+    for mark in 0..5 { start_job(0, u8(mark)) }
+    _ = simulate(only: [], () => cores.map([0, 1, 2], thread => {
+      start_job(thread, u8(10 + thread))
+      expect finish_job()
+      expect_limits(options)
+    }))
+
+    finish_all_and_expect(5)
+  }
+}
+
+// Nothing is freed, so what a report shows after a refusal was the most there was during it.
+test "threads that race for the last room get all of it, and no more" {
+  (size, fitting) = each((16, 16), (100, 3))
+  options = Options { slab_size: 128, allowance: each(0, 1024), cap: 300 }
+  with Heaps = heaps.new(3, options) {
+    heaps.allocate(0, 16).free()
+    granted = simulate(only: [], () => cores.map([0, 1, 2], thread => {
+      var count = 0
+      loop {
+        _ = heaps.allocate(thread, size) catch OverCap(_) { break }
+        count += 1
+      }
+
+      expect heaps.report().used() == fitting * size
+      count
+    }))
+
+    expect_limits(options)
+    expect granted.sum() == fitting and heaps.report().cap?.refusals == 3
+  }
+}
+
+type SlabOrLess = Int where 0 <= it <= 256
+type Sizes = List<SlabOrLess> where it.size <= 4
+
+// Each thread has one block at a time, which pins a slab at most. An eighth of a size is small.
+test "threads that the cap has room for are never refused" (
+  first: Sizes,
+  second: Sizes,
+  third: Sizes,
+  has_allowance: Bool,
+) {
+  options = Options { slab_size: 256, allowance: if has_allowance { 1024 } else { 0 }, cap: 768 }
+  with Heaps = heaps.new(3, options) {
+    _ = simulate(only: [], () => cores.map([0, 1, 2], thread => {
+      for drawn in [first, second, third][thread] {
+        size = if drawn % 2 == 0 { drawn } else { drawn / 8 }
+        var block = heaps.allocate(thread, size)
+        block.write(0, List.filled(size, u8(thread)))
+        expect_limits(options)
+        expect block.contents() == List.filled(size, u8(thread))
+        block.free()
+      }
+    }))
+
+    expect heaps.report().used() == 0
   }
 }
