@@ -12,6 +12,7 @@ pub module
 
 part locked_heap, making_room, proofs/heaps
 
+import hint
 import tasks
 import ./address { Address, Hint, Position }
 import ./directory { Directory }
@@ -128,6 +129,7 @@ pub fn Block.free(take self) uses Heaps {
     invariant attempt is not :with_common
 
     var reply = Heaps.free(heap, self, attempt)
+    if reply is :done { return }
     if reply is :needs_common { reply = free_and_surrender(heap, self) }
     if reply is :needs_ledger { reply = free_large_under_cap(heap, self) }
     if reply is :done { return }
@@ -259,6 +261,8 @@ fn grant_large(size: Size) -> Grant? {
 }
 
 fn free_large_under_cap(heap: Int, block: Block) -> Reply {
+  // Inlined, this slows the frees of programs that have no cap.
+  hint.no_inline()
   atomic Heaps[common, heap] {
     reply = Heaps.free(heap, block, :with_ledger)
     if reply is :done { Heaps.remove_large(common, block.size) }
