@@ -42,8 +42,9 @@ type Shelf {
   firsts: [Slot; 9] = [no_slot; 9],
   occupied: u16 = 0,
   held: Size = 0,
-  // The length of group 0's list, which can be too long to walk each time that a cap needs room.
-  empty_slabs: Size = 0,
+  // The empty slabs after the first, whose list can be too long to walk each time that a cap needs
+  // room. Counting the first too would slow a thread that allocates and frees one block.
+  more_empty: Size = 0,
   padding: [u8; 8] = [0; 8],
 }
 
@@ -303,12 +304,12 @@ pub fn Shelves.excess_in_class(self, class: Class) -> Slot? {
   shelf.sparsest(@options) else panic("a class that's over its fraction has a slab that's over it")
 }
 
-pub fn Shelves.empty_slab_count(self) -> Size { @shelves.sum(shelf => shelf.empty_slabs) }
+pub fn Shelves.empty_slab_count(self) -> Size { @shelves.sum(shelf => shelf.empty_slabs()) }
 
 // Returns an empty slab of the class that has the most, or of the smallest such class.
 pub fn Shelves.empty_slab(self) -> Slot? {
-  shelf = try @shelves.max_by(candidate => candidate.empty_slabs)
-  if shelf.empty_slabs == 0 { none } else { shelf.firsts[0] }
+  shelf = try @shelves.max_by(candidate => candidate.empty_slabs())
+  if shelf.empty_slabs() == 0 { none } else { shelf.firsts[0] }
 }
 
 pub fn Shelves.used_in_class(self, class: Class) -> Size {
@@ -391,6 +392,8 @@ fn Shelf.sparsest(self, options: Options) -> Slot? {
   if group <= 8 - options.unused_eighths { @firsts[group] } else { none }
 }
 
+fn Shelf.empty_slabs(self) -> Int { Int(@firsts[0] != no_slot) + @more_empty }
+
 inline fn group_of(slab: Slab) -> Group {
   claim result == group_for(slab)
 
@@ -431,7 +434,7 @@ fn Shelves.refile(edit self, slot: Slot) {
   next = replace(edit shelf.firsts[group], slot)
   proof group_bit(shelf.occupied, group)
   shelf.occupied |= 1 << group
-  if group == 0 { shelf.empty_slabs += 1 }
+  if next != no_slot and group == 0 { shelf.more_empty += 1 }
 
   @entries[slot].previous = no_slot
   @entries[slot].next = next
@@ -450,7 +453,7 @@ inline fn Shelves.unlink(edit self, slot: Slot) {
   if group == full { return }
 
   @entries[slot].group = full
-  if group == 0 { @shelves[class].empty_slabs -= 1 }
+  if (previous != no_slot or next != no_slot) and group == 0 { @shelves[class].more_empty -= 1 }
   if next != no_slot { @entries[next].previous = previous }
   if previous != no_slot {
     @entries[previous].next = next
