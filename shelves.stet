@@ -65,7 +65,11 @@ pub type Shelves {
 
 // The indexes, the lists and the totals agree with the slabs themselves.
 pub spec fn Shelves.is_valid(self) -> Bool {
-  @knows_each_slot() and @links_each_group() and @files_each_slab() and @counts_each_slab()
+  @knows_each_slot()
+    and @links_each_group()
+    and @files_each_slab()
+    and @counts_each_slab()
+    and @counts_empty_slabs()
 }
 
 // The slab with this id, if it's on these shelves.
@@ -83,6 +87,16 @@ pub spec fn Shelves.held_in(self, class: Int) -> Int {
 
 pub spec fn Shelves.used_in(self, class: Int) -> Int {
   @entries.sum(entry => used_by(entry, class))
+}
+
+// How many slabs have no live block, in one class and in all, counted from the slabs.
+
+pub spec fn Shelves.empty_in(self, class: Int) -> Int {
+  @entries.sum(entry => Int(entry.slab.class() == class and entry.slab.used() == 0))
+}
+
+pub spec fn Shelves.empty_in_all(self) -> Int {
+  range_list(0, @options.class_count()).sum(class => @empty_in(class))
 }
 
 // Whether these are all the changes to what's held and used.
@@ -140,6 +154,13 @@ pub spec fn Shelves.has_none_fuller(self, slab: Slab) -> Bool {
   }
 }
 
+// Whether no class has more empty slabs than this one, and no smaller class has as many.
+pub spec fn Shelves.has_most_empty(self, class: Int) -> Bool {
+  every rival in 0..@options.class_count() {
+    @empty_in(rival) + Int(rival < class) <= @empty_in(class)
+  }
+}
+
 // Slabs are ranked by the eighths that are in use, and an empty one comes below any other.
 pub spec fn fullness(slab: Slab) -> Int {
   if slab.used() == 0 { -1 } else { 8 * slab.used() / slab.size() }
@@ -168,7 +189,12 @@ pub inline fn Shelves.find(self, id: SlabId) -> Slot? {
 pub inline fn Shelves.slab(self, slot: Slot) -> read Slab { @entries[slot].slab }
 
 // The fuller a slab is, the higher its group.
-pub fn Shelves.group(self, slot: Slot) -> Int { @entries[slot].group }
+pub fn Shelves.group(self, slot: Slot) -> Int {
+  proved require @is_valid()
+  claim @in_slot(slot) is some(slab) and if slab.has_room() { result == 1 + fullness(slab) }
+
+  @entries[slot].group
+}
 
 pub inline fn Shelves.read(self, slot: Slot, block: u32, at: Size, edit into: [u8]) {
   claim @in_slot(slot) is some(slab) and every i, byte in into { byte == slab.byte(block, at + i) }
@@ -304,12 +330,28 @@ pub fn Shelves.excess_in_class(self, class: Class) -> Slot? {
   shelf.sparsest(@options) else panic("a class that's over its fraction has a slab that's over it")
 }
 
-pub fn Shelves.empty_slab_count(self) -> Size { @shelves.sum(shelf => shelf.empty_slabs()) }
+pub fn Shelves.empty_slab_count(self) -> Size {
+  proved require @is_valid()
+  claim result == @empty_in_all()
+
+  proof empty_slabs_are_counted(self)
+  @shelves.sum(shelf => shelf.empty_slabs())
+}
 
 // Returns an empty slab of the class that has the most, or of the smallest such class.
 pub fn Shelves.empty_slab(self) -> Slot? {
-  shelf = try @shelves.max_by(candidate => candidate.empty_slabs())
-  if shelf.empty_slabs() == 0 { none } else { shelf.firsts[0] }
+  proved require @is_valid()
+  claim if result is some(slot) {
+    @in_slot(slot) is some(slab) and slab.used() == 0 and @has_most_empty(slab.class())
+  } else {
+    @empty_in_all() == 0
+  }
+
+  proof empty_slabs_are_counted(self)
+  class = try @shelves.find_max_by(shelf => shelf.empty_slabs())
+  if @shelves[class].empty_slabs() == 0 { return none }
+  proof empty_slab_is_listed(self, class)
+  @shelves[class].firsts[0]
 }
 
 pub fn Shelves.used_in_class(self, class: Class) -> Size {
@@ -370,6 +412,7 @@ pub fn Shelves.insert(edit self, take slab: Slab) -> Slot {
   @entries.push(Entry { slab })
   prove @gained(class, @options.slab_size, used, old self)
   prove @counts_each_slab()
+  prove @counts_empty_slabs()
   @refile(slot)
   slot
 }
@@ -423,6 +466,7 @@ fn Shelves.refile(edit self, slot: Slot) {
   proved require @knows_each_slot() and @links_each_group()
   claim @links_each_group() and @relinked(slot, old self)
   claim @in_slot(slot) is some(slab) and @group_at(slot) == group_for(slab)
+  claim if (old self).counts_empty_slabs() { @counts_empty_slabs() }
 
   @unlink(slot)
   edit entry = @entries[slot]
@@ -447,6 +491,7 @@ fn Shelves.refile(edit self, slot: Slot) {
 inline fn Shelves.unlink(edit self, slot: Slot) {
   proved require @knows_each_slot() and @links_each_group()
   claim @links_each_group() and @relinked(slot, old self) and @group_at(slot) == full
+  claim if (old self).counts_empty_slabs() { @counts_empty_slabs() }
 
   entry = @entries[slot]
   (class, group, previous, next) = (entry.slab.class(), entry.group, entry.previous, entry.next)
@@ -470,6 +515,7 @@ fn Shelves.take_out(edit self, slot: Slot) -> Slab {
   proved require @knows_each_slot() and @links_each_group() and @group_at(slot) == full
   claim @knows_each_slot() and @links_each_group() and @closed_gap(slot, old self)
   claim identical((old self).in_slot(slot), some(result))
+  claim if (old self).counts_empty_slabs() { @counts_empty_slabs() }
   claim @with_id(result.id) is none and @changed_only(result.id, old self)
   claim every class: Class {
     @held_in(class) == (old self).held_in(class) - held_by((old @entries)[slot], class)

@@ -100,6 +100,17 @@ spec fn Shelves.counts_each_slab(self) -> Bool {
     and every class, used in @used_by_class { used == @used_in(class) }
 }
 
+spec fn Shelves.counts_empty_slabs(self) -> Bool {
+  every class, shelf in @shelves {
+    Int(shelf.firsts[0] != no_slot) + shelf.more_empty
+      == @entries.sum(entry => filed_as_empty(entry, class))
+  }
+}
+
+spec fn filed_as_empty(entry: Entry, class: Int) -> Int {
+  Int(entry.slab.class() == class and entry.group == 0)
+}
+
 spec fn held_by(entry: Entry, class: Int) -> Int {
   if entry.slab.class() == class { entry.slab.size() } else { 0 }
 }
@@ -150,6 +161,25 @@ pub proof fn classes_add_up(shelves: Shelves) {
   require shelves.is_valid()
   claim shelves.usage.held
     == range_list(0, shelves.options.class_count()).sum(class => shelves.held_in(class))
+}
+
+proof fn empty_slabs_are_counted(shelves: Shelves) {
+  require shelves.is_valid()
+  claim every class, shelf in shelves.shelves {
+    Int(shelf.firsts[0] != no_slot) + shelf.more_empty == shelves.empty_in(class)
+  }
+}
+
+proof fn empty_slab_is_listed(shelves: Shelves, class: Int) {
+  require shelves.is_valid(), 0 <= class < shelves.shelves.size, shelves.empty_in(class) > 0
+  claim shelves.is_in(shelves.first(class, 0), class, 0)
+
+  prove shelves.starts_list(class, 0)
+  prove every slot, entry in shelves.entries {
+    if filed_as_empty(entry, class) == 1 { shelves.first(class, 0) != no_slot }
+  } by {
+    if entry.group != full { list_has_a_first(shelves, slot) }
+  }
 }
 
 // A shelf offers only a sparse slab, and has one to offer if its class is over the fraction.
