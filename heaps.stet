@@ -45,6 +45,12 @@ claim never uses Heaps.give_up_fullest except [hand_over_one]
 claim never uses Heaps.accept except [surrender_one, cut_back_one, release_one, hand_over_one]
 claim never uses Heaps.record_use except [count_use]
 
+claim never uses Heaps.add_large except [grant_large]
+claim never uses Heaps.remove_large except [free_large_under_cap]
+
+// Losing its fullest slab can take a thread over its limits, and this one caller brings it back.
+claim never uses hand_over_one except [allocate_from_another_thread]
+
 // Adopting a slab can take a thread over its limits, and this one caller brings it back.
 claim never uses restock except [restock_and_allocate]
 
@@ -89,7 +95,8 @@ pub fn new(threads: Size, options: Options = Options {}) -> List<LockedHeap> use
 }
 
 // Returns a block of `size` bytes from that thread's heap. Until they're written, its bytes may be
-// those of a block that was freed.
+// those of a block that was freed. It fails with OverCap if there's a cap, no heap has a free block
+// of this size, and releasing every empty slab wouldn't make room.
 pub fn allocate(thread: Size, size: Size) -> Block fails NoSuchThread | OverCap uses Heaps {
   // It asks the thread's own heap, and only looks for another slab if that has no room.
   claim before Heaps.allocate(heap, wanted, _) {
@@ -99,6 +106,21 @@ pub fn allocate(thread: Size, size: Size) -> Block fails NoSuchThread | OverCap 
 
   claim before allocate_with_more_locks(_, _) { Heaps.allocate returned :no_room }
   claim before Heaps.keep_large(_, bytes) { bytes.size == size }
+
+  // It's only refused if the allocator is full, and then no slab moves and no large block is kept.
+  claim before Heaps.refuse(_, refused) {
+    refused == size and last is_full(asked) returned true and asked == size
+  }
+
+  claim (fails OverCap) == Heaps.refuse called
+  claim not (Heaps.refuse called
+    and (Heaps.accept called or Heaps.adopt called or Heaps.keep_large called))
+
+  // Under a cap, a large block has its room before it has its memory.
+  claim before Heaps.keep_large(_, _) {
+    Heaps.allocate returned :too_large_for_a_slab
+      or (last Heaps.add_large(_, counted) returned some(_) and counted == size)
+  }
 
   heap = thread + 1
   match Heaps.allocate(heap, size, :first) {

@@ -30,9 +30,24 @@ pub spec fn Ledger.total(self) -> Int { @accounts.sum(account => account.held) +
 
 pub spec fn Ledger.held(self, class: Int) -> Int { @accounts.get(class)?.held else 0 }
 
+// Whether the most ever held is what it was, unless there's a cap and the total is now higher.
+pub spec fn Ledger.tracks_most_held(self, before: Ledger) -> Bool {
+  @most_held
+    == if @options.cap is none { before.most_held } else { max(before.most_held, @total()) }
+}
+
+// Whether it counts this much more in large blocks, and is otherwise the same.
+pub spec fn Ledger.gained_large(self, size: Int, before: Ledger) -> Bool {
+  @large == before.large + size
+    and identical(self, Ledger { ..before, large: @large, most_held: @most_held })
+}
+
 // Whether it counts this much more for the class, and is otherwise the same.
 pub spec fn Ledger.gained(self, class: Int, held: Int, before: Ledger) -> Bool {
   (@options, @threads, @accounts.size) == (before.options, before.threads, before.accounts.size)
+    and (@large, @refusals) == (before.large, before.refusals)
+    and @total() == before.total() + held
+    and @tracks_most_held(before)
     and (every other: Class {
       @held(other) == before.held(other) + if other == class { held } else { 0 }
     })
@@ -41,6 +56,7 @@ pub spec fn Ledger.gained(self, class: Int, held: Int, before: Ledger) -> Bool {
 
 pub fn Ledger.new(threads: Size, options: Options) -> Ledger {
   claim every account in result.accounts { account == Account {} }
+  claim result.large == 0 and result.most_held == 0 and result.refusals == 0
 
   Ledger { options, threads, accounts: List.filled(options.class_count(), Account {}) }
 }
@@ -81,6 +97,9 @@ pub fn Ledger.remove_slab(edit self, class: Class) {
 // has no room for it.
 pub fn Ledger.add_large(edit self, size: Size) -> Amount? {
   require @options.cap is not none
+  claim result == if (old self).shortfall(size) == 0 { some(old @most_held) } else { none }
+  claim @gained_large(if result is none { 0 } else { size }, old self)
+  claim @tracks_most_held(old self)
 
   if @shortfall(size) > 0 { return none }
   before = @most_held
@@ -89,10 +108,16 @@ pub fn Ledger.add_large(edit self, size: Size) -> Amount? {
   before
 }
 
-pub fn Ledger.remove_large(edit self, size: Size) { @large -= size }
+pub fn Ledger.remove_large(edit self, size: Size) {
+  claim @gained_large(-size, old self) and @tracks_most_held(old self)
+
+  @large -= size
+}
 
 // Undoes `add_large`, for a block that never got its memory. Any higher total since then had it in.
 pub fn Ledger.withdraw_large(edit self, size: Size, most_held_before: Amount) {
+  claim @gained_large(-size, old self)
+
   @large -= size
   if @most_held > most_held_before { @most_held = max(most_held_before, @most_held - size) }
 }

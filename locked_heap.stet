@@ -23,7 +23,7 @@ pub port Heaps {
   internal large_size(heap: Int) -> Size
   internal empty_slab_count(heap: Int) -> Size
   internal give_up_empty(heap: Int) -> Slab?
-  internal fullest_group(heap: Int, size: Size) -> Int?
+  internal fullest_group(heap: Int, size: Size) -> Size?
 
   // These are for a thread's heap alone.
   internal would_give_up(heap: Int, class: Class, used: Size) -> Bool
@@ -108,6 +108,10 @@ spec fn LockedHeap.is_small(self, block: Block) -> Bool {
   block.allocator == @allocator and 8 * block.size <= @shelves.options.slab_size
 }
 
+spec fn LockedHeap.has_free_block(self, size: Size) -> Bool {
+  8 * size <= @shelves.options.slab_size and @shelves.has_room(size_class.of(size))
+}
+
 // A heap sends a caller on just when it doesn't have the slab. The common heap sends it to the
 // owner.
 spec fn LockedHeap.answers(self, block: Block, reply: Reply) -> Bool {
@@ -140,6 +144,7 @@ spec fn LockedHeap.is_new(self, number: Int, threads: Int, options: Options) -> 
     and @ledger.threads == threads
     and @ledger.options == options
     and (every account in @ledger.accounts { account.peak_used == 0 })
+    and (@ledger.large, @ledger.most_held, @ledger.refusals, @large.total_size) == (0, 0, 0, 0)
     and @directory.owners.is_empty()
     and (every id: SlabId { @shelves.with_id(id) is none })
     and every class: Class { @shelves.held_in(class) == 0 and @ledger.held(class) == 0 }
@@ -200,6 +205,7 @@ pub LockedHeap is Heaps {
     claim if result is :done and not @is_small(block) {
       (old self).large_for(block) is not none
         and @large_for(block) is none
+        and identical(@ledger, old @ledger)
         and @changed_only_large(block, old self)
     }
 
@@ -295,6 +301,7 @@ pub LockedHeap is Heaps {
       and result.address.hint() == @number
     claim (old self).large_for(result) is none and @large_for(result) == bytes
     claim @changed_only_large(result, old self)
+    claim @large.total_size == old @large.total_size + bytes.size
 
     @count_call(:later)
     size = bytes.size
@@ -303,11 +310,30 @@ pub LockedHeap is Heaps {
 
   fn large_size(self, _heap: Int) -> Size { @large.total_size }
 
-  fn empty_slab_count(self, _heap: Int) -> Size { @shelves.empty_slab_count() }
+  fn empty_slab_count(self, _heap: Int) -> Size {
+    claim result == @shelves.empty_in_all()
 
-  fn give_up_empty(edit self, _heap: Int) -> Slab? { @shelves.remove(try @shelves.empty_slab()) }
+    @shelves.empty_slab_count()
+  }
 
-  fn fullest_group(self, _heap: Int, size: Size) -> Int? {
+  fn give_up_empty(edit self, _heap: Int) -> Slab? {
+    claim if result is some(slab) {
+      slab.used() == 0
+        and (old @shelves).has_most_empty(slab.class())
+        and (old @shelves).adds(slab, @shelves)
+        and @changed_only_shelves(old self)
+    } else {
+      identical(self, old self) and @shelves.empty_in_all() == 0
+    }
+
+    claim if (old @shelves).keeps_limits() { @shelves.keeps_limits() }
+
+    @shelves.remove(try @shelves.empty_slab())
+  }
+
+  fn fullest_group(self, _heap: Int, size: Size) -> Size? {
+    claim (result is not none) == @has_free_block(size)
+
     if @is_large(size) { return none }
     @shelves.group(try @shelves.fullest_with_room(size_class.of(size)))
   }
@@ -347,6 +373,16 @@ pub LockedHeap is Heaps {
   }
 
   fn give_up_fullest(edit self, _heap: Int, class: Class) -> Slab? {
+    claim if result is some(slab) {
+      slab.class() == class
+        and slab.has_room()
+        and (old @shelves).has_none_fuller(slab)
+        and (old @shelves).adds(slab, @shelves)
+        and @changed_only_shelves(old self)
+    } else {
+      identical(self, old self) and not @shelves.has_room(class)
+    }
+
     @shelves.remove(try @shelves.fullest_with_room(class))
   }
 
@@ -417,6 +453,10 @@ pub LockedHeap is Heaps {
 
   // How many slabs would have to be released, for a new slab or large block to fit under the cap.
   fn slabs_in_the_way(self, _heap: Int, size: Size) -> Size {
+    spec slab = @shelves.options.slab_size
+    spec short = @ledger.shortfall(if 8 * size <= slab { slab } else { size })
+    claim (result - 1) * slab < short <= result * slab
+
     slab_size = @shelves.options.slab_size
     @ledger.shortfall(if @is_large(size) { size } else { slab_size }).ceil_div(slab_size)
   }

@@ -5,8 +5,23 @@ part of heaps
 
 // Whether a request of this size has to be refused.
 fn is_full(size: Size) -> Bool {
+  claim Heaps.slabs_in_the_way(common, size) called
+  claim last Heaps.slabs_in_the_way returned needed
+    and if needed == 0 {
+      not result
+    } else {
+      fullest_groups(size) called
+        and last count_empty_slabs returned counts
+        and last fullest_groups returned groups
+        and result == has_no_way_to_fit(needed, counts, groups)
+    }
+
   needed = Heaps.slabs_in_the_way(common, size)
-  needed > 0 and needed > count_empty_slabs().sum() and heap_with_fullest_slab(size) is none
+  needed > 0 and has_no_way_to_fit(needed, count_empty_slabs(), fullest_groups(size))
+}
+
+fn has_no_way_to_fit(slabs_in_the_way: Size, empty_slabs: [Size], groups: [Size?]) -> Bool {
+  slabs_in_the_way > empty_slabs.sum() and groups.all(group => group is none)
 }
 
 // Releases just enough empty slabs for a request of this size, or returns false if they run out.
@@ -24,18 +39,33 @@ fn release_empty_slabs(size: Size) -> Bool {
 // Allocates from another thread's slab. The slab goes by way of the common heap, which has no other
 // with room for this size, so it's adopted or left there just as any other would be.
 fn allocate_from_another_thread(heap: Int, size: Size) -> Block {
-  other = heap_with_fullest_slab(size) else panic("a request that isn't refused has a free block")
+  claim after hand_over_one(loser, _) returned _ { surrender_one(loser) returned false }
+
+  other =
+    find_fullest(fullest_groups(size)) else panic("a request that isn't refused has a free block")
   _ = hand_over_one(other, size_class.of(size))
   block = restock_and_allocate(heap, size) else panic("the slab that was handed over has room")
   surrender_excess(other)
   block
 }
 
-// Returns the first heap that has a slab in the fullest group with room for a block of this size.
-fn heap_with_fullest_slab(size: Size) -> Int? {
-  groups = List.filled_by(Heaps.thread_count(common) + 1, heap => Heaps.fullest_group(heap, size))
-  heap = try groups.find_max_by(group => group else -1)
+// Returns the position of the highest group, or the first such position.
+fn find_fullest(groups: [Size?]) -> Int? {
+  claim if result is some(chosen) {
+    groups.get(chosen) is some(some(highest)) and every heap, rival in groups {
+      if rival is some(group) { group + Int(heap < chosen) <= highest }
+    }
+  } else {
+    every group in groups { group is none }
+  }
+
+  heap = try groups.find_max_by(group => if group is some(rank) { Int(rank) } else { -1 })
   if groups[heap] is none { none } else { heap }
+}
+
+// By heap, the fullest group that has room for a block of this size.
+fn fullest_groups(size: Size) -> List<Size?> {
+  List.filled_by(Heaps.thread_count(common) + 1, heap => Heaps.fullest_group(heap, size))
 }
 
 // By heap. The common heap has none.

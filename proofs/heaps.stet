@@ -43,7 +43,7 @@ Held is Heaps {
 
   fn give_up_empty(edit self, heap: Int) -> Slab? { @heap.give_up_empty(heap) }
 
-  fn fullest_group(self, heap: Int, size: Size) -> Int? { @heap.fullest_group(heap, size) }
+  fn fullest_group(self, heap: Int, size: Size) -> Size? { @heap.fullest_group(heap, size) }
 
   fn would_give_up(self, heap: Int, class: Class, used: Size) -> Bool {
     @heap.would_give_up(heap, class, used)
@@ -145,6 +145,25 @@ spec fn keeps_peaks(all: [Held], before: [Held]) -> Bool {
   }
 }
 
+// Under a cap, the bytes of the large blocks that have been granted, and that no heap has yet.
+spec fn granted(all: [Held]) -> Int {
+  if all.size > 0 and all[common].heap.ledger.options.cap is not none {
+    all[common].heap.ledger.large - all.sum(one => one.heap.large.total_size)
+  } else {
+    0
+  }
+}
+
+// The ledger has counted each change to the large blocks, and each rise of the total.
+spec fn keeps_count(all: [Held], before: [Held], newly_granted: Int) -> Bool {
+  all.size > 0
+    and before.size > 0
+    and all[common].heap.ledger.options == before[common].heap.ledger.options
+    and all[common].heap.ledger.tracks_most_held(before[common].heap.ledger)
+    and (all[common].heap.ledger.options.cap is none
+      or granted(all) == granted(before) + newly_granted)
+}
+
 // The slab with this id, in the heap that the directory names.
 spec fn slab_in(all: [Held], id: SlabId) -> Slab? {
   owner = try (try all.get(common)).heap.directory.owner_of(id)
@@ -167,6 +186,7 @@ spec fn keeps_blocks(all: [Held], before: [Held]) -> Bool {
 fn first_step(threads: Size, options: Options) -> List<Held> {
   require threads >= 1
   claim books_agree(result) and every one in result { one.heap.shelves.keeps_limits() }
+  claim granted(result) == 0 and result[common].heap.ledger.most_held == 0
 
   var all = List<Held>()
   for heap in take new(threads, options) { all.push(Held { heap }) }
@@ -177,6 +197,7 @@ fn allocate_step(edit all: List<Held>, heap: Int, size: Size, attempt: Attempt) 
   proved require books_agree(all) and 0 <= heap
   claim books_agree(all) and others_keep_limits(all, common, old all)
   claim keeps_peaks(all, old all)
+  claim keeps_count(all, old all, 0)
 
   with Heaps = edit all { _ = Heaps.allocate(heap, size, attempt) }
 }
@@ -186,6 +207,7 @@ fn free_step(edit all: List<Held>, heap: Int, block: Block, attempt: Attempt) {
   claim books_agree(all)
   claim others_keep_limits(all, if attempt is :with_common { heap } else { common }, old all)
   claim keeps_peaks(all, old all)
+  claim attempt is :with_ledger or keeps_count(all, old all, 0)
 
   with Heaps = edit all { _ = Heaps.free(heap, block, attempt) }
 }
@@ -194,6 +216,7 @@ fn write_step(edit all: List<Held>, heap: Int, block: Block, at: Size, bytes: [u
   proved require books_agree(all) and 0 <= heap < all.size
   claim books_agree(all) and others_keep_limits(all, common, old all)
   claim keeps_peaks(all, old all)
+  claim keeps_count(all, old all, 0)
 
   with Heaps = edit all { _ = Heaps.write(heap, block, at, bytes) }
 }
@@ -204,6 +227,7 @@ fn restock_step(edit all: List<Held>, heap: Int, class: Class) -> Bool {
   claim others_keep_limits(all, heap, old all)
   claim keeps_blocks(all, old all)
   claim keeps_peaks(all, old all)
+  claim keeps_count(all, old all, 0)
 
   with Heaps = edit all { restock(heap, class) }
 }
@@ -215,6 +239,7 @@ fn surrender_step(edit all: List<Held>, heap: Int) -> Bool {
   claim keeps_blocks(all, old all)
   claim result or all[heap].heap.shelves.keeps_limits()
   claim keeps_peaks(all, old all)
+  claim keeps_count(all, old all, 0)
 
   with Heaps = edit all { surrender_one(heap) }
 }
@@ -225,6 +250,7 @@ fn cut_back_step(edit all: List<Held>, heap: Int, class: Class) -> Bool {
   claim others_keep_limits(all, common, old all)
   claim keeps_blocks(all, old all)
   claim keeps_peaks(all, old all)
+  claim keeps_count(all, old all, 0)
 
   with Heaps = edit all { cut_back_one(heap, class) }
 }
@@ -232,6 +258,7 @@ fn cut_back_step(edit all: List<Held>, heap: Int, class: Class) -> Bool {
 fn count_step(edit all: List<Held>, class: Class) {
   proved require books_agree(all)
   claim books_agree(all) and others_keep_limits(all, common, old all) and keeps_blocks(all, old all)
+  claim keeps_count(all, old all, 0)
 
   with Heaps = edit all { _ = count_use(class) }
 }
@@ -240,8 +267,137 @@ fn keep_large_step(edit all: List<Held>, heap: Int, take bytes: List<u8>) {
   proved require books_agree(all) and 0 <= heap < all.size
   claim books_agree(all) and others_keep_limits(all, common, old all)
   claim keeps_peaks(all, old all)
+  claim keeps_count(all, old all, -bytes.size)
 
   with Heaps = edit all { _ = Heaps.keep_large(heap, bytes) }
+}
+
+fn release_step(edit all: List<Held>, heap: Int) -> Bool {
+  proved require books_agree(all) and 0 <= heap < all.size
+  claim books_agree(all)
+  claim others_keep_limits(all, common, old all)
+  claim keeps_blocks(all, old all)
+  claim keeps_peaks(all, old all)
+  claim keeps_count(all, old all, 0)
+  claim if result {
+    all[common].heap.ledger.total()
+      == old all[common].heap.ledger.total() - all[common].heap.ledger.options.slab_size
+  } else {
+    all[heap].heap.shelves.empty_in_all() == 0
+  }
+
+  with Heaps = edit all { release_one(heap) }
+}
+
+fn hand_over_step(edit all: List<Held>, heap: Int, class: Class) -> Bool {
+  proved require books_agree(all) and 1 <= heap < all.size
+  claim books_agree(all)
+  claim others_keep_limits(all, heap, old all)
+  claim keeps_blocks(all, old all)
+  claim keeps_peaks(all, old all)
+  claim keeps_count(all, old all, 0)
+
+  with Heaps = edit all { hand_over_one(heap, class) }
+}
+
+// The next three change nothing but the ledger's counts for the cap.
+
+spec fn changed_only_cap(all: [Held], before: [Held]) -> Bool {
+  all.size == before.size and every number, one in all {
+    identical(one.heap, LockedHeap { ..before[number].heap, ledger: one.heap.ledger })
+      and one.heap.ledger.accounts == before[number].heap.ledger.accounts
+  }
+}
+
+fn grant_step(edit all: List<Held>, size: Size) -> Bool {
+  proved require books_agree(all)
+  claim books_agree(all) and changed_only_cap(all, old all)
+  claim keeps_count(all, old all, if result { size } else { 0 })
+
+  with Heaps = edit all { Heaps.add_large(common, size) is not none }
+}
+
+fn withdraw_step(edit all: List<Held>, size: Size, most_held_before: Amount) {
+  proved require books_agree(all) and all[common].heap.has_cap()
+  claim books_agree(all) and changed_only_cap(all, old all)
+  claim granted(all) == granted(old all) - size
+
+  with Heaps = edit all { Heaps.withdraw_large(common, size, most_held_before) }
+}
+
+fn refuse_step(edit all: List<Held>, size: Size) -> OverCap {
+  proved require books_agree(all)
+  claim books_agree(all) and changed_only_cap(all, old all) and keeps_count(all, old all, 0)
+  claim result.size == size and all[common].heap.ledger.options.cap == result.cap
+  claim all[common].heap.ledger.refusals == old all[common].heap.ledger.refusals + 1
+
+  with Heaps = edit all { Heaps.refuse(common, size) }
+}
+
+fn free_large_step(edit all: List<Held>, heap: Int, block: Block) {
+  proved require books_agree(all) and 0 <= heap < all.size
+  proved require not all[heap].heap.is_small(block)
+  proved require all[heap].heap.large_for(block) is some(bytes) and bytes.size == block.size
+  claim books_agree(all) and others_keep_limits(all, common, old all)
+  claim keeps_peaks(all, old all)
+  claim keeps_count(all, old all, 0)
+
+  with Heaps = edit all { _ = free_large_under_cap(heap, block) }
+}
+
+// No heap has a free block of this size, and there'd be no room even with every empty slab gone.
+spec fn must_refuse(all: [Held], size: Size) -> Bool {
+  first = all.get(common) else return false
+  options = first.heap.shelves.options
+  held = all.sum(one => one.heap.shelves.usage.held)
+  empty = all.sum(one => one.heap.shelves.empty_in_all())
+  large = all.sum(one => one.heap.large.total_size) + granted(all)
+  wanted = if 8 * size <= options.slab_size { options.slab_size } else { size }
+  options.cap is some(cap)
+    and (every one in all { not one.heap.has_free_block(size) })
+    and held - empty * options.slab_size + large + wanted > cap
+}
+
+// `is_full` claims to be made of these same calls, which are proved here one at a time.
+fn is_full_step(edit all: List<Held>, size: Size) -> Bool {
+  proved require books_agree(all)
+  claim result == must_refuse(old all, size) and identical(all, old all)
+
+  proof ledger_counts_every_slab(all)
+  needed = with Heaps = edit all { Heaps.slabs_in_the_way(common, size) }
+  counts = count_empty_step(edit all)
+  proof counts_add_up(all, counts)
+  needed > 0 and has_no_way_to_fit(needed, counts, find_groups_step(edit all, size))
+}
+
+fn count_empty_step(edit all: List<Held>) -> List<Size> {
+  proved require books_agree(all)
+  claim identical(all, old all) and result.size == all.size
+  claim every heap, count in result { count == all[heap].heap.shelves.empty_in_all() }
+
+  with Heaps = edit all { count_empty_slabs() }
+}
+
+fn find_groups_step(edit all: List<Held>, size: Size) -> List<Size?> {
+  proved require books_agree(all)
+  claim identical(all, old all) and result.size == all.size
+  claim every heap, group in result { (group is not none) == all[heap].heap.has_free_block(size) }
+
+  with Heaps = edit all { fullest_groups(size) }
+}
+
+// So all the slabs and large blocks really are within the cap, and the most ever held.
+internal proof fn everything_is_within_the_cap(all: [Held]) {
+  require books_agree(all) and granted(all) >= 0
+
+  spec ledger = all[common].heap.ledger
+  claim if ledger.options.cap is some(cap) {
+    all.sum(one => one.heap.shelves.usage.held) + all.sum(one => one.heap.large.total_size)
+      <= ledger.most_held
+      <= cap
+  }
+
+  ledger_counts_every_slab(all)
 }
 
 // So all the slabs really are within the ledger's bound.
@@ -250,6 +406,15 @@ internal proof fn slabs_are_within_the_bound(all: [Held]) {
 
   spec ledger = all[common].heap.ledger
   claim all.sum(one => one.heap.shelves.usage.held) <= ledger.bound()
+
+  ledger_counts_every_slab(all)
+}
+
+proof fn ledger_counts_every_slab(all: [Held]) {
+  require books_agree(all)
+
+  spec ledger = all[common].heap.ledger
+  claim all.sum(one => one.heap.shelves.usage.held) == ledger.accounts.sum(account => account.held)
 
   spec classes = range_list(0, ledger.accounts.size)
 
@@ -267,4 +432,14 @@ internal proof fn slabs_are_within_the_bound(all: [Held]) {
     one => one.heap.shelves.usage.held,
     class => ledger.held(class),
   )
+}
+
+proof fn counts_add_up(all: [Held], counts: [Size]) {
+  require counts.size == all.size
+  require every heap, count in counts { count == all[heap].heap.shelves.empty_in_all() }
+  claim counts.sum() == all.sum(one => one.heap.shelves.empty_in_all())
+
+  if not all.is_empty() {
+    counts_add_up(all[..all.size - 1], counts[..counts.size - 1])
+  }
 }
