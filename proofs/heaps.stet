@@ -422,6 +422,7 @@ proof fn ledger_counts_every_slab(all: [Held]) {
   prove every one in all {
     one.heap.shelves.usage.held == classes.sum(class => one.heap.shelves.held_in(class))
   } by {
+    // A heap's total is the sum over its classes.
     shelves.classes_add_up(one.heap.shelves)
   }
 
