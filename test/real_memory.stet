@@ -82,6 +82,22 @@ fn forget_rushes(seed: u64) {
   if each_keeps > 2 * rush_size { panic("a thread kept memory from a rush that's over") }
 }
 
+// Each thread in turn has a rush of its own size, which goes on until it's refused. The allowance
+// would let them keep every slab.
+fn rush_under_a_cap() {
+  with Heaps = heaps.new(8, Options { allowance: 1 << 30, cap: 16 * megabyte }) {
+    for thread, size in [512, 4096, megabyte, 1024, 8192, 10_000, 2048, 1 << 40] {
+      var job = List<Block>()
+      loop {
+        job.push(heaps.allocate(thread, size) catch heaps.OverCap(_) { break })
+      }
+
+      if job.size != 16 * megabyte / size { panic("a rush didn't get the whole cap") }
+      for block in take job { block.free() }
+    }
+  }
+}
+
 // The cap grants more than the call may have, so the runtime stops it. No room is lost by that.
 fn survive_a_stopped_call() {
   cap = 1 << 50
@@ -111,5 +127,6 @@ fn main() {
   within(20, "taking turns with large blocks", () => take_turns(megabyte))
   within(20, "taking turns with many slabs", () => take_turns(512, slab_size: 4096))
   within(20, "taking turns with many large blocks", () => take_turns(1024, slab_size: 4096))
+  within(20, "rushes under a cap", rush_under_a_cap)
   within(2, "a long turnover", turn_over)
 }
