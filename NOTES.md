@@ -2,7 +2,7 @@
 
 ## Open questions about the spec
 - **Does the most ever held count a moment inside a call?** An allocation can make a slab, and then give up an empty one to get within its thread's limits. No report can see both at once, but the cap has to have room for both. So it counts, and a run under a cap of that size goes just as it did under a huge one.
-- **When does a large block start to be held?** Under a cap, from the moment that it's granted, which is just before its memory is taken. So a report or another thread's refusal can count a block whose call hasn't returned. If the runtime stops that call for lack of memory, the room comes back, and the block is taken out of the most ever held. Of two calls that are stopped at once, one may stay in that figure.
+- **When does a large block start to be held?** Under a cap, from the moment that it's granted, which is just before its memory is taken. So a report or another thread's refusal can count a block whose call hasn't returned. If the runtime stops that call first, as it does an isolated call that runs out of memory, the room comes back, and the block is taken out of the most ever held. Of two calls that are stopped at once, one may stay in that figure.
 
 ## Rules that must always hold
 1. My block is mine alone. It's as large as I asked, and keeps what I wrote until I free it, whoever owns its slab.
@@ -30,9 +30,7 @@
 - The report's counts of calls cover allocations and frees, and not reads or writes.
 - A refusal changes nothing but the count of refusals. It doesn't record a peak, so it never raises the bound.
 - A block size that's at its bound cuts other threads back before the cap makes any room, unless the request is refused.
-- When a thread adopts another's slab under a cap, it gives up its own excess first, and then the other thread does.
 - Under a cap, freeing a large block counts as a call with more than one lock.
-- A refusal, or making room, briefly holds every heap's lock.
 
 ### Decided by the owner
 - **The bound on the total follows the peak use,** of each block size across all threads together. It never adds up the threads' separate peaks. Each thread's limit is on its present use.
