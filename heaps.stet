@@ -12,7 +12,6 @@ pub module
 
 part locked_heap, making_room, proofs/heaps
 
-import hint
 import tasks
 import ./address { Address, Hint, Position }
 import ./directory { Directory }
@@ -46,7 +45,7 @@ claim never uses Heaps.accept except [surrender_one, cut_back_one, release_one, 
 claim never uses Heaps.record_use except [count_use]
 
 claim never uses Heaps.add_large except [grant_large]
-claim never uses Heaps.remove_large except [free_large_under_cap]
+claim never uses Heaps.remove_large except [free_with_common]
 
 // Losing its fullest slab can take a thread over its limits, and this one caller brings it back.
 claim never uses hand_over_one except [allocate_from_another_thread]
@@ -118,7 +117,7 @@ pub fn allocate(thread: Size, size: Size) -> Block fails NoSuchThread | OverCap 
 
   // Under a cap, a large block has its room before it has its memory.
   claim before Heaps.keep_large(_, _) {
-    Heaps.allocate returned :too_large_for_a_slab
+    Heaps.allocate returned :too_large_for_a_slab(false)
       or (last Heaps.add_large(_, counted) returned some(_) and counted == size)
   }
 
@@ -126,8 +125,11 @@ pub fn allocate(thread: Size, size: Size) -> Block fails NoSuchThread | OverCap 
   match Heaps.allocate(heap, size, :first) {
     :done(block) => block
     :no_room => allocate_with_more_locks(heap, size)
-    :too_large_for_a_slab => Heaps.keep_large(hint_for(heap), List.filled(size, 0))
-    :needs_ledger => allocate_large_under_cap(heap, size)
+    :too_large_for_a_slab(has_cap) => if has_cap {
+      allocate_large_under_cap(heap, size)
+    } else {
+      Heaps.keep_large(hint_for(heap), List.filled(size, 0))
+    }
     :no_such_heap => fail NoSuchThread { thread }
   }
 }
@@ -151,9 +153,7 @@ pub fn Block.free(take self) uses Heaps {
     invariant attempt is not :with_common
 
     var reply = Heaps.free(heap, self, attempt)
-    if reply is :done { return }
-    if reply is :needs_common { reply = free_and_surrender(heap, self) }
-    if reply is :needs_ledger { reply = free_large_under_cap(heap, self) }
+    if reply is :needs_common(is_large) { reply = free_with_common(heap, self, is_large) }
     if reply is :done { return }
     (heap, attempt) = (reply.next_heap(), :later)
   }
@@ -282,22 +282,19 @@ fn grant_large(size: Size) -> Grant? {
   Grant { size, most_held_before: try Heaps.add_large(common, size) }
 }
 
-fn free_large_under_cap(heap: Int, block: Block) -> Reply {
-  // Inlined, this slows the frees of programs that have no cap.
-  hint.no_inline()
-  atomic Heaps[common, heap] {
-    reply = Heaps.free(heap, block, :with_ledger)
-    if reply is :done { Heaps.remove_large(common, block.size) }
-    reply
-  }
-}
-
-fn free_and_surrender(heap: Int, block: Block) -> Reply {
-  claim after Heaps.free(asked, _, _) returned _ { surrender_one(asked) returned false }
+// Frees a large block under a cap, or a small one that takes its thread over its limits. They share
+// one call of `Heaps.free`, since a call for each made other frees up to a fifth slower.
+fn free_with_common(heap: Int, block: Block, is_large: Bool) -> Reply {
+  claim after Heaps.free(asked, _, _) returned _ { is_large or surrender_one(asked) returned false }
 
   atomic Heaps[common, heap] {
-    reply = Heaps.free(heap, block, :with_common)
-    surrender_excess(heap)
+    reply = Heaps.free(heap, block, if is_large { :with_ledger } else { :with_common })
+    if not is_large {
+      surrender_excess(heap)
+    } else if reply is :done {
+      Heaps.remove_large(common, block.size)
+    }
+
     reply
   }
 }

@@ -51,9 +51,8 @@ pub port Heaps {
 internal type Allocation =
   | done(Block)
   | no_room
-  | too_large_for_a_slab
-  // It's too large for a slab, and there's a cap, so the common heap's ledger has to count it.
-  | needs_ledger
+  // True if there's a cap, so that the common heap's ledger has to count the block.
+  | too_large_for_a_slab(Bool)
   | no_such_heap
 
 // The answer to a request about a block. Nothing has changed unless it's `done`.
@@ -61,10 +60,9 @@ internal type Reply =
   | done
   // The slab isn't here. A thread's heap names the common heap, which names the slab's owner.
   | ask(u32)
-  // The free would leave this heap too empty, so try again while holding the common heap too.
-  | needs_common
-  // It frees a large block under a cap, so try again while holding the ledger that counts it.
-  | needs_ledger
+  // Try the free again while holding the common heap too. It's true for a large block that a cap
+  // counts, and false for a small one that would leave this heap too empty.
+  | needs_common(Bool)
   | other_allocator
 
 // Whether this is the first lock that a call has taken, a later one, or a later one that's held
@@ -168,8 +166,8 @@ pub LockedHeap is Heaps {
     }
 
     claim (result is :no_such_heap) == (heap != @number)
-    claim if result is :too_large_for_a_slab | :needs_ledger {
-      8 * size > @shelves.options.slab_size and (result is :needs_ledger) == @has_cap()
+    claim if result is :too_large_for_a_slab(is_capped) {
+      8 * size > @shelves.options.slab_size and is_capped == @has_cap()
     }
 
     claim if result is :no_room {
@@ -178,10 +176,7 @@ pub LockedHeap is Heaps {
 
     // A position that's past the end of the list wraps around to another heap.
     if heap != @number { return :no_such_heap }
-    if @is_large(size) {
-      return if @has_cap() { :needs_ledger } else { :too_large_for_a_slab }
-    }
-
+    if @is_large(size) { return :too_large_for_a_slab(@has_cap()) }
     slot = @shelves.fullest_with_room(size_class.of(size)) else return :no_room
     (slab, number) = @shelves.allocate(slot)
     @count_call(attempt)
@@ -209,8 +204,8 @@ pub LockedHeap is Heaps {
         and @changed_only_large(block, old self)
     }
 
-    claim if result is :needs_common { @number != common and attempt is not :with_common }
-    claim (result is :needs_ledger)
+    claim if result is :needs_common(false) { @number != common and attempt is not :with_common }
+    claim (result is :needs_common(true))
       == (block.allocator == @allocator
         and not @is_small(block)
         and @has_cap()
@@ -220,7 +215,7 @@ pub LockedHeap is Heaps {
 
     slot = @find(block) else return @redirect(block)
     if @is_large(block.size) {
-      if @has_cap() and attempt is not :with_ledger { return :needs_ledger }
+      if @has_cap() and attempt is not :with_ledger { return :needs_common(true) }
       @large.free(slot)
     } else if @number == common {
       @shelves.free(slot, @number_of(block))
@@ -228,7 +223,7 @@ pub LockedHeap is Heaps {
     } else if attempt is :with_common or @shelves.is_within_limits(@shelves.slab(slot).block_size) {
       @shelves.free(slot, @number_of(block))
     } else {
-      return :needs_common
+      return :needs_common(false)
     }
 
     @count_call(attempt)
@@ -245,7 +240,7 @@ pub LockedHeap is Heaps {
       @large_for(block) is some(kept) and into == kept[at..at + into.size]
     }
 
-    claim @answers(block, result) and result is not :needs_common | :needs_ledger
+    claim @answers(block, result) and result is not :needs_common(_)
 
     slot = @find(block) else return @redirect(block)
     if @is_large(block.size) {
@@ -273,7 +268,7 @@ pub LockedHeap is Heaps {
     }
 
     claim result is :done or identical(self, old self)
-    claim (old self).answers(block, result) and result is not :needs_common | :needs_ledger
+    claim (old self).answers(block, result) and result is not :needs_common(_)
 
     slot = @find(block) else return @redirect(block)
     if @is_large(block.size) {
@@ -537,6 +532,6 @@ fn Reply.next_heap(self) -> Int {
   match self {
     :ask(heap) => heap
     :other_allocator => panic("the block came from another allocator")
-    :done | :needs_common | :needs_ledger => panic("the reply is from the block's own heap")
+    :done | :needs_common(_) => panic("the reply is from the block's own heap")
   }
 }

@@ -342,7 +342,7 @@ fn free_large_step(edit all: List<Held>, heap: Int, block: Block) {
   claim keeps_peaks(all, old all)
   claim keeps_count(all, old all, 0)
 
-  with Heaps = edit all { _ = free_large_under_cap(heap, block) }
+  with Heaps = edit all { _ = free_with_common(heap, block, is_large: true) }
 }
 
 // No heap has a free block of this size, and there'd be no room even with every empty slab gone.
