@@ -91,7 +91,7 @@ fn read_in(thread: Size, sentences: [Text]) -> List<Block>? {
 
 **The cap leaves out** all that `held` does, above, and the rest of your program. So set it well below the memory that you have.
 - Handles and records grow with the number of blocks. With blocks of 16 bytes, the handles alone take one and a half times the cap.
-- The runtime may keep the pages of a slab that's released. Filling a cap of 1 GiB with one size after another took 1.25 GiB of resident memory, and with slabs of 4 KiB it can take twice the cap.
+- The runtime may keep the pages of a slab that's released. Filling a cap of 1 GiB with one size after another took 1.25 GiB of resident memory, and nothing here limits that.
 - In an isolated call, a new large block or a slab that's moved or released is copied, and for that moment takes its memory twice.
 
 ## Speed
@@ -131,7 +131,7 @@ The proofs cover calls that return, with any options and any number of threads.
 - The ledger counts exactly the slabs that the heaps hold. So those are within the formula, for the ledger's peaks. A peak starts at 0, and only rises to a count of what all the heaps use of that size.
 - Under a cap, the ledger counts the large blocks too, and all that's held is within the cap. The most ever held starts at 0, and each step raises it just as far as the total. The exception is the step that takes back a stopped call's block, after which it's only proved to be between the total and the cap.
 - The test for a refusal says yes exactly when no heap has a free block of the size, and there'd be no room with every empty slab gone.
-- Only three steps can take a thread over its limits: adopting a slab, losing one to another thread under a cap, and a free that's made together with the common heap.
+- Only three steps can take a thread over its limits: adopting a slab, losing one to another thread under a cap, and a small block's free that's made together with the common heap.
 
 **Proved of each call:**
 - After any of those three steps, it surrenders that heap's slabs until the heap is within its limits.
