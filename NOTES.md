@@ -1,8 +1,7 @@
 # Notes
 
 ## Open questions about the spec
-- **Does the most ever held count a moment inside a call?** An allocation can make a slab, and then give up an empty one to get within its thread's limits. No report can see both at once, but the cap has to have room for both. So it counts, and a run under a cap of that size goes just as it did under a huge one.
-- **When does a large block start to be held?** Under a cap, from the moment that it's granted, which is just before its memory is taken. So a report or another thread's refusal can count a block whose call hasn't returned. If the runtime stops that call first, as it does an isolated call that runs out of memory, the room comes back, and the block is taken out of the most ever held. Of two calls that are stopped at once, one may stay in that figure.
+- **What if a successor can't keep all that it takes over?** Two heaps that are each within their limits can be over them together. The ticket says that the successor takes the slabs, and rule 2 says that it stays within its limits. Rule 2 wins: it takes them all, and in the same call gives up what's over, as any heap does. That can be a slab of its own, and an empty one is released.
 
 ## Rules that must always hold
 1. My block is mine alone. It's as large as I asked, and keeps what I wrote until I free it, whoever owns its slab.
@@ -14,6 +13,8 @@
 7. What's held is never over my cap, even for a moment, however many threads ask at once.
 8. I'm never refused while there's a free block of my size anywhere, or while releasing empty slabs would make room.
 9. Making room loses nobody's bytes or frees, and keeps each thread's limits and the bound.
+10. My blocks keep their bytes, and every free takes effect exactly once, even while their thread is retiring.
+11. No report shows a retirement half done.
 
 ## Other rules that a user would notice
 - A block that's dropped without `free` stays in use until the allocator's `with` ends.
@@ -27,10 +28,13 @@
 - With 128 threads or more, the runtime has some heaps share a lock.
 - A block's handle can name the heaps of the first 65,535 threads. Later threads work the same, but their reads, writes and frees all go through the common heap's lock.
 - A report records the present use as a peak if it's the highest yet, so asking for one can raise the bound toward the true one.
-- The report's counts of calls cover allocations and frees, and not reads or writes.
+- The report's counts of calls cover allocations and frees, and not reads, writes or retirements.
 - A refusal changes nothing but the count of refusals. It doesn't record a peak, so it never raises the bound.
 - A block size that's at its bound cuts other threads back before the cap makes any room, unless the request is refused.
 - Under a cap, freeing a large block counts as a call with more than one lock.
+- A retirement passes on the slabs that the thread has at that moment, and leaves no forwarding behind. So if two threads name each other at once, one of them ends up with the slabs of both.
+- A retirement records no peak, so it never raises the bound.
+- Within a group, a successor allocates from the slabs that it took over before its own.
 
 ### Decided by the owner
 - **The bound on the total follows the peak use,** of each block size across all threads together. It never adds up the threads' separate peaks. Each thread's limit is on its present use.
@@ -40,3 +44,5 @@
 - **A free from another thread is never put off.** It takes effect before it returns, so that no allocation misses the fullest group with room.
 - **A thread's limit comes before one lock for most calls.** A thread that's past its allowance and right at its fraction can't keep one more slab. If it then allocates and frees one block over and over, every call takes the common heap's lock, and about eight times as long.
 - **The package needs `trusted`,** since it holds several locks at once. That keeps a slab from ever being between owners, and makes a report exact.
+- **The most ever held counts a moment inside a call.** An allocation can make a slab, and then give up an empty one to get within its thread's limits. No report can see both at once, but the cap has to have room for both. So a run under a cap of that size goes just as it did under a huge one.
+- **Under a cap, a large block is held from the moment that it's granted,** which is just before its memory is taken. So a report or another thread's refusal can count a block whose call hasn't returned. If the runtime stops that call first, as it does an isolated call that runs out of memory, the room comes back, and the block is taken out of the most ever held. Of two calls that are stopped at once, one may stay in that figure.
