@@ -54,6 +54,16 @@ test "an empty slab comes from the class with the most, and a tie goes to the sm
   expect classes == [2, 2, 3, 1, 2, 3] and shelves.usage.held == 512
 }
 
+test "every slab is passed on, whether it's partly used, empty or full" {
+  var shelves = Shelves.new(small), ids = List<SlabId>()
+  for id, (class, blocks) in [(3, 8), (3, 0), (3, 4), (0, 1), (3, 4), (3, 7)] {
+    _ = shelves.stock(SlabId(id), class, blocks)
+  }
+
+  while shelves.next_to_pass_on() is some(slot) { ids.push(shelves.remove(slot).id) }
+  expect ids == [3, 5, 4, 2, 1, 0] and shelves.usage == Usage {}
+}
+
 // The model keeps each slab's live blocks in a plain list, and searches all of the slabs.
 data ModelSlab { id: SlabId, class: Class, live: List<u32> = [] }
 
