@@ -10,7 +10,7 @@
 
 pub module
 
-part locked_heap, making_room, proofs/heaps
+part locked_heap, making_room, retiring, proofs/heaps
 
 import tasks
 import ./address { Address, Hint, Position }
@@ -35,12 +35,13 @@ pub type Report = reports.Report
 
 // A slab only moves, and the ledger only changes, by the steps that proofs/heaps.stet covers.
 claim never uses Heaps.supply except [restock]
-claim never uses Heaps.record_adoption except [restock]
-claim never uses Heaps.adopt except [restock]
+claim never uses Heaps.record_adoption except [restock, pass_on_one]
+claim never uses Heaps.adopt except [restock, pass_on_one]
 claim never uses Heaps.give_up_excess except [surrender_one]
 claim never uses Heaps.give_up_excess_in_class except [cut_back_one]
 claim never uses Heaps.give_up_empty except [release_one]
 claim never uses Heaps.give_up_fullest except [hand_over_one]
+claim never uses Heaps.give_up_next except [pass_on_one]
 claim never uses Heaps.accept except [surrender_one, cut_back_one, release_one, hand_over_one]
 claim never uses Heaps.record_use except [count_use]
 
@@ -52,6 +53,9 @@ claim never uses hand_over_one except [allocate_from_another_thread]
 
 // Adopting a slab can take a thread over its limits, and this one caller brings it back.
 claim never uses restock except [restock_and_allocate]
+
+// Passing a slab on can take both threads over their limits, and this one caller brings them back.
+claim never uses pass_on_one except [retire]
 
 // Some bytes that belong to whoever holds this. Any thread may use it or free it. It can't be
 // copied, so it can't be freed twice or used afterward. If it's dropped without being freed, its
@@ -360,8 +364,8 @@ fn surrender_excess(heap: Int) {
   while surrender_one(heap) {}
 }
 
-// A slab only changes owners in these three steps, and those in making_room.stet. Each returns
-// false if it had none to move.
+// A slab only changes owners in these three steps, and those in making_room.stet and
+// retiring.stet. Each returns false if it had none to move.
 
 fn restock(heap: Int, class: Class) -> Bool {
   slab = Heaps.supply(common, class) else return false

@@ -248,6 +248,7 @@ Dodger is Heaps {
     give_up_excess,
     give_up_excess_in_class,
     give_up_fullest,
+    give_up_next,
     can_supply,
     used_in_fullest,
     supply,

@@ -31,6 +31,7 @@ pub port Heaps {
   internal give_up_excess(heap: Int) -> Slab?
   internal give_up_excess_in_class(heap: Int, class: Class) -> Slab?
   internal give_up_fullest(heap: Int, class: Class) -> Slab?
+  internal give_up_next(heap: Int) -> Slab?
 
   // These are for the common heap alone.
   internal can_supply(heap: Int, class: Class) -> Bool
@@ -379,6 +380,10 @@ pub LockedHeap is Heaps {
     }
 
     @shelves.remove(try @shelves.fullest_with_room(class))
+  }
+
+  fn give_up_next(edit self, _heap: Int) -> Slab? {
+    @shelves.remove(try @shelves.next_to_pass_on())
   }
 
   fn can_supply(self, _heap: Int, class: Class) -> Bool {

@@ -61,6 +61,8 @@ Held is Heaps {
     @heap.give_up_fullest(heap, class)
   }
 
+  fn give_up_next(edit self, heap: Int) -> Slab? { @heap.give_up_next(heap) }
+
   fn can_supply(self, heap: Int, class: Class) -> Bool { @heap.can_supply(heap, class) }
 
   fn used_in_fullest(self, heap: Int, class: Class) -> Size? { @heap.used_in_fullest(heap, class) }
