@@ -18,6 +18,7 @@ type Step =
   | free_every(Stride)
   | free_all_but_every(Stride)
   | overwrite_every(Stride)
+  | retire(Thread, Thread)
 
 type Steps = List<Step> where it.size <= 24
 
@@ -85,6 +86,10 @@ fn run(steps: [Step], options: Options, checks_each_call: Bool) {
         }
       }
       :overwrite_every(stride) => for n in 0..all.size by stride { model.overwrite(edit all[n]) }
+      :retire(thread, successor) => {
+        heaps.retire(thread, successor)
+        expect thread == successor or heaps.report().threads[thread].held == 0
+      }
     }
 
     model.expect_limits()

@@ -201,6 +201,14 @@ fn Plain.free(edit self, slab: Int?, size: Int) {
   if owner != common { @surrender_excess(owner) }
 }
 
+// Within a group, the slab that the thread would have chosen first is the first to arrive.
+fn Plain.retire(edit self, thread: Int, successor: Int) {
+  if thread == successor { return }
+  ids = @slabs.keys().filter(id => @slabs[id].owner == thread)
+  for id in ids.sorted_by(id => -@slabs[id].filed) { @change(id, successor, 0) }
+  @surrender_excess(successor)
+}
+
 fn Plain.expect_same_report(edit self) {
   var bound = @large, block_sizes = List<heaps.BlockSizeUsage>()
   for block_size in @peaks.keys().sorted() {
@@ -229,7 +237,14 @@ type Live { block: Block, slab: Int?, mark: u8 }
 
 // Has spells of mostly allocating and of mostly freeing, each by one thread and with its own sizes.
 // A report also updates the peaks, so `between_reports` changes the choices.
-fn compare(options: Options, seed: u64, largest: Size, spell: Size, between_reports: Size) {
+fn compare(
+  options: Options,
+  seed: u64,
+  largest: Size,
+  spell: Size,
+  between_reports: Size,
+  has_retirements: Bool = false,
+) {
   var plain = Plain { options }, all = List<Live>(), rng = random.new(seed)
   with Heaps = heaps.new(threads, options) {
     for number in 0..8 {
@@ -254,6 +269,12 @@ fn compare(options: Options, seed: u64, largest: Size, spell: Size, between_repo
           expect block.contents() == List.filled(block.size, mark)
           plain.free(slab, block.size)
           block.free()
+        }
+
+        if has_retirements and rng.below(12) == 0 {
+          (retiring, successor) = (rng.below(threads), rng.below(threads))
+          plain.retire(retiring, successor)
+          heaps.retire(retiring, successor)
         }
 
         if step % between_reports == 0 { plain.expect_same_report() }
@@ -311,4 +332,24 @@ test "the reports are the plain version's under a cap" (
   }
 
   compare(options, seed, slab_size / 7, 40, if reports_each_call { 1 } else { 100 })
+}
+
+test "the reports are the plain version's as threads retire" (
+  seed: u64,
+  shift: Shift,
+  allowance: Slabs,
+  unused_eighths: heaps.Eighths,
+  cap: Quarters?,
+  reports_each_call: Bool,
+) {
+  slab_size = 1 << shift
+  options = Options {
+    slab_size,
+    allowance: allowance * slab_size,
+    unused_eighths,
+    cap: cap.map(quarters => quarters * slab_size / 4),
+  }
+
+  between_reports = if reports_each_call { 1 } else { 100 }
+  compare(options, seed, slab_size / 7, 40, between_reports, has_retirements: true)
 }
