@@ -117,6 +117,16 @@ fn survive_a_stopped_call() {
   }
 }
 
+// A job of 16 MiB is passed through 32 threads. An isolated call copies each slab that it moves, so
+// this only fits if they're moved a few at a time, and no heap keeps a copy.
+fn retire_in_turn() {
+  with Heaps = heaps.new(32) {
+    job = List.filled_by(16 * megabyte / 4096, _ => heaps.allocate(0, 4096))
+    for thread in 0..31 { heaps.retire(thread, thread + 1) }
+    for block in take job { block.free() }
+  }
+}
+
 fn main() {
   survive_a_stopped_call()
   for seed in 0..24 {
@@ -128,5 +138,6 @@ fn main() {
   within(20, "taking turns with many slabs", () => take_turns(512, slab_size: 4096))
   within(20, "taking turns with many large blocks", () => take_turns(1024, slab_size: 4096))
   within(20, "rushes under a cap", rush_under_a_cap)
+  within(20, "retiring in turn", retire_in_turn)
   within(2, "a long turnover", turn_over)
 }

@@ -175,6 +175,65 @@ fn release_many_empty_slabs() {
   }
 }
 
+// Each thread keeps up to 100 blocks, and now and then retires any thread to any other.
+fn retire_while_working(threads: Size, steps: Size, options: Options) {
+  with Heaps = heaps.new(threads, options) {
+    cores.each(threads, thread => {
+      var rng = random.new(u64(thread)), jobs = List<Job>()
+      for step in 1..=steps {
+        if jobs.is_empty() or (jobs.size < 100 and rng.below(2) == 0) {
+          jobs.push(start_job(thread, rng.between(0, 128), u8(rng.below(256))))
+        } else {
+          jobs.swap_remove(rng.below(jobs.size)).finish()
+        }
+
+        if step % 100 == 0 { heaps.retire(rng.below(threads), rng.below(threads)) }
+        if step % 500 == 0 { check_limits(options) }
+      }
+
+      for job in take jobs { job.finish() }
+    })
+
+    check_nothing_is_used()
+  }
+}
+
+// Two threads keep naming each other, and a third looks for a moment when each has some slabs.
+fn watch_retirements() {
+  with Heaps = heaps.new(2, Options { slab_size: 128 }) {
+    jobs = List.filled_by(8 * 50, n => start_job(0, 16, u8.wrap(n)))
+    cores.each(3, thread => {
+      for _ in 0..5000 {
+        if thread < 2 {
+          heaps.retire(thread, 1 - thread)
+        } else if heaps.report().threads.map(heap => heap.held).sorted() != [0, 50 * 128] {
+          panic("a report showed a retirement half done")
+        }
+      }
+    })
+
+    for job in take jobs { job.finish() }
+    check_nothing_is_used()
+  }
+}
+
+// Many slabs go through heaps that no handle can name. This takes well under a second, and would
+// take many minutes if each move searched the slabs.
+fn retire_many_slabs() {
+  slabs = 400_000
+  with Heaps = heaps.new(66_000, Options { slab_size: 128 }) {
+    jobs = List.filled_by(8 * slabs, n => start_job(0, 16, u8.wrap(n)))
+    tasks.isolated(limits: tasks.Limits { cpu: :total(20s) }, () => {
+      heaps.retire(0, 65_998)
+      heaps.retire(65_998, 65_999)
+    })
+
+    if heaps.report().threads[65_999].held != 128 * slabs { panic("a slab wasn't passed on") }
+    for job in take jobs { job.finish() }
+    check_nothing_is_used()
+  }
+}
+
 fn main() {
   pass_jobs_around(4, 300_000, Options {})
   pass_jobs_around(4, 300_000, Options { slab_size: 1024, allowance: 0 })
@@ -199,4 +258,10 @@ fn main() {
   }
 
   pass_jobs_around(140, 500, Options { slab_size: 1024, allowance: 2048, cap: 100_000 })
+
+  retire_while_working(4, 20_000, Options {})
+  retire_while_working(4, 200_000, Options { slab_size: 1024, allowance: 4096 })
+  retire_while_working(140, 2000, Options { slab_size: 1024, allowance: 2048 })
+  watch_retirements()
+  retire_many_slabs()
 }

@@ -77,7 +77,8 @@ test "threads that reach the bound together all get their blocks" {
   }
 }
 
-type Action = start | finish | look
+type Thread = Int where 0 <= it < 3
+type Action = start | finish | look | retire(Thread, Thread)
 type Script = List<Action> where it.size <= 12
 type Stock = Int where 0 <= it <= 24
 
@@ -102,6 +103,7 @@ test "any mix of calls at once keeps every block and limit" (
           }
           :finish => if finish_job() { change -= 1 }
           :look => expect_limits(options)
+          :retire(retiring, successor) => heaps.retire(retiring, successor)
         }
       }
 
@@ -257,5 +259,54 @@ test "threads that the cap has room for are never refused" (
     }))
 
     expect heaps.report().used() == 0
+  }
+}
+
+test "a retirement and the surrender that it causes are seen as one" {
+  options = Options { slab_size: 128, allowance: 128 }
+  with Heaps = heaps.new(2, options), Pile = JobPile {} {
+    // Thread 0 has a full slab and a sparse one. Thread 1 can't keep that beside its own.
+    for mark in 0..10 { start_job(mark / 9, u8(mark)) }
+    before = heaps.report()
+    seen = simulate(only: [], () => cores.map([false, true], is_watcher => {
+      if not is_watcher { heaps.retire(0, 1) }
+      heaps.report()
+    }))
+
+    after = heaps.report()
+    expect after.threads.map(heap => heap.held) == [0, 256] and after.common.held == 128
+    expect seen.all(report => report == before or report == after)
+    finish_all_and_expect(10)
+  }
+}
+
+test "two threads that name each other at once leave one of them with every slab" {
+  with Heaps = heaps.new(2, Options { slab_size: 128 }), Pile = JobPile {} {
+    for mark in 0..20 { start_job(mark % 2, u8(mark)) }
+    _ = simulate(only: [], () => cores.map([0, 1], thread => heaps.retire(thread, 1 - thread)))
+    expect heaps.report().threads.map(heap => heap.held).sorted() == [0, 4 * 128]
+    finish_all_and_expect(20)
+  }
+}
+
+test "blocks are allocated, written, read and freed while their thread retires and comes back" {
+  options = Options { slab_size: 128, allowance: each(0, 1024), cap: each(none, some(256)) }
+  with Heaps = heaps.new(2, options), Pile = JobPile {} {
+    for mark in 0..14 { start_job(0, u8(mark)) }
+    _ = simulate(only: [], () => cores.map([0, 1, 2], thread => {
+      if thread == 2 {
+        heaps.retire(0, 1)
+        heaps.retire(1, 0)
+      } else {
+        start_job(thread, u8(20 + thread))
+        expect finish_job()
+      }
+
+      expect_limits(options)
+    }))
+
+    calls = heaps.report().calls
+    expect calls.one_lock + calls.more_locks == 14 + 4
+    finish_all_and_expect(14)
   }
 }
