@@ -383,6 +383,12 @@ pub LockedHeap is Heaps {
   }
 
   fn give_up_next(edit self, _heap: Int) -> Slab? {
+    claim if result is some(slab) {
+      (old @shelves).adds(slab, @shelves) and @changed_only_shelves(old self)
+    } else {
+      identical(self, old self) and @shelves.is_bare()
+    }
+
     @shelves.remove(try @shelves.next_to_pass_on())
   }
 

@@ -126,6 +126,10 @@ pub spec fn Shelves.adds(self, slab: Slab, without: Shelves) -> Bool {
     and @gained(slab.class(), slab.size(), slab.used(), without)
 }
 
+pub spec fn Shelves.is_bare(self) -> Bool {
+  @usage == Usage {} and every id: SlabId { @with_id(id) is none }
+}
+
 // The spec's rule for a thread's heap.
 pub spec fn Shelves.keeps_limits(self) -> Bool { within_limits(@usage.held, @usage.used, @options) }
 
@@ -359,6 +363,7 @@ pub fn Shelves.empty_slab(self) -> Slot? {
 // last.
 pub fn Shelves.next_to_pass_on(self) -> Slot? {
   proved require @is_valid()
+  claim if result is some(slot) { @in_slot(slot) is not none } else { @is_bare() }
 
   if @entries.is_empty() { return none }
   class = @shelves.find_where(shelf => shelf.occupied != 0) else return Slot(@entries.size - 1)

@@ -240,6 +240,8 @@ fn surrender_step(edit all: List<Held>, heap: Int) -> Bool {
   claim others_keep_limits(all, common, old all)
   claim keeps_blocks(all, old all)
   claim result or all[heap].heap.shelves.keeps_limits()
+  claim every number in 1..all.size { number == heap or identical(all[number], (old all)[number]) }
+  claim keeps_calls(all, old all)
   claim keeps_peaks(all, old all)
   claim keeps_count(all, old all, 0)
 
@@ -300,6 +302,40 @@ fn hand_over_step(edit all: List<Held>, heap: Int, class: Class) -> Bool {
   claim keeps_count(all, old all, 0)
 
   with Heaps = edit all { hand_over_one(heap, class) }
+}
+
+// Every slab, even an empty one, is unchanged. It has the owner that it had, or went between these
+// two heaps.
+spec fn only_passed_on(all: [Held], from: Int, to: Int, before: [Held]) -> Bool {
+  all.size > 0 and before.size > 0 and every id: SlabId {
+    was = before[common].heap.directory.owner_of(id)
+    now = all[common].heap.directory.owner_of(id)
+    identical(slab_in(all, id), slab_in(before, id)) and (now == was or (was == from and now == to))
+  }
+}
+
+spec fn keeps_calls(all: [Held], before: [Held]) -> Bool {
+  all.size == before.size
+    and every number, one in all { one.heap.calls == before[number].heap.calls }
+}
+
+fn pass_on_step(edit all: List<Held>, from: Int, to: Int) -> Bool {
+  proved require books_agree(all) and 1 <= from < all.size and 1 <= to < all.size and from != to
+  claim books_agree(all)
+  claim keeps_blocks(all, old all) and only_passed_on(all, from, to, old all)
+  claim every number in 1..all.size {
+    number == from or number == to or identical(all[number], (old all)[number])
+  }
+
+  claim identical(all[common].heap.ledger, old all[common].heap.ledger)
+  claim keeps_count(all, old all, 0) and keeps_calls(all, old all)
+  claim if result {
+    all[from].heap.shelves.usage.held < old all[from].heap.shelves.usage.held
+  } else {
+    all[from].heap.shelves.is_bare()
+  }
+
+  with Heaps = edit all { pass_on_one(from, to) }
 }
 
 // The next three change nothing but the ledger's counts for the cap.
