@@ -33,7 +33,6 @@
 - A block size that's at its bound cuts other threads back before the cap makes any room, unless the request is refused.
 - Under a cap, freeing a large block counts as a call with more than one lock.
 - A retirement passes on the slabs that the thread has at that moment, and leaves no forwarding behind. So if two threads name each other at once, one of them ends up with the slabs of both.
-- A retirement records no peak, so it never raises the bound.
 - Within a group, a successor allocates from the slabs that it took over before its own.
 
 ### Decided by the owner

@@ -30,6 +30,7 @@ fn main() {
 | `allocate(thread, size)` | Returns a `Block` from that thread's heap, or fails with `NoSuchThread` or, under a cap, `OverCap`. Like malloc's, its bytes may be left from a freed block. |
 | `block.write(at, bytes)`, `block.read(at, edit into)`, `block.contents()` | Copy bytes in and out, under the lock of the heap that owns the slab. Going past `block.size` panics. |
 | `block.free()` | Frees it, from any thread. A Block can't be copied, so freeing it twice or using it afterward doesn't compile. |
+| `retire(thread, successor)` | Passes all of a thread's slabs to another, or fails with `NoSuchThread`. See "Retiring a thread", below. |
 | `report()` | What each heap and each block size holds and uses, the bound, how many calls took one lock, and any cap's numbers. It briefly holds every lock. |
 
 demo/main.stet passes translation jobs between four threads, and prints a report. Build and run it with `stet build demo/main.stet -o tmp/demo && tmp/demo`.
@@ -94,6 +95,27 @@ fn read_in(thread: Size, sentences: [Text]) -> List<Block>? {
 - The runtime may keep the pages of a slab that's released. Filling a cap of 1 GiB with one size after another took 1.25 GiB of resident memory, and nothing here limits that.
 - In an isolated call, a new large block or a slab that's moved or released is copied, and for that moment takes its memory twice.
 
+## Retiring a thread
+When a worker stops, its heap keeps its slabs and allocates nothing from them. Pass them to the worker that takes over its jobs:
+
+```stet
+var job = heaps.allocate(3, 5)
+job.write(0, "hello")
+
+heaps.retire(thread: 3, successor: 0)  // Thread 3 now holds nothing.
+
+Console.print(job.contents().utf8_lossy())  // Its blocks go on working.
+job.free()
+```
+
+The successor takes over every slab, whether full, partly used or empty, and allocates from them as from its own. **Its limits still apply,** so if the two heaps together have too much unused, it gives up the excess in the same call. Large blocks stay as they are. The retired number can allocate again, starting from its empty heap.
+
+- Any thread may call it at any time, even while others use those heaps or their blocks. No report shows it half done.
+- If either number has no heap, it fails with `NoSuchThread` for the first such number, and changes nothing. Otherwise, naming one thread twice changes nothing.
+- A cap never refuses it. It isn't in the report's counts of calls, and records no peak.
+- It holds both threads' locks and the common heap's until it's done. That took 4 ms for 1 GiB in slabs of the default size, and 1 s in slabs of 128 bytes. An isolated call copies each slab, which made the first 80 ms.
+- A block's handle still names the old heap, as after any move of its slab. So a read or a free takes three locks, one of them the common heap's, until a write to that block has found the new owner. With no other thread in the way, such a read took 16 ns and not 5.
+
 ## Speed
 bench/service.stet is a translation service of four threads, which makes 50 million allocations and frees, and reads and writes its sentences. On four cores it takes about 4.5 s and 130 MB with a rush of 200,000 sentences every 200 jobs, and 2 s with one every 800. The first is slower because each rush is read in from the same heap that the last is being freed into. These times vary by a third with how far apart the cores are.
 
@@ -131,15 +153,17 @@ The proofs cover calls that return, with any options and any number of threads.
 - The ledger counts exactly the slabs that the heaps hold. So those are within the formula, for the ledger's peaks. A peak starts at 0, and only rises to a count of what all the heaps use of that size.
 - Under a cap, the ledger counts the large blocks too, and all that's held is within the cap. The most ever held starts at 0, and each step raises it just as far as the total. The exception is the step that takes back a stopped call's block, after which it's only proved to be between the total and the cap.
 - The test for a refusal says yes exactly when no heap has a free block of the size, and there'd be no room with every empty slab gone.
-- Only three steps can take a thread over its limits: adopting a slab, losing one to another thread under a cap, and a small block's free that's made together with the common heap.
+- Passing a slab to a successor changes nothing in any slab, even an empty one. It leaves the ledger, the large blocks, the counts of calls and the other threads' heaps alone. It only finds none to pass on when the retiring thread holds nothing.
+- Only four steps can take a thread over its limits: adopting a slab, losing one to another thread under a cap, a small block's free that's made together with the common heap, and passing a slab to a successor.
 
 **Proved of each call:**
-- After any of those three steps, it surrenders that heap's slabs until the heap is within its limits.
+- After any of the first three of those steps, it surrenders that heap's slabs until the heap is within its limits.
+- A retirement between two different threads passes slabs on until there's none left, and only then surrenders the successor's, until it's within its limits. It takes no other step. It fails just if a number has no heap, and names the first. Then, or if it's given one thread twice, it takes no step at all.
 - An allocation only fails with `OverCap` if that test said yes, and has then moved and released no slab. Under a cap, a large block is counted before a heap keeps it.
 - A free is done exactly once, and a read or a write doesn't return until a heap has done it. Each starts at the heap that the handle remembers, and a write remembers where it ended.
 
 **Where the proofs stop.** No claim can see which locks are held. The proof of each step supposes that no other thread is in its heaps meanwhile, and that it's given the number of one of this allocator's heaps, and of a thread's where it needs one. The proofs about a cap also suppose that a large block's handle has its size, and that a heap only keeps a large block that was counted. That the steps add up to the rules for whole calls is an argument, and not one proof. So these are only tested, against plain models, in simulated races and on real threads:
-- The locks are held for long enough. No other thread sees a slab between owners or a thread over its limits, and a peak is counted at one moment.
+- The locks are held for long enough. No other thread sees a slab between owners, a thread over its limits or a retirement half done, and a peak is counted at one moment.
 - A block stays live from its allocation to its free, across all the calls between, and a call that's chasing a slab catches it.
 - A call hands you the block or the bytes that the heap answered with.
 - Cutting other threads back always makes room at the bound. Only its arithmetic is proved, and the process would end if it failed.
@@ -148,6 +172,6 @@ The proofs cover calls that return, with any options and any number of threads.
 - A report's numbers, which are those of a plain version that searches for every slab. That also covers which sparse slab is given up, which thread makes room under a cap, and how many slabs are released.
 - A cap that's never reached changes nothing for small blocks.
 - Steady work within the allowance takes one lock for each call, and no call moves a slab for nothing.
-- The memory that's really taken from the runtime, spare capacity included. test/real_memory.stet limits that through heavy turns, rushes under a cap and a long run, and checks that a heap's records shrink after a rush.
+- The memory that's really taken from the runtime, spare capacity included. test/real_memory.stet limits that through heavy turns, rushes under a cap, retirements and a long run, and checks that a heap's records shrink after a rush.
 
 **Checked at run time:** reads and writes stay inside their block, a block goes back to the allocator that it came from, a block that's freed is live, a slab is never put on a heap's shelves twice, and the allocator's own indexes and sums are in range. If one of the last three fails, or memory runs out, under a lock, the process ends.
