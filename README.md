@@ -136,42 +136,48 @@ A cap that isn't in the way adds no lock for a small block, and the common heap'
 In `tasks.isolated`, a worker or a server's request, the runtime copies a slab each time that it changes owners. A thread that's right at its limits can cause that with every call, so keep to small slabs there, or give a large allowance. With slabs of 32 MiB and the default allowance, such a call takes over 3 ms.
 
 ## What's proved, and what's tested
-The proofs cover calls that return, with any options and any number of threads.
+The proofs hold for any options and any number of threads. They all share two gaps:
+- **They're about steps, and no proof can see a lock.** A call is made of steps, such as taking a block or moving a slab. Each step is proved, supposing that it's given the right heaps and that no other thread is in them. What each call does with its steps is proved only as far as it's said below. That the steps add up to a correct call, and that the locks keep other threads out, is only tested.
+- **They're about calls that return.** A job that panics, or is stopped at a limit, frees none of the blocks that it still has, even one that it was about to free. Those stay in use, and keep their room under a cap.
 
-**Proved of one heap,** for whatever is done under its lock:
-- A request gets the smallest block size that holds it, which adds at most 16 bytes or less than a quarter.
-- An allocation takes a block that wasn't live, from the fullest group that has room, and only reports no room if there's none. The slab that the common heap hands on is from its fullest group with room too.
+### Proved
+**Your blocks**
+- A small request gets the smallest block size that holds it, which adds at most 16 bytes or less than a quarter.
+- An allocation takes a block that wasn't live. It comes from the heap's fullest group with room, and so does any slab that another thread adopts from that heap. A heap only says that it has no room if it has none.
 - A handle leads back to the block that it was made for, however many slabs and blocks there are.
-- A read returns the block's bytes, and a write changes just the bytes that it names. No allocation, free or write changes another live block, and that includes the early stores into free blocks.
-- A free, a read or a write acts on the slab that its handle names. If the heap doesn't have that slab, nothing changes, and the caller is sent to the common heap, or from there to the owner.
-- A heap's totals are those of its slabs and large blocks. A slab's bytes never outgrow its size, and nothing is kept of a freed large block. A new slab id is only made when no old one is spare.
-- A heap that's over its limits always has a sparse slab to give up.
-- Its count of empty slabs is right. The one that it releases for a cap is empty, and of the block size with the most, or the smallest of those. The slab that it hands to another thread is from its fullest group with room.
+- A read returns the block's bytes, and a write changes just the bytes that it names. No allocation, free or write changes another live block, and moving a slab changes none.
+- Each slab is in exactly one heap. A free, a read or a write starts at the heap that the handle remembers, and if the slab has moved, changes nothing there and is sent on toward the owner.
+- By the time it returns, a free has been done exactly once, and a read or a write has been done. A write leaves the handle remembering the owner.
 
-**Proved of all the heaps together,** as true of a new allocator and kept by each step that a call is made of (proofs/heaps.stet):
-- Each slab is in exactly one heap, which is the one that the directory names. A slab that has a live block changes owners with nothing in it changed.
-- The ledger counts exactly the slabs that the heaps hold. So those are within the formula, for the ledger's peaks. A peak starts at 0, and only rises to a count of what all the heaps use of that size.
-- Under a cap, the ledger counts the large blocks too, and all that's held is within the cap. The most ever held starts at 0, and each step raises it just as far as the total. The exception is the step that takes back a stopped call's block, after which it's only proved to be between the total and the cap.
-- The test for a refusal says yes exactly when no heap has a free block of the size, and there'd be no room with every empty slab gone.
-- Passing a slab to a successor changes nothing in any slab, even an empty one. It leaves the ledger, the large blocks, the counts of calls and the other threads' heaps alone. It only finds none to pass on when the retiring thread holds nothing.
-- Only four steps can take a thread over its limits: adopting a slab, losing one to another thread under a cap, a small block's free that's made together with the common heap, and passing a slab to a successor.
+**The limits**
+- A heap's `held` and `used` are those of its slabs, and its total of large blocks is right. No slab outgrows its size, and a freed large block isn't kept.
+- A thread can only go over its limits when it adopts a slab, loses one under a cap, has a block freed or is part of a retirement. The same call then takes slabs from it until it's within them, and there's always a sparse one to give up.
+- The slabs of each block size are within the formula in "The limits", for the peak that the allocator has counted. That peak starts at 0, and only rises to a count of what all the heaps use.
+- A released slab's id is used again before a new one is made.
 
-**Proved of each call:**
-- After any of the first three of those steps, it surrenders that heap's slabs until the heap is within its limits.
-- A retirement between two different threads passes slabs on until there's none left, and only then surrenders the successor's, until it's within its limits. It takes no other step. It fails just if a number has no heap, and names the first. Then, or if it's given one thread twice, it takes no step at all.
-- An allocation only fails with `OverCap` if that test said yes, and has then moved and released no slab. Under a cap, a large block is counted before a heap keeps it.
-- A free is done exactly once, and a read or a write doesn't return until a heap has done it. Each starts at the heap that the handle remembers, and a write remembers where it ended.
+**The cap**
+- The slabs and large blocks together are within the cap. A large block is counted before a heap keeps it. The proof supposes that each one is only taken off the count once, and at its own size.
+- An allocation only fails with `OverCap` if no heap has a free block of that size, and there'd be no room with every empty slab gone. It has then moved and released no slab.
+- A slab that's released to make room is empty. It's of the block size that has the most empty slabs in that heap, or the smallest such size.
+- `most_held` starts at 0, and rises just as far as what's held. Once a stopped call's large block has been taken back, it's only proved to be between what's held and the cap.
 
-**Where the proofs stop.** No claim can see which locks are held. The proof of each step supposes that no other thread is in its heaps meanwhile, and that it's given the number of one of this allocator's heaps, and of a thread's where it needs one. The proofs about a cap also suppose that a large block's handle has its size, and that a heap only keeps a large block that was counted. That the steps add up to the rules for whole calls is an argument, and not one proof. So these are only tested, against plain models, in simulated races and on real threads:
-- The locks are held for long enough. No other thread sees a slab between owners, a thread over its limits or a retirement half done, and a peak is counted at one moment.
-- A block stays live from its allocation to its free, across all the calls between, and a call that's chasing a slab catches it.
-- A call hands you the block or the bytes that the heap answered with.
-- Cutting other threads back always makes room at the bound. Only its arithmetic is proved, and the process would end if it failed.
-- Making room under a cap always succeeds if the request isn't refused. The process would end if it didn't.
+**Retiring**
+- A retirement passes on every slab unchanged, even an empty one, until the retiring thread holds nothing. Only then does the successor give up what's over its limits.
+- It leaves the other threads' heaps, the large blocks, the peaks and the counts of calls alone.
+- It fails just if a number has no heap, and names the first such number. It then changes nothing, and nor does naming one thread twice.
+
+### Only tested
+These are tested against simple models of the allocator, in simulated races and on real threads:
+- No other thread sees a slab between owners, a thread over its limits or a retirement half done, and a peak is counted at one moment.
+- A block stays live from its allocation to its free, and a call catches up with a slab that keeps changing owners.
+- A call hands you the block or the bytes that the heap answered with, and `allocate` only fails with `NoSuchThread` for a number with no heap.
+- A request that isn't refused gets its block. That is, taking sparse slabs from other threads always makes room at the bound, which is proved only as arithmetic, and making room under a cap always succeeds. The process would end if either failed.
 - A refusal takes no memory for the block, and a call that's stopped before it has a large block's memory gives the room back.
-- A report's numbers, which are those of a plain version that searches for every slab. That also covers which sparse slab is given up, which thread makes room under a cap, and how many slabs are released.
+- A report's numbers are right. So are the choices of which sparse slab is given up, which thread makes room under a cap, and how many slabs are released.
 - A cap that's never reached changes nothing for small blocks.
-- Steady work within the allowance takes one lock for each call, and no call moves a slab for nothing.
-- The memory that's really taken from the runtime, spare capacity included. test/real_memory.stet limits that through heavy turns, rushes under a cap, retirements and a long run, and checks that a heap's records shrink after a rush.
+- Steady work within the allowance takes one lock for each call, and no call moves a slab only to move it back. Both are tested without a cap. Under a full one, two threads can take a slab from each other with every allocation.
+- The memory that's really taken from the runtime stays near what's held, and a heap's records shrink after a rush. test/real_memory.stet checks that with threads that take turns, rushes under a cap, retirements and a long run.
 
-**Checked at run time:** reads and writes stay inside their block, a block goes back to the allocator that it came from, a block that's freed is live, a slab is never put on a heap's shelves twice, and the allocator's own indexes and sums are in range. If one of the last three fails, or memory runs out, under a lock, the process ends.
+### Checked at run time
+- A call panics if a read or a write goes outside its block, or if the block came from another allocator.
+- The allocator also checks itself: a block that's freed is live, no slab is put in a heap twice, and its indexes and sums are in range. If one of those fails while a lock is held, or memory runs out then, the process ends.
