@@ -1,5 +1,59 @@
 # Reviews
 
+## 2027-01-09, at a6f07c2
+A second review of the same code, which looked where the one below didn't. One new bug, which loses frees.
+
+### Bug: near the process's memory limit, `free` stops its job, and the block is lost for good
+**Input.** The default options, and no cap. Jobs run in `tasks.isolated`, as a server's requests do. A rush stores one block for each job, until the runtime turns the first one away for memory. Then every block is freed, in no order, each by a job that does nothing else. Run this with `STET_MEMORY=512M`:
+
+```stet
+import tasks
+import acme/heaps { Block, Heaps }
+
+type Pile { blocks: List<Block> = [] }
+
+fn Pile.put(edit self, take block: Block) { @blocks.push(block) }
+
+fn Pile.pick(edit self, at: Size) -> Block { @blocks.swap_remove(at) }
+
+locked port Jobs = Pile { put, pick }
+
+fn main() {
+  with Heaps = heaps.new(1), Jobs = Pile {} {
+    var count = 0, stopped = 0
+    loop {
+      tasks.isolated(() => Jobs.put(heaps.allocate(0, 1024))) catch _ { break }
+      count += 1
+    }
+
+    for left in reverse 1..=count {
+      at = left * 7919 * 7919 % 1_000_003 % left
+      tasks.isolated(() => Jobs.pick(at).free()) catch _ { stopped += 1 }
+    }
+
+    Console.print("{stopped} of {count} frees were stopped\n{heaps.report()}")
+  }
+}
+```
+
+**The right answer** is that no free is stopped, and nothing is used at the end. Rule 5 says that a free reaches its slab exactly once, and freeing is the only way for the program to recover from the rush. The same jobs with plain lists of 1,024 bytes in place of blocks dropped all 422,283, with no stop. README.md does warn that a stopped job keeps its blocks. But these jobs have no limits of their own and ask for no memory, and it's `free` itself that stops them.
+
+**What it did.** 253,175 of 405,120 frees were stopped. The runtime logged "a shared value can't grow, because the process is near its memory limit", from inside `free`. With no Block left in the program, the report still used 247 MiB and held 363 MiB. A stopped free has taken its Block, so the caller can't try again. In a version that went on, the next rush had room for 151,285 blocks, and the two after it for about 133,000.
+- With a limit of 128 MiB it lost 61% of the frees, and with 2 GiB, 29%.
+- An HTTP server did the same, under a limit of 256 MiB, with a block of 4,096 for each request. After its first 503, at 50,160 blocks, 21,952 of the requests that freed one got a 503 too. With no jobs left it used 86 MiB and held 180 MiB.
+- No free was lost when main did the freeing, with large blocks, with an allowance over all that was held, or under a cap of 384 MiB.
+
+### What was tried
+All from separate programs that added the package as README.md says. Nothing else was wrong.
+- Isolated calls that ran into the process's memory limit with small and large blocks, with and without a cap. Each was stopped, and the process went on. A large block of 300 MiB didn't fit in 512 MiB, even under a cap of 384 MiB, which follows from the copy that README.md warns of.
+- Isolated retirements of 200 to 384 MiB, back and forth under that limit, with slabs from 1 KiB to 128 MiB.
+- One thread's calls while up to 63 others retried refusals, up to 15 read a block in its heap, or up to 3 asked for reports, all without a pause. They slowed it, to 44 µs a call at worst, but none starved it. The longest wait was 115 ms.
+- 32 real threads that took turns at a job of 128 MiB and freed each other's, with blocks from 1 KiB to 4 MB. The process never passed 222 MiB.
+- 6,000 drawn calls on both sides of thread 65,535, with a cap, large blocks and retirements together.
+- Calls in a canceled task, an allocator that's provided twice, and blocks from an allocator that another core made, which all panicked as they should.
+- Reads and writes of one byte in an isolated call, which took the same time in blocks of 16 bytes and of 256 MiB.
+- A locked cache that frees what it evicts. The compiler refuses that, so it can't deadlock. `stet release` of the package passes.
+
 ## 2027-01-09, at 2e24e7b
 One bug, of speed. No wrong answer, lost byte or lost free was seen in a call that returned.
 
