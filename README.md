@@ -55,6 +55,7 @@ Here `peak` is the most of that size that was ever in use at one moment, in all 
 
 `held` counts slabs and large blocks. It leaves out your Block handles, of 24 bytes each, and whatever Stet's runtime keeps of the memory that's handed back to it. It also leaves out the records:
 - about 130 bytes for each slab, two bits for each of its blocks, and about 50 bytes for each large block. A heap may have room for four times as many as it has now.
+- another 128 bytes for each slab, which the common heap sets aside so that a free needs no memory. It too may have four times that.
 - for each slab at the allocator's largest, 12 bytes, and up to 4 more in every heap. These never shrink. They only matter with small slabs and many threads: with slabs of 4 KiB, every ten threads add 1% of the peak.
 
 ## A cap on the memory
@@ -94,6 +95,18 @@ fn read_in(thread: Size, sentences: [Text]) -> List<Block>? {
 - Handles and records grow with the number of blocks. With blocks of 16 bytes, the handles alone take one and a half times the cap.
 - The runtime may keep the pages of a slab that's released. Filling a cap of 1 GiB with one size after another took 1.25 GiB of resident memory, and nothing here limits that.
 - In an isolated call, a new large block or a slab that's moved or released is copied, and for that moment takes its memory twice.
+
+## Isolated jobs
+A *job* here is a call of `tasks.isolated`, an item of a worker pool or a server's request. The runtime stops one that panics or passes a limit.
+
+### Near the process's memory limit
+The runtime starts to stop jobs that allocate at about 84% of the limit, which `STET_MEMORY` or a container sets. Freeing goes on working well past that:
+
+| Memory in use | A job's call of `free` |
+|-|-|
+| Up to 15/16 of the limit | Takes effect, and the job goes on. |
+| From there to 17/16 | Takes effect, but the job may be stopped just after. Its other calls that change shared state, such as `write`, are stopped too. |
+| Over 17/16 | Is stopped before it can do anything, and the block stays in use. Jobs don't take a process this far. Main can, since the limit isn't enforced on it, and its own frees aren't stopped. |
 
 ## Retiring a thread
 When a worker stops, its heap keeps its slabs and allocates nothing from them. Pass them to the worker that takes over its jobs:

@@ -150,17 +150,22 @@ pub fn Block.free(take self) uses Heaps {
     attempt is not :with_common or surrender_one(heap) returned false
   }
 
-  // Only a heap that owns the slab acts, and it looks under its own lock. So if the slab moves on
-  // between two steps, the free just goes around again.
-  var heap = Int(@address.hint()), attempt = Attempt.first
-  loop {
-    invariant attempt is not :with_common
+  // Near the process's memory limit, the runtime stops an isolated call that edits shared state. It
+  // spares an edit that's in an `atomic` block, is part of a cleanup, and has never added to the
+  // memory. So every step of a free has to be all three.
+  as_cleanup(() => {
+    // Only a heap that owns the slab acts, and it looks under its own lock. So if the slab moves on
+    // between two steps, the free just goes around again.
+    var heap = Int(@address.hint()), attempt = Attempt.first
+    loop {
+      invariant attempt is not :with_common
 
-    var reply = Heaps.free(heap, self, attempt)
-    if reply is :needs_common(is_large) { reply = free_with_common(heap, self, is_large) }
-    if reply is :done { return }
-    (heap, attempt) = (reply.next_heap(), :later)
-  }
+      var reply = atomic Heaps[heap] { Heaps.free(heap, self, attempt) }
+      if reply is :needs_common(is_large) { reply = free_with_common(heap, self, is_large) }
+      if reply is :done { return }
+      (heap, attempt) = (reply.next_heap(), :later)
+    }
+  })
 }
 
 // Fills `into` with the block's bytes from `at` on.

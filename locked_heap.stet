@@ -220,7 +220,7 @@ pub LockedHeap is Heaps {
       @large.free(slot)
     } else if @number == common {
       @shelves.free(slot, @number_of(block))
-      if @shelves.slab(slot).used() == 0 { @release(@shelves.remove(slot)) }
+      if @shelves.slab(slot).used() == 0 { @release(@shelves.remove(slot, keeps_room: true)) }
     } else if attempt is :with_common or @shelves.is_within_limits(@shelves.slab(slot).block_size) {
       @shelves.free(slot, @number_of(block))
     } else {
@@ -422,9 +422,16 @@ pub LockedHeap is Heaps {
       identical(self, old self)
     }
 
-    if @shelves.fullest_with_room(class) is some(slot) { return @shelves.remove(slot) }
+    if @shelves.fullest_with_room(class) is some(slot) {
+      return @shelves.remove(slot, keeps_room: true)
+    }
+
     if not @ledger.add_slab(class) { return none }
-    Slab.new(@directory.add(common), class, @shelves.options.slab_size)
+    id = @directory.add(common)
+
+    // A free may surrender any slab, and mustn't add to the memory (see `Block.free`).
+    @shelves.reserve(@directory.slab_count(), @directory.owners.size)
+    Slab.new(id, class, @shelves.options.slab_size)
   }
 
   fn record_adoption(edit self, _heap: Int, slab: SlabId, owner: u32) {
@@ -510,6 +517,7 @@ fn LockedHeap.count_call(edit self, attempt: Attempt) {
 fn LockedHeap.release(edit self, take slab: Slab) {
   @directory.remove(slab.id)
   @ledger.remove_slab(slab.class())
+  if @directory.should_shrink() { @shelves.shrink_to(@directory.slab_count()) }
 }
 
 fn LockedHeap.is_large(self, size: Size) -> Bool { size > @shelves.options.largest_small_block() }
