@@ -1,0 +1,59 @@
+// What becomes of a job's blocks when it's stopped. test/stopped_jobs.stet has the stops that come
+// from a CPU limit.
+import heaps { Block, Heaps, Options }
+import sim
+import tasks
+
+type Marked { block: Block, mark: u8 }
+type BlockPile { blocks: List<Marked> = [] }
+
+fn BlockPile.put(edit self, take marked: Marked) { @blocks.push(marked) }
+
+fn BlockPile.pick(edit self) -> Marked? { @blocks.pop() }
+
+locked port Pile = BlockPile { put, pick }
+
+fn allocate_marked(thread: Size, size: Size, mark: u8) -> Marked {
+  var block = heaps.allocate(thread, size)
+  block.write(0, List.filled(size, mark))
+  Marked { block, mark }
+}
+
+fn Marked.is_intact(self) -> Bool { @block.contents() == List.filled(@block.size, @mark) }
+
+fn Marked.free(take self) { (take @block).free() }
+
+test "jobs that panic don't use up the cap" with Heaps = heaps.new(1, Options { cap: 4 << 20 }) {
+  sim.allow_panics(20)
+  for _ in 0..20 {
+    expect tasks.isolated(() => {
+      _blocks = [1 << 20, 100, 100, 100].map(size => heaps.allocate(0, size))
+      panic("the job went wrong")
+    }) fails tasks.StopReport { reason: :panic, .. }
+
+    expect heaps.report().used() == 0
+  }
+
+  expect heaps.allocate(0, 4 << 20).size == 4 << 20 and heaps.report().cap?.refusals == 0
+}
+
+test "blocks that a stopped job had passed on, or was only lent, stay live" {
+  sim.allow_panics(1)
+  with Heaps = heaps.new(1), Pile = BlockPile {} {
+    lent = allocate_marked(0, 16, 9)
+    expect tasks.isolated(() => {
+      if not lent.is_intact() { return }
+      var blocks = List.filled_by(3, n => allocate_marked(0, 100, u8(1 + n)))
+      blocks.remove(0).free()
+      Pile.put(blocks.remove(0))
+      panic("the job went wrong")
+    }) fails tasks.StopReport { reason: :panic, .. }
+
+    expect heaps.report().used() == 128
+    passed = Pile.pick() else panic("it's on the pile")
+    expect lent.is_intact() and passed.mark == 2 and passed.is_intact()
+    lent.free()
+    passed.free()
+    expect heaps.report().used() == 0
+  }
+}
