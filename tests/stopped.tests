@@ -1,5 +1,6 @@
 // What becomes of a job's blocks when it's stopped. test/stopped_jobs.stet has the stops that come
 // from a CPU limit.
+import cores
 import heaps { Block, Heaps, Options }
 import sim
 import tasks
@@ -54,6 +55,59 @@ test "blocks that a stopped job had passed on, or was only lent, stay live" {
     expect lent.is_intact() and passed.mark == 2 and passed.is_intact()
     lent.free()
     passed.free()
+    expect heaps.report().used() == 0
+  }
+}
+
+// A block of over 16 bytes is large.
+type Request = Int where 0 <= it <= 24
+type Action = allocate(Request) | free | pass_on | take_over
+type Job = List<Action> where it.size <= 10
+
+fn run_and_panic(thread: Size, job: Job, lent: Marked) {
+  var mine = List<Marked>()
+  for n, action in job {
+    match action {
+      :allocate(size) => {
+        mine.push(allocate_marked(thread, size, u8(20 * thread + n))) catch heaps.OverCap(_) {}
+      }
+      :free => if take mine.pop() is some(marked) { marked.free() }
+      :pass_on => if take mine.pop() is some(marked) { Pile.put(marked) }
+      :take_over => if take Pile.pick() is some(marked) { mine.push(marked) }
+    }
+  }
+
+  expect lent.is_intact() and mine.all(Marked.is_intact)
+  panic("the job went wrong")
+}
+
+test "whatever jobs do before they're stopped, just the blocks that others have stay live" (
+  first: Job,
+  second: Job,
+  third: Job,
+  has_allowance: Bool,
+  has_cap: Bool,
+) {
+  sim.allow_panics(3)
+  options = Options {
+    slab_size: 128,
+    allowance: if has_allowance { 256 } else { 0 },
+    cap: if has_cap { some(300) } else { none },
+  }
+
+  with Heaps = heaps.new(3, options), Pile = BlockPile {} {
+    lent = allocate_marked(0, 16, 99)
+    _ = simulate(only: [], () => cores.map([0, 1, 2], thread => {
+      expect tasks.isolated(
+        () => run_and_panic(thread, [first, second, third][thread], lent)
+      ) fails tasks.StopReport { reason: :panic, .. }
+    }))
+
+    var live: List<Marked> = [lent]
+    while take Pile.pick() is some(marked) { live.push(marked) }
+    expect heaps.report().used() == live.sum(marked => max(marked.block.size, 16))
+    expect live.all(Marked.is_intact)
+    for marked in take live { marked.free() }
     expect heaps.report().used() == 0
   }
 }
