@@ -2,8 +2,9 @@
 
 ## Open questions about the spec
 - **What if a successor can't keep all that it takes over?** Two heaps that are each within their limits can be over them together. The ticket says that the successor takes the slabs, and rule 2 says that it stays within its limits. Rule 2 wins: it takes them all, and in the same call gives up what's over, as any heap does. That can be a slab of its own, and an empty one is released.
-- **Can a free take effect when the process is more than a sixteenth over its memory limit?** Rule 12 asks for that, but the runtime then lets no job change shared state, not even in a cleanup. So a job's free is lost there, and README.md gives that limit.
+- **Can a free take effect when the process is more than a sixteenth over its memory limit?** Rules 12 and 13 ask for that, but the runtime then lets no job change shared state, not even in a cleanup. So a job's free is lost there, and README.md gives that limit.
 - **Is rule 12 worth a slower free?** The ticket also wants a program that asks for nothing to be as fast as before. Rule 12 wins: every free takes its lock in the way that the runtime spares, which adds about a fifth to an allocation and its free, and a tenth to bench/service.stet. Doing that only when memory looks short cost half as much, but then some calls were still stopped when memory rose quickly.
+- **Can a stopped job have too many blocks to get back?** Rule 13 says no, but the runtime gives its cleanups ten times its CPU limit, which frees about a million blocks for each second. Only the runtime knows which blocks a job still had, so they can't be freed in bulk. README.md gives that limit.
 
 ## Rules that must always hold
 1. My block is mine alone. It's as large as I asked, and keeps what I wrote until I free it, whoever owns its slab.
@@ -18,9 +19,11 @@
 10. My blocks keep their bytes, and every free takes effect exactly once, even while their thread is retiring.
 11. No report shows a retirement half done.
 12. A free that I call takes effect exactly once, however short of memory the process is.
+13. Where I ask for it, a stopped job keeps none of its blocks, and takes nobody else's with it.
 
 ## Other rules that a user would notice
-- A block that's dropped without `free` stays in use until the allocator's `with` ends.
+- A Block that's dropped without `free` stays in use until the allocator's `with` ends.
+- Blocks and AutoBlocks can share an allocator and its slabs, but neither can be turned into the other.
 - A block may have no bytes. It still takes 16.
 - Several threads may use one thread number. They then share that heap, its lock and its limits.
 - A heap that's over its limits gives up the emptiest slab of the block size with the most unused space, and repeats that until it's within them. An allocation can cause this, as well as a free.

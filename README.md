@@ -30,6 +30,7 @@ fn main() {
 | `allocate(thread, size)` | Returns a `Block` from that thread's heap, or fails with `NoSuchThread` or, under a cap, `OverCap`. Like malloc's, its bytes may be left from a freed block. |
 | `block.write(at, bytes)`, `block.read(at, edit into)`, `block.contents()` | Copy bytes in and out, under the lock of the heap that owns the slab. Going past `block.size` panics. |
 | `block.free()` | Frees it, from any thread. A Block can't be copied, so freeing it twice or using it afterward doesn't compile. |
+| `allocate_auto(thread, size)` | Like `allocate`, but returns an `AutoBlock`, which is also freed if it's dropped or its job is stopped. See "Isolated jobs", below. |
 | `retire(thread, successor)` | Passes all of a thread's slabs to another, or fails with `NoSuchThread`. See "Retiring a thread", below. |
 | `report()` | What each heap and each block size holds and uses, the bound, how many calls took one lock, and any cap's numbers. It briefly holds every lock. |
 
@@ -61,7 +62,7 @@ Here `peak` is the most of that size that was ever in use at one moment, in all 
 ## A cap on the memory
 With `heaps.new(4, Options { cap: 512 << 20 })`, what's held is never over 512 MiB. `allocate` fails with `OverCap { size, cap }` just when no heap has a free block of that size, and a new slab or large block wouldn't fit even with every empty slab released. Nothing waits for room, and frees, reads and writes are never refused.
 
-To turn a job away, **free the blocks that it already has.** A block that's only dropped keeps its room for good, so don't just let the failure pass up.
+To turn a job away, **free the blocks that it already has.** A Block that's only dropped keeps its room for good, so don't just let the failure pass up, unless they're AutoBlocks.
 
 ```stet
 import acme/heaps { Block, OverCap }
@@ -99,6 +100,24 @@ fn read_in(thread: Size, sentences: [Text]) -> List<Block>? {
 ## Isolated jobs
 A *job* here is a call of `tasks.isolated`, an item of a worker pool or a server's request. The runtime stops one that panics or passes a limit.
 
+### Getting a stopped job's blocks back
+A stopped job's Blocks stay in use for good, and keep their room under a cap. To have them back, call `allocate_auto` in place of `allocate`. It returns an `AutoBlock`, which has a Block's `size` and methods.
+
+```stet
+tasks.isolated(limits: tasks.Limits { cpu: :total(50ms) }, () => {
+  var block = heaps.allocate_auto(thread, 5)
+  block.write(0, "hello")
+  translate(block)
+}) catch tasks.StopReport(stop) {
+  Log.line("a job was stopped, and its block is back: {stop}")
+}
+```
+
+- By the time that its caller learns of a stop, the job's AutoBlocks have been freed, even one that it was allocating or freeing. Those that it had put in a shared value, or was only lent, stay live.
+- **An AutoBlock that's dropped is freed,** there and then. So provide `Heaps` before any port that keeps them, as in `with Heaps = …, Pile = …`. A locked type's method can't drop one, so have it return those that it evicts. The compiler checks both.
+- **It costs time and memory.** In a job, an allocation and its free take about twice as long, and outside one a tenth longer. Its handle is 48 bytes, and while a job has it, the runtime keeps up to 300 more. After a stop, freeing each takes about 4 µs.
+- **The runtime gives those frees ten times the job's CPU limit,** and then logs that a cleanup wasn't run, and leaves the rest in use. That's enough for about a million blocks for each second of the limit. A job only passed that here by doing nothing but allocate the smallest blocks for 300 ms. A limit on its memory keeps the number down, since that counts the handles.
+
 ### Near the process's memory limit
 The runtime starts to stop jobs that allocate at about 84% of the limit, which `STET_MEMORY` or a container sets. Freeing goes on working well past that:
 
@@ -107,6 +126,8 @@ The runtime starts to stop jobs that allocate at about 84% of the limit, which `
 | Up to 15/16 of the limit | Takes effect, and the job goes on. |
 | From there to 17/16 | Takes effect, but the job may be stopped just after. Its other calls that change shared state, such as `write`, are stopped too. |
 | Over 17/16 | Is stopped before it can do anything, and the block stays in use. Jobs don't take a process this far. Main can, since the limit isn't enforced on it, and its own frees aren't stopped. |
+
+A stopped job's AutoBlocks come back up to 17/16 too. Past that, the runtime keeps trying for 5 s.
 
 ## Retiring a thread
 When a worker stops, its heap keeps its slabs and allocates nothing from them. Pass them to the worker that takes over its jobs:
@@ -151,7 +172,7 @@ In `tasks.isolated`, a worker or a server's request, the runtime copies a slab e
 ## What's proved, and what's tested
 The proofs hold for any options and any number of threads. They all share two gaps:
 - **They're about steps, and no proof can see a lock.** A call is made of steps, such as taking a block or moving a slab. Each step is proved, supposing that it's given the right heaps and that no other thread is in them. What each call does with its steps is proved only as far as it's said below. That the steps add up to a correct call, and that the locks keep other threads out, is only tested.
-- **They're about calls that return.** A job that panics, or is stopped at a limit, frees none of the blocks that it still has, even one that it was about to free. Those stay in use, and keep their room under a cap.
+- **They're about calls that return.** What happens when a job is stopped is only tested.
 
 ### Proved
 **Your blocks**
@@ -161,6 +182,7 @@ The proofs hold for any options and any number of threads. They all share two ga
 - A read returns the block's bytes, and a write changes just the bytes that it names. No allocation, free or write changes another live block, and moving a slab changes none.
 - Each slab is in exactly one heap. A free, a read or a write starts at the heap that the handle remembers, and if the slab has moved, changes nothing there and is sent on toward the owner.
 - By the time it returns, a free has been done exactly once, and a read or a write has been done. A write leaves the handle remembering the owner.
+- An AutoBlock's cleanup names its own block, and `free` frees that block once, without running the cleanup as well.
 
 **The limits**
 - A heap's `held` and `used` are those of its slabs, and its total of large blocks is right. No slab outgrows its size, and a freed large block isn't kept.
@@ -186,6 +208,7 @@ These are tested against simple models of the allocator, in simulated races and 
 - A call hands you the block or the bytes that the heap answered with, and `allocate` only fails with `NoSuchThread` for a number with no heap.
 - A request that isn't refused gets its block. That is, taking sparse slabs from other threads always makes room at the bound, which is proved only as arithmetic, and making room under a cap always succeeds. The process would end if either failed.
 - A refusal takes no memory for the block, and a call that's stopped before it has a large block's memory gives the room back.
+- A free takes effect near the process's memory limit, and a stopped job's AutoBlocks are each freed once, with nobody else's. Both rest on where the runtime stops a job.
 - A report's numbers are right. So are the choices of which sparse slab is given up, which thread makes room under a cap, and how many slabs are released.
 - A cap that's never reached changes nothing for small blocks.
 - Steady work within the allowance takes one lock for each call, and no call moves a slab only to move it back. Both are tested without a cap. Under a full one, two threads can take a slab from each other with every allocation.

@@ -1,6 +1,6 @@
 // Frees blocks in isolated jobs while the process is near its memory limit, where the runtime turns
 // some edits of shared state away. It logs each job that it stops.
-import heaps { Block, Heaps, Options }
+import heaps { AutoBlock, Block, Heaps, Options }
 import random
 import runtime
 import tasks
@@ -91,6 +91,41 @@ fn free_while_short(seed: u64, thousandths: Int) {
   }
 }
 
+type AutoBlockPile { blocks: List<AutoBlock> = [] }
+
+fn AutoBlockPile.put(edit self, take block: AutoBlock) { @blocks.push(block) }
+
+fn AutoBlockPile.pick(edit self, at: Size) -> AutoBlock { @blocks.swap_remove(at) }
+
+locked port AutoPile = AutoBlockPile { put, pick }
+
+// The job that's turned away keeps nothing, and nor does one that panics while memory is short.
+fn stop_while_short(slab_size: heaps.SlabSize, thousandths: Int) {
+  var rng = random.new(1), ballast = List<List<u8>>(), stored = 0
+  with Heaps = heaps.new(1, Options { slab_size, allowance: 0 }), AutoPile = AutoBlockPile {} {
+    fill_memory(edit ballast, 800)
+    loop {
+      size = rng.between(0, slab_size / 4)
+      tasks.isolated(() => AutoPile.put(heaps.allocate_auto(0, size))) catch tasks.StopReport(_) {
+        break
+      }
+
+      stored += 1
+    }
+
+    for left in reverse 1..=stored {
+      fill_memory(edit ballast, thousandths)
+      at = rng.below(left)
+      tasks.isolated(() => {
+        _block = as_cleanup(() => atomic AutoPile { AutoPile.pick(at) })
+        panic("the job went wrong")
+      }) catch _ {}
+    }
+
+    if heaps.report().used() != 0 { panic("a stopped job kept a block") }
+  }
+}
+
 fn count_calls() -> Int {
   calls = heaps.report().calls
   calls.one_lock + calls.more_locks
@@ -113,7 +148,11 @@ fn main() {
 
   // There's a level between each two at which the runtime gets stricter (`stet doc serving.Split`).
   tasks.set_process_memory_limit(64 * megabyte)
+  for slab_size in [128, 32_768] {
+    for thousandths in [860, 970, 1010] { stop_while_short(slab_size, thousandths) }
+  }
+
   for seed in 0..60 {
-    free_while_short(u64(seed), [860, 890, 920, 970, 1040][seed % 5])
+    free_while_short(u64(seed), [860, 890, 920, 970, 1010][seed % 5])
   }
 }

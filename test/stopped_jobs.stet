@@ -1,10 +1,10 @@
 // Has the runtime stop jobs at their CPU limits, wherever they happen to be. It logs each stop.
 import cores
-import heaps { Block, Heaps, Options }
+import heaps { AutoBlock, Heaps, Options }
 import random
 import tasks
 
-type Marked { block: Block, mark: u8 }
+type Marked { block: AutoBlock, mark: u8 }
 type BlockPile { blocks: List<Marked> = [] }
 
 fn BlockPile.put(edit self, take marked: Marked) { @blocks.push(marked) }
@@ -26,14 +26,14 @@ fn run_out(cpu: Duration, job: concurrent fn() fails heaps.NoSuchThread | heaps.
 fn run_out_under_a_cap(size: Size) {
   with Heaps = heaps.new(1, Options { cap: 4 << 20 }) {
     for _ in 0..20 {
-      run_out(50ms, () => loop { heaps.allocate(0, size).free() })
+      run_out(50ms, () => loop { heaps.allocate_auto(0, size).free() })
       if heaps.report().used() != 0 { panic("a stopped job kept a block") }
     }
   }
 }
 
 fn allocate_marked(thread: Size, size: Size, mark: u8) -> Marked {
-  var block = heaps.allocate(thread, size)
+  var block = heaps.allocate_auto(thread, size)
   block.write(0, [mark; 8])
   Marked { block, mark }
 }
@@ -57,7 +57,11 @@ fn work_forever(thread: Size, largest: Size, seed: u64) {
     }
 
     marked = mine.swap_remove(rng.below(mine.size))
-    if rng.below(4) == 0 { Pile.put(marked) } else { marked.check_and_free() }
+    match rng.below(4) {
+      0 => Pile.put(marked)
+      1 => _ = take marked
+      else => marked.check_and_free()
+    }
   }
 }
 

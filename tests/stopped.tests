@@ -1,11 +1,11 @@
-// What becomes of a job's blocks when it's stopped. test/stopped_jobs.stet has the stops that come
-// from a CPU limit.
+// What becomes of a job's AutoBlocks when it's stopped. test/stopped_jobs.stet has the stops that
+// come from a CPU limit.
 import cores
-import heaps { Block, Heaps, Options }
+import heaps { AutoBlock, Heaps, Options }
 import sim
 import tasks
 
-type Marked { block: Block, mark: u8 }
+type Marked { block: AutoBlock, mark: u8 }
 type BlockPile { blocks: List<Marked> = [] }
 
 fn BlockPile.put(edit self, take marked: Marked) { @blocks.push(marked) }
@@ -15,7 +15,7 @@ fn BlockPile.pick(edit self) -> Marked? { @blocks.pop() }
 locked port Pile = BlockPile { put, pick }
 
 fn allocate_marked(thread: Size, size: Size, mark: u8) -> Marked {
-  var block = heaps.allocate(thread, size)
+  var block = heaps.allocate_auto(thread, size)
   block.write(0, List.filled(size, mark))
   Marked { block, mark }
 }
@@ -28,14 +28,14 @@ test "jobs that panic don't use up the cap" with Heaps = heaps.new(1, Options { 
   sim.allow_panics(20)
   for _ in 0..20 {
     expect tasks.isolated(() => {
-      _blocks = [1 << 20, 100, 100, 100].map(size => heaps.allocate(0, size))
+      _blocks = [1 << 20, 100, 100, 100].map(size => heaps.allocate_auto(0, size))
       panic("the job went wrong")
     }) fails tasks.StopReport { reason: :panic, .. }
 
     expect heaps.report().used() == 0
   }
 
-  expect heaps.allocate(0, 4 << 20).size == 4 << 20 and heaps.report().cap?.refusals == 0
+  expect heaps.allocate_auto(0, 4 << 20).size == 4 << 20 and heaps.report().cap?.refusals == 0
 }
 
 test "blocks that a stopped job had passed on, or was only lent, stay live" {
@@ -59,9 +59,30 @@ test "blocks that a stopped job had passed on, or was only lent, stay live" {
   }
 }
 
+test "an AutoBlock that's dropped is freed, and a Block isn't" with Heaps = heaps.new(1) {
+  size = each(16, 100_000)
+  _ = (heaps.allocate_auto(0, size), heaps.allocate(0, size))
+  expect heaps.report().used() == size
+}
+
+test "an AutoBlock that's dropped reaches its slab's new owner" with Heaps = heaps.new(2) {
+  var marked = allocate_marked(0, 16, 1)
+  heaps.retire(0, 1)
+  if each(false, true) { marked.block.write(0, [2]) }
+  _ = take marked
+  expect heaps.report().threads[1] == heaps.Usage { held: 65_536, used: 0 }
+}
+
+test "a refusal that passes up frees the job's other blocks" {
+  with Heaps = heaps.new(1, Options { slab_size: 128, cap: 256 }) {
+    expect List.filled_by(17, _ => heaps.allocate_auto(0, 16)) fails heaps.OverCap { .. }
+    expect heaps.report().used() == 0
+  }
+}
+
 // A block of over 16 bytes is large.
 type Request = Int where 0 <= it <= 24
-type Action = allocate(Request) | free | pass_on | take_over
+type Action = allocate(Request) | free | drop | pass_on | take_over
 type Job = List<Action> where it.size <= 10
 
 fn run_and_panic(thread: Size, job: Job, lent: Marked) {
@@ -72,6 +93,7 @@ fn run_and_panic(thread: Size, job: Job, lent: Marked) {
         mine.push(allocate_marked(thread, size, u8(20 * thread + n))) catch heaps.OverCap(_) {}
       }
       :free => if take mine.pop() is some(marked) { marked.free() }
+      :drop => _ = mine.pop()
       :pass_on => if take mine.pop() is some(marked) { Pile.put(marked) }
       :take_over => if take Pile.pick() is some(marked) { mine.push(marked) }
     }
