@@ -159,6 +159,44 @@ fn share_four_slabs() {
   }
 }
 
+// The cap has room for one slab, which one job fills from two threads in turn. This takes some
+// milliseconds, and would take many seconds if each allocation moved the slab.
+fn fill_the_last_slab_in_turns() {
+  options = Options { slab_size: 4 << 20, allowance: 64 << 20, cap: 4 << 20 }
+  with Heaps = heaps.new(2, options), Piles = List.filled_by(1, _ => JobPile {}) {
+    tasks.isolated(limits: tasks.Limits { cpu: :total(500ms) }, () => {
+      for n in 0..16_384 { Piles.put(0, start_job(n % 2, 256, u8.wrap(n))) }
+    })
+
+    check_cap_is_just_full(4_194_304)
+    was_refused = (heaps.allocate(0, 256).size == 0) catch OverCap(_) { true }
+    if not was_refused { panic("a full cap let a block in") }
+    while take Piles.pick(0, 0) is some(job) { job.finish() }
+  }
+}
+
+// The same, for two jobs at once that each have work of their own.
+fn fill_the_last_slab_at_once() {
+  with Heaps = heaps.new(2, Options { slab_size: 32 << 20, allowance: 256 << 20, cap: 512 << 20 }) {
+    _ = heaps.allocate(0, 480 << 20)
+    cores.each(2, thread => tasks.isolated(limits: tasks.Limits { cpu: :total(5s) }, () => {
+      for n in 0..65_536 {
+        _ = start_job(thread, 256, u8.wrap(n))
+        start = Clock.monotonic()
+        while Clock.monotonic() - start < 10us {}
+      }
+    }))
+
+    check_cap_is_just_full(536_870_912)
+  }
+}
+
+fn check_cap_is_just_full(cap: Size) {
+  report = heaps.report()
+  if (report.held(), report.used()) != (cap, cap) { panic("the cap isn't full") }
+  if report.cap?.refusals != 0 { panic("a block that fitted was refused") }
+}
+
 // One heap's empty slabs go one at a time to another size, and then the rest go to one large block.
 // This takes well under a second, and would take many minutes if each choice counted them.
 fn release_many_empty_slabs() {
@@ -252,6 +290,8 @@ fn main() {
   fill_the_cap(64, 1_048_576)
   fill_the_cap(1_000_000, 67)
   share_four_slabs()
+  fill_the_last_slab_in_turns()
+  fill_the_last_slab_at_once()
   release_many_empty_slabs()
   for allowance in [0, 1 << 30] {
     pass_jobs_around(4, 100_000, Options { slab_size: 1024, allowance, cap: 100_000 })
