@@ -337,3 +337,30 @@ test "a call that leaves its thread's heap as it was moves no blocks in or out o
     }
   }
 }
+
+type SlabShift = Int where 7 <= it <= 25
+type TinySize = Int where 0 <= it <= 16
+type Turn { thread: Int where 0 <= it < 3, allocations: Run, frees: Int where 0 <= it <= 30 }
+type Turns = List<Turn> where it.size <= 16
+
+// The threads are far from their limits, and one block keeps the cap's only slab from being empty.
+test "threads that share a cap's last slab move at most a page of it for each allocation" (
+  shift: SlabShift,
+  size: TinySize,
+  turns: Turns,
+) {
+  slab_size = 1 << shift
+  var live = List<Block>(), granted = 0
+  with Heaps = new(3, Options { slab_size, allowance: 1 << 40, cap: slab_size }) {
+    _ = allocate(0, size)
+    for turn in turns {
+      for _ in 0..turn.allocations {
+        live.push(allocate(turn.thread, size) catch OverCap(_) { break })
+        granted += 1
+        expect Heaps.accept.calls.size * slab_size <= 4096 * granted
+      }
+
+      for _ in 0..min(turn.frees, live.size) { live.swap_remove(0).free() }
+    }
+  }
+}
