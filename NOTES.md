@@ -37,6 +37,7 @@
 - The report's counts of calls cover allocations and frees, and not reads, writes or retirements.
 - A refusal changes nothing but the count of refusals. It doesn't record a peak, so it never raises the bound.
 - A block size that's at its bound cuts other threads back before the cap makes any room, unless the request is refused.
+- A block that's borrowed from another thread's slab counts as a call with more than one lock. The borrowed blocks that lead to an adoption are counted for each lender and block size, whichever slab they came from and whoever asked.
 - Under a cap, freeing a large block counts as a call with more than one lock.
 - A retirement passes on the slabs that the thread has at that moment, and leaves no forwarding behind. So if two threads name each other at once, one of them ends up with the slabs of both.
 - Within a group, a successor allocates from the slabs that it took over before its own.

@@ -88,7 +88,8 @@ fn read_in(thread: Size, sentences: [Text]) -> List<Block>? {
 
 **Making room.** If a new slab or large block doesn't fit, and the request isn't refused:
 1. Just enough empty slabs are released, whatever the allowance. Each comes from the thread that has the most, and from its block size with the most. Ties go to the lowest thread and the smallest size.
-2. If there's no empty slab, the thread adopts another's slab of that size, from the fullest group with room. A tie goes to the lowest thread. Both then give up whatever is over their limits.
+2. If there's no empty slab, the block comes from another thread's slab of that size, in the fullest group with room. A tie goes to the lowest thread. **The slab stays with its owner** while that thread draws on it too, and the block counts in the owner's heap.
+3. Once others have borrowed one block for each 4 KiB of a slab, and the owner hasn't allocated that size from its own slabs meanwhile, the last borrower adopts the slab. Both then give up whatever is over their limits. That's at the 16th block for the default slabs, and at once for those of up to 4 KiB.
 
 **Choosing a cap.** Run under a huge one, and read `most_held` in the report's `cap`, which also has its `size` and `refusals`. After a refusal, the report's `block_sizes` and `large` show what's pinning the memory. One live block pins its whole slab, so look for a size that holds much more than it uses. A cap that's less than a slab refuses every small block.
 
@@ -165,7 +166,7 @@ From bench/main.stet on four cores, this is roughly the time that one thread tak
 
 A free, a read or a write locks the heap that owns the slab. So it can wait for a thread that's allocating there at that moment, as in the fourth row, and frees into surrendered slabs all share the common heap's lock, as in the fifth.
 
-A cap that isn't in the way adds no lock for a small block, and the common heap's for allocating or freeing a large one. Refusing and making room briefly hold every heap's lock, so they take longer with more threads.
+A cap that isn't in the way adds no lock for a small block, and the common heap's for allocating or freeing a large one. Refusing and making room briefly hold every heap's lock, so they take longer with more threads. With two, borrowing a block takes 1 to 2 µs, whatever the slab's size. Releasing an empty slab to make another takes about as long, or 10 to 20 µs for slabs of 32 MiB and up.
 
 In `tasks.isolated`, a worker or a server's request, the runtime copies a slab each time that it changes owners. A thread that's right at its limits can cause that with every call, so keep to small slabs there, or give a large allowance. With slabs of 32 MiB and the default allowance, such a call takes over 3 ms.
 
@@ -209,9 +210,10 @@ These are tested against simple models of the allocator, in simulated races and 
 - A request that isn't refused gets its block. That is, taking sparse slabs from other threads always makes room at the bound, which is proved only as arithmetic, and making room under a cap always succeeds. The process would end if either failed.
 - A refusal takes no memory for the block, and a call that's stopped before it has a large block's memory gives the room back.
 - A free takes effect near the process's memory limit, and a stopped job's AutoBlocks are each freed once, with nobody else's. Both rest on where the runtime stops a job.
-- A report's numbers are right. So are the choices of which sparse slab is given up, which thread makes room under a cap, and how many slabs are released.
+- A report's numbers are right. So are the choices of which sparse slab is given up, which thread makes room or lends a block under a cap, and how many slabs are released.
 - A cap that's never reached changes nothing for small blocks.
-- Steady work within the allowance takes one lock for each call, and no call moves a slab only to move it back. Both are tested without a cap. Under a full one, two threads can take a slab from each other with every allocation.
+- Steady work within the allowance takes one lock for each call, and no call moves a slab only to move it back. Both are tested without a cap.
+- Under a full cap, a slab that two threads draw on stays where it is, and however they take turns, at most 4 KiB of it is moved for each allocation.
 - The memory that's really taken from the runtime stays near what's held, and a heap's records shrink after a rush. test/real_memory.stet checks that with threads that take turns, rushes under a cap, retirements and a long run.
 
 ### Checked at run time

@@ -92,6 +92,7 @@ pub fn new(threads: Size, options: Options = Options {}) -> List<LockedHeap> use
       number: u32(number),
       number_bits: Int(u32(options.slab_size / size_class.block_size(0)).trailing_zeros()),
       shelves: Shelves.new(options),
+      loans: List.filled(options.class_count(), 0),
       ledger: Ledger.new(threads, options),
     }
   })
@@ -104,7 +105,9 @@ pub fn allocate(thread: Size, size: Size) -> Block fails NoSuchThread | OverCap 
   // It asks the thread's own heap, and only looks for another slab if that has no room.
   claim before Heaps.allocate(heap, wanted, _) {
     wanted == size
-      and (heap == thread + 1 or (heap == common and last Heaps.would_give_up returned true))
+      and (heap == thread + 1
+        or (heap == common and last Heaps.would_give_up returned true)
+        or (last Heaps.agree_to_lend(lender, _) returned true and heap == lender))
   }
 
   claim before allocate_with_more_locks(_, _) { Heaps.allocate returned :no_room }

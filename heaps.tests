@@ -247,6 +247,7 @@ Dodger is Heaps {
     adopt,
     give_up_excess,
     give_up_excess_in_class,
+    agree_to_lend,
     give_up_fullest,
     give_up_next,
     can_supply,

@@ -5,6 +5,9 @@ part of heaps
 
 const common = 0
 
+// An isolated call copies about this much of a slab in the time that it takes to borrow a block.
+const bytes_per_loan = 4096
+
 // The allocator that this package's functions use. Provide it with `new`, around the code that
 // starts the threads.
 pub port Heaps {
@@ -30,6 +33,7 @@ pub port Heaps {
   internal adopt(heap: Int, take slab: Slab)
   internal give_up_excess(heap: Int) -> Slab?
   internal give_up_excess_in_class(heap: Int, class: Class) -> Slab?
+  internal agree_to_lend(heap: Int, class: Class) -> Bool
   internal give_up_fullest(heap: Int, class: Class) -> Slab?
   internal give_up_next(heap: Int) -> Slab?
 
@@ -81,6 +85,9 @@ pub locked type LockedHeap {
   // This shares a cache line with the shelves' usage, which changes whenever it does.
   calls: Calls = Calls {},
   large: LargeBlocks = LargeBlocks.new(),
+  // By class, the blocks that other threads have borrowed under a cap, since this heap's own thread
+  // last found one here or a slab was handed over.
+  loans: List<Size>,
   // Only the common heap uses these two.
   ledger: Ledger,
   directory: Directory = Directory.new(),
@@ -178,8 +185,10 @@ pub LockedHeap is Heaps {
     // A position that's past the end of the list wraps around to another heap.
     if heap != @number { return :no_such_heap }
     if @is_large(size) { return :too_large_for_a_slab(@has_cap()) }
-    slot = @shelves.fullest_with_room(size_class.of(size)) else return :no_room
+    class = size_class.of(size)
+    slot = @shelves.fullest_with_room(class) else return :no_room
     (slab, number) = @shelves.allocate(slot)
+    if @has_cap() and attempt is :first { @loans[class] = 0 }
     @count_call(attempt)
     address = Address.new(pack(slab, number, @number_bits), hint_for(heap))
     :done(Block { size, allocator: @allocator, address })
@@ -366,6 +375,17 @@ pub LockedHeap is Heaps {
     claim if (old @shelves).keeps_limits() { @shelves.keeps_limits() }
 
     @shelves.remove(try @shelves.excess_in_class(class))
+  }
+
+  // Returns false if it's time to hand over the slab instead. The loans before that pay for the
+  // move.
+  fn agree_to_lend(edit self, _heap: Int, class: Class) -> Bool {
+    claim identical(self, LockedHeap { ..old self, loans: @loans })
+
+    @loans[class] += 1
+    if @loans[class] * bytes_per_loan < @shelves.options.slab_size { return true }
+    @loans[class] = 0
+    false
   }
 
   fn give_up_fullest(edit self, _heap: Int, class: Class) -> Slab? {

@@ -36,14 +36,22 @@ fn release_empty_slabs(size: Size) -> Bool {
   true
 }
 
-// Allocates from another thread's slab. The slab goes by way of the common heap, which has no other
-// with room for this size, so it's adopted or left there just as any other would be.
+// Allocates from another thread's slab. Moving a slab may copy it, so it stays where it is for as
+// long as its owner draws on it too. One that moves goes by way of the common heap, which has no
+// other with room for this size, so it's adopted or left there just as any other would be.
 fn allocate_from_another_thread(heap: Int, size: Size) -> Block {
   claim after hand_over_one(loser, _) returned _ { surrender_one(loser) returned false }
 
   other =
     find_fullest(fullest_groups(size)) else panic("a request that isn't refused has a free block")
-  _ = hand_over_one(other, size_class.of(size))
+  class = size_class.of(size)
+  if Heaps.agree_to_lend(other, class) {
+    :done(borrowed) =
+      take Heaps.allocate(other, size, :with_common) else panic("that slab has room")
+    return borrowed
+  }
+
+  _ = hand_over_one(other, class)
   block = restock_and_allocate(heap, size) else panic("the slab that was handed over has room")
   surrender_excess(other)
   block

@@ -57,6 +57,8 @@ Held is Heaps {
     @heap.give_up_excess_in_class(heap, class)
   }
 
+  fn agree_to_lend(edit self, heap: Int, class: Class) -> Bool { @heap.agree_to_lend(heap, class) }
+
   fn give_up_fullest(edit self, heap: Int, class: Class) -> Slab? {
     @heap.give_up_fullest(heap, class)
   }
@@ -291,6 +293,17 @@ fn release_step(edit all: List<Held>, heap: Int) -> Bool {
   }
 
   with Heaps = edit all { release_one(heap) }
+}
+
+fn agree_to_lend_step(edit all: List<Held>, heap: Int, class: Class) -> Bool {
+  proved require books_agree(all) and 1 <= heap < all.size
+  claim books_agree(all)
+  claim others_keep_limits(all, common, old all)
+  claim keeps_blocks(all, old all)
+  claim keeps_peaks(all, old all)
+  claim keeps_count(all, old all, 0)
+
+  with Heaps = edit all { Heaps.agree_to_lend(heap, class) }
 }
 
 fn hand_over_step(edit all: List<Held>, heap: Int, class: Class) -> Bool {

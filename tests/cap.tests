@@ -130,6 +130,36 @@ test "an empty slab is released before another thread's is adopted" {
   }
 }
 
+test "a slab that two threads draw on stays with its owner" {
+  slab_size = each(1 << 13, 1 << 16)
+  with Heaps = heaps.new(2, Options { slab_size, cap: slab_size }) {
+    for n in 0..slab_size / 256 {
+      _ = heaps.allocate(n % 2, 256)
+      expect held_by_threads() == [slab_size, 0]
+    }
+
+    expect heaps.allocate(each(0, 1), 256) fails OverCap { size: 256, cap: slab_size }
+  }
+}
+
+test "a thread that draws on a slab alone adopts it, and then takes one lock" {
+  with Heaps = heaps.new(2, Options { cap: 2 * 65_536 }) {
+    _ = (heaps.allocate(0, 16), heaps.allocate(0, 32))
+    for _ in 0..15 {
+      // Neither a free nor the owner's use of another size holds it back.
+      heaps.allocate(1, 16).free()
+      _ = heaps.allocate(0, 32)
+      expect held_by_threads() == [2 * 65_536, 0]
+    }
+
+    _ = heaps.allocate(1, 16)
+    expect held_by_threads() == [65_536, 65_536]
+    before = heaps.report().calls
+    _ = allocate_many(1, 16, 100)
+    expect heaps.report().calls == heaps.Calls { ..before, one_lock: before.one_lock + 100 }
+  }
+}
+
 // Four threads take turns to fill their heaps with small blocks, and to thin out everyone's.
 fn reports_of_a_run(options: Options) -> List<heaps.Report> {
   var rng = random.new(8), live = List<Block>()

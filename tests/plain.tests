@@ -15,6 +15,8 @@ type Plain {
   slabs: Map<Int, PlainSlab> = Map(),
   // The most that's been counted in use, by block size.
   peaks: Map<Int, Int> = Map(),
+  // The blocks that have been borrowed in a row, by the thread that lent them and their size.
+  loans: Map<(Int, Int), Int> = Map(),
   large: Int = 0,
   calls: Int = 0,
   refusals: Int = 0,
@@ -183,6 +185,15 @@ fn Plain.allocate(edit self, thread: Int, size: Int) -> Int? {
   block_size = rounded(size)
   id = @fullest(thread, block_size) else @supply(block_size)
   owner = @slabs[id].owner
+  if owner != common and owner != thread {
+    @loans.get_or_insert((owner, block_size), 0) += 1
+    if @loans[(owner, block_size)] < @options.slab_size / 4096 {
+      @change(id, owner, block_size)
+      return id
+    }
+  }
+
+  @loans[(owner, block_size)] = 0
   @change(id, thread, block_size)
   @surrender_excess(thread)
   if owner != common { @surrender_excess(owner) }
@@ -332,6 +343,21 @@ test "the reports are the plain version's under a cap" (
   }
 
   compare(options, seed, slab_size / 7, 40, if reports_each_call { 1 } else { 100 })
+}
+
+type LendingShift = Int where 13 <= it <= 16
+type FewSlabs = Int where 1 <= it <= 8
+
+test "the reports are the plain version's as threads borrow blocks under a cap" (
+  seed: u64,
+  shift: LendingShift,
+  allowance: Slabs,
+  cap: FewSlabs,
+  has_retirements: Bool,
+) {
+  slab_size = 1 << shift
+  options = Options { slab_size, allowance: allowance * slab_size, cap: cap * slab_size }
+  compare(options, seed, 64, 40, 1, has_retirements)
 }
 
 test "the reports are the plain version's as threads retire" (

@@ -213,6 +213,20 @@ test "a free reaches its slab while other threads take it from each other" {
   }
 }
 
+test "a free reaches its slab while other threads borrow from it and adopt it" {
+  options = Options { slab_size: 8192, cap: 8192 }
+  with Heaps = heaps.new(3, options), Pile = JobPile {} {
+    for mark in 0..5 { start_job(0, u8(mark)) }
+    _ = simulate(only: [], () => cores.map([0, 1, 2], thread => {
+      for n in 0..2 { start_job(thread, u8(10 + 2 * thread + n)) }
+      expect finish_job()
+      expect_limits(options)
+    }))
+
+    finish_all_and_expect(8)
+  }
+}
+
 // Nothing is freed, so what a report shows after a refusal was the most there was during it.
 test "threads that race for the last room get all of it, and no more" {
   (size, fitting) = each((16, 16), (100, 3))
