@@ -119,6 +119,9 @@ tasks.isolated(limits: tasks.Limits { cpu: :total(50ms) }, () => {
 - **It costs time and memory.** In a job, an allocation and its free take about twice as long, and outside one a tenth longer. Its handle is 48 bytes, and while a job has it, the runtime keeps up to 300 more. After a stop, freeing each takes about 4 µs.
 - **The runtime gives those frees ten times the job's CPU limit,** and then logs that a cleanup wasn't run, and leaves the rest in use. That's enough for about a million blocks for each second of the limit. A job only passed that here by doing nothing but allocate the smallest blocks for 300 ms. A limit on its memory keeps the number down, since that counts the handles.
 
+### A job's memory limit doesn't count its blocks
+They're the allocator's memory, so a job with a limit of 300 MiB can take 900 MiB of them, small or large. **Only the cap and the process's memory limit hold them back,** and all jobs share both. To limit one job, add up the sizes that it asks for. Its own limit just counts its handles, and each large block for the moment that it's being allocated.
+
 ### Near the process's memory limit
 The runtime starts to stop jobs that allocate at about 84% of the limit, which `STET_MEMORY` or a container sets. Freeing goes on working well past that:
 

@@ -117,6 +117,21 @@ fn survive_a_stopped_call() {
   }
 }
 
+// A job's own limit doesn't count its blocks, and the cap does.
+fn pass_a_jobs_limit(size: Size) {
+  with Heaps = heaps.new(1, Options { cap: 64 * megabyte }) {
+    within(
+      4,
+      "taking more blocks than a job's limit",
+      () => loop {
+        _ = heaps.allocate(0, size) catch heaps.OverCap(_) { return }
+      },
+    )
+
+    if heaps.report().used() != 64 * megabyte { panic("a job didn't get the whole cap") }
+  }
+}
+
 // A job of 16 MiB is passed through 32 threads. An isolated call copies each slab that it moves, so
 // this only fits if they're moved a few at a time, and no heap keeps a copy.
 fn retire_in_turn() {
@@ -129,6 +144,7 @@ fn retire_in_turn() {
 
 fn main() {
   survive_a_stopped_call()
+  for size in [4096, megabyte] { pass_a_jobs_limit(size) }
   for seed in 0..24 {
     within(512, "forgetting rushes", () => forget_rushes(u64(seed)))
   }
