@@ -1,7 +1,6 @@
 # Notes
 
 ## Open questions about the spec
-- **What if a successor can't keep all that it takes over?** Two heaps that are each within their limits can be over them together. The ticket says that the successor takes the slabs, and rule 2 says that it stays within its limits. Rule 2 wins: it takes them all, and in the same call gives up what's over, as any heap does. That can be a slab of its own, and an empty one is released.
 - **Can a free take effect when the process is more than a sixteenth over its memory limit?** Rules 12 and 13 ask for that, but the runtime then lets no job change shared state, not even in a cleanup. So a job's free is lost there, and README.md gives that limit.
 - **Is rule 12 worth a slower free?** The ticket also wants a program that asks for nothing to be as fast as before. Rule 12 wins: every free takes its lock in the way that the runtime spares, which adds about a fifth to an allocation and its free, and a tenth to bench/service.stet. Doing that only when memory looks short cost half as much, but then some calls were still stopped when memory rose quickly.
 - **Can a stopped job have too many blocks to get back?** Rule 13 says no, but the runtime gives its cleanups ten times its CPU limit, which frees about a million blocks for each second. Only the runtime knows which blocks a job still had, so they can't be freed in bulk. README.md gives that limit.
@@ -52,3 +51,4 @@
 - **The package needs `trusted`,** since it holds several locks at once. That keeps a slab from ever being between owners, and makes a report exact.
 - **The most ever held counts a moment inside a call.** An allocation can make a slab, and then give up an empty one to get within its thread's limits. No report can see both at once, but the cap has to have room for both. So a run under a cap of that size goes just as it did under a huge one.
 - **Under a cap, a large block is held from the moment that it's granted,** which is just before its memory is taken. So a report or another thread's refusal can count a block whose call hasn't returned. If the runtime stops that call first, as it does an isolated call that runs out of memory, the room comes back, and the block is taken out of the most ever held. Of two calls that are stopped at once, one may stay in that figure.
+- **A successor gives up its excess in the same call.** Two heaps that are each within their limits can be over them together. So it takes every slab, and then gives up what's over, as any heap does. That can be a slab of its own, and an empty one is released.

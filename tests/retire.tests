@@ -137,3 +137,14 @@ test "a successor keeps a sparse slab that the full ones make up for" {
     expect heaps.report().threads == [Usage {}, Usage { held: 4096, used: 3088 }]
   }
 }
+
+test "two heaps that are each within their limits can be over them together" {
+  with Heaps = heaps.new(2, Options { ..small, allowance: 1024 }) {
+    var blocks = List.filled_by(2, thread => heaps.allocate(thread, 16))
+    mark_each(edit blocks)
+    heaps.retire(0, 1)
+    (report, one_block) = (heaps.report(), Usage { held: 1024, used: 16 })
+    expect report.threads == [Usage {}, one_block] and report.common == one_block
+    check_and_free_each(blocks)
+  }
+}
