@@ -42,5 +42,8 @@ pub fn AutoBlock.contents(self) -> List<u8> uses Heaps { @block.contents() }
 pub fn AutoBlock.write(edit self, at: Size, bytes: [u8]) uses Heaps { @block.write(at, bytes) }
 
 fn free_at(size: Size, allocator: tasks.Notify, address: Address) {
+  claim Block.free.calls.size == 1
+  claim before Block.free(block) { identical(block, Block { size, allocator, address }) }
+
   Block { size, allocator, address }.free()
 }
