@@ -2,7 +2,7 @@
 
 ## Open questions about the spec
 - **Can a free take effect when the process is more than a sixteenth over its memory limit?** Rules 12 and 13 ask for that, but the runtime then lets no job change shared state, not even in a cleanup. So a job's free is lost there, and README.md gives that limit.
-- **Is rule 12 worth a slower free?** The ticket also wants a program that asks for nothing to be as fast as before. Rule 12 wins: every free takes its lock in the way that the runtime spares, which adds about a fifth to an allocation and its free, and a tenth to bench/service.stet. Doing that only when memory looks short cost half as much, but then some calls were still stopped when memory rose quickly.
+- **Is rule 12 worth a slower free?** The ticket also wants a program that asks for nothing to be as fast as before. Rule 12 wins: every free takes its lock in the way that the runtime spares, which adds about a fifth to an allocation and its free, up to a half if the slab has moved, and a tenth to bench/service.stet. Doing that only when memory looks short cost half as much, but then some calls were still stopped when memory rose quickly.
 - **Can a stopped job have too many blocks to get back?** Rule 13 says no, but the runtime gives its cleanups ten times its CPU limit, which frees about a million blocks for each second. Only the runtime knows which blocks a job still had, so they can't be freed in bulk. README.md gives that limit.
 
 ## Rules that must always hold

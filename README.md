@@ -102,7 +102,7 @@ fn read_in(thread: Size, sentences: [Text]) -> List<Block>? {
 A *job* here is a call of `tasks.isolated`, an item of a worker pool or a server's request. The runtime stops one that panics or passes a limit.
 
 ### Getting a stopped job's blocks back
-A stopped job's Blocks stay in use for good, and keep their room under a cap. To have them back, call `allocate_auto` in place of `allocate`. It returns an `AutoBlock`, which has a Block's `size` and methods.
+A stopped job's Blocks stay in use for good, even one that it was on its way to free when it passed a limit of its own, and keep their room under a cap. To have them back, call `allocate_auto` in place of `allocate`. It returns an `AutoBlock`, which has a Block's `size` and methods.
 
 ```stet
 tasks.isolated(limits: tasks.Limits { cpu: :total(50ms) }, () => {
@@ -167,9 +167,11 @@ From bench/main.stet on four cores, this is roughly the time that one thread tak
 | Every block is freed by the next thread | 18 ns | 100 ns | over 99% |
 | Grow to a million blocks each, and free them all in no order | 70 ns | 400 ns | 65% |
 
+Add a tenth to a fifth to all of those times, and up to a half in the last row. They leave out what a free does so that it works near the memory limit, which every program pays for.
+
 A free, a read or a write locks the heap that owns the slab. So it can wait for a thread that's allocating there at that moment, as in the fourth row, and frees into surrendered slabs all share the common heap's lock, as in the fifth.
 
-A cap that isn't in the way adds no lock for a small block, and the common heap's for allocating or freeing a large one. Refusing and making room briefly hold every heap's lock, so they take longer with more threads. With two, borrowing a block takes 1 to 2 µs, whatever the slab's size. Releasing an empty slab to make another takes about as long, or 10 to 20 µs for slabs of 32 MiB and up.
+A cap that isn't in the way adds no lock for a small block, and the common heap's for allocating or freeing a large one. Refusing and making room briefly hold every heap's lock, so they take longer with more threads. Borrowing a block takes 1 to 2 µs with two threads and 13 µs with 64, whatever the slab's size. With two, releasing an empty slab to make another takes 2 to 4 µs, or some 20 µs for slabs of 32 MiB and up.
 
 In `tasks.isolated`, a worker or a server's request, the runtime copies a slab each time that it changes owners. A thread that's right at its limits can cause that with every call, so keep to small slabs there, or give a large allowance. With slabs of 32 MiB and the default allowance, such a call takes over 3 ms.
 
