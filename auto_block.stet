@@ -35,11 +35,19 @@ pub fn AutoBlock.free(take self) uses Heaps {
   @cancel_cleanup()
 }
 
-pub fn AutoBlock.read(self, at: Size, edit into: [u8]) uses Heaps { @block.read(at, edit into) }
+pub fn AutoBlock.read(self, at: Size, edit into: [u8]) uses Heaps {
+  require at + into.size <= @size
+
+  @block.read(at, edit into)
+}
 
 pub fn AutoBlock.contents(self) -> List<u8> uses Heaps { @block.contents() }
 
-pub fn AutoBlock.write(edit self, at: Size, bytes: [u8]) uses Heaps { @block.write(at, bytes) }
+pub fn AutoBlock.write(edit self, at: Size, bytes: [u8]) uses Heaps {
+  require at + bytes.size <= @size
+
+  @block.write(at, bytes)
+}
 
 fn free_at(size: Size, allocator: tasks.Notify, address: Address) {
   claim Block.free.calls.size == 1
