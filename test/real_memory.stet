@@ -142,11 +142,27 @@ fn retire_in_turn() {
   }
 }
 
+// The first frees shrink the records, and the rest then surrender and release slabs in no order.
+// Only some orders surrender a slab after most of the common heap's have gone.
+fn free_without_taking_memory(seed: u64) {
+  var rng = random.new(seed)
+  with Heaps = heaps.new(1, Options { slab_size: 128, allowance: 0 }) {
+    var blocks = List.filled_by(80_000, _ => heaps.allocate(0, 16))
+    rng.shuffle(edit blocks[..16_000])
+    while take blocks.pop() is some(block) {
+      before = memory_left()
+      block.free()
+      if memory_left() < before { panic("a free took memory") }
+    }
+  }
+}
+
 fn main() {
   survive_a_stopped_call()
   for size in [4096, megabyte] { pass_a_jobs_limit(size) }
   for seed in 0..24 {
     within(512, "forgetting rushes", () => forget_rushes(u64(seed)))
+    within(512, "freeing without taking memory", () => free_without_taking_memory(u64(seed)))
   }
 
   within(20, "taking turns with small blocks", () => take_turns(4096))

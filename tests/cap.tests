@@ -160,6 +160,18 @@ test "a thread that draws on a slab alone adopts it, and then takes one lock" {
   }
 }
 
+test "blocks that different threads borrow all count toward an adoption" {
+  with Heaps = heaps.new(3, Options { cap: 65_536 }) {
+    _ = (heaps.allocate(0, 16), allocate_many(1, 16, 15))
+    expect heaps.report().threads == [Usage { held: 65_536, used: 256 }, Usage {}, Usage {}]
+
+    _ = heaps.allocate(2, 16)
+    report = heaps.report()
+    expect report.threads == [Usage {}, Usage {}, Usage { held: 65_536, used: 272 }]
+    expect report.common == Usage {} and report.calls == heaps.Calls { one_lock: 0, more_locks: 17 }
+  }
+}
+
 // Four threads take turns to fill their heaps with small blocks, and to thin out everyone's.
 fn reports_of_a_run(options: Options) -> List<heaps.Report> {
   var rng = random.new(8), live = List<Block>()

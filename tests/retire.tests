@@ -105,6 +105,24 @@ test "slabs are passed on twice under a cap that's full" {
   }
 }
 
+test "a borrowed block goes with its slab's owner, and not with the thread that borrowed it" {
+  with Heaps = heaps.new(3, Options { cap: 65_536 }) {
+    _ = heaps.allocate(0, 16)
+    var borrowed = heaps.allocate(1, 5)
+    borrowed.write(0, "hello")
+    both_blocks = Usage { held: 65_536, used: 32 }
+
+    heaps.retire(1, 2)
+    expect heaps.report().threads == [both_blocks, Usage {}, Usage {}]
+    heaps.retire(0, 2)
+    expect heaps.report().threads == [Usage {}, Usage {}, both_blocks]
+
+    expect borrowed.contents() == "hello".bytes
+    borrowed.free()
+    expect heaps.report().threads[2].used == 16
+  }
+}
+
 test "a retirement records no peak" with Heaps = heaps.new(2, small) {
   block = heaps.allocate(0, 16)
   heaps.retire(0, 1)

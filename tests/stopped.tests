@@ -80,6 +80,34 @@ test "a refusal that passes up frees the job's other blocks" {
   }
 }
 
+test "an AutoBlock is refused just as a Block is" with Heaps = heaps.new(2, Options { cap: 4096 }) {
+  expect heaps.allocate_auto(2, 16) fails heaps.NoSuchThread { thread: 2 }
+  expect heaps.allocate_auto(0, 16) fails heaps.OverCap { size: 16, cap: 4096 }
+  report = heaps.report()
+  expect report.held() == 0 and report.cap?.refusals == 1 and report.calls == heaps.Calls {}
+}
+
+test "a large AutoBlock that's dropped gives its room back" {
+  with Heaps = heaps.new(1, Options { slab_size: 1024, cap: 3000 }) {
+    _ = heaps.allocate_auto(0, 3000)
+    expect heaps.report().held() == 0
+    expect heaps.allocate_auto(0, 3000).size == 3000
+    expect heaps.report().cap == heaps.CapReport { size: 3000, refusals: 0, most_held: 3000 }
+  }
+}
+
+test "a job that's stopped by a write past its block's end keeps nothing" {
+  sim.allow_panics(1)
+  with Heaps = heaps.new(1) {
+    expect tasks.isolated(() => {
+      var block = heaps.allocate_auto(0, 5)
+      block.write(1, "hello")
+    }) fails tasks.StopReport { reason: :panic, .. }
+
+    expect heaps.report().threads == [heaps.Usage { held: 65_536, used: 0 }]
+  }
+}
+
 // A block of over 16 bytes is large.
 type Request = Int where 0 <= it <= 24
 type Action = allocate(Request) | free | drop | pass_on | take_over
