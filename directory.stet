@@ -1,15 +1,9 @@
 // Says which heap owns each slab. The common heap keeps it, since every change of owners holds its
 // lock.
-import ./high_water { HighWater }
 import ./slab { SlabId }
 
 // An id is only reused once its slab has gone, and by then no block refers to it.
-pub type Directory {
-  pub readonly owners: List<u32?> = [],
-  // It has room for every id, so that removing a slab takes no memory.
-  spare_ids: List<SlabId> = [],
-  high_water: HighWater = HighWater.new(),
-}
+pub type Directory { pub readonly owners: List<u32?> = [], spare_ids: List<SlabId> = [] }
   // The spare ids are just those with no owner, and none is there twice.
   claim every id in @spare_ids { id < @owners.size and @owners[id] is none }
   claim every id, owner in @owners {
@@ -37,7 +31,6 @@ pub fn Directory.add(edit self, heap: u32) -> SlabId {
 
   id = @spare_ids.pop() else {
     @owners.push(none)
-    @spare_ids.reserve(@owners.size)
     SlabId(@owners.size - 1)
   }
 
@@ -55,8 +48,12 @@ pub fn Directory.remove(edit self, id: SlabId) {
 
 pub fn Directory.slab_count(self) -> Size { @owners.size - @spare_ids.size }
 
-// Call this after each removal. It's true when room that's kept for every slab should shrink.
-pub fn Directory.should_shrink(edit self) -> Bool { @high_water.should_shrink(@slab_count()) }
+// After this, `remove` takes no memory for any slab that there is now.
+pub fn Directory.keep_room_to_remove_all(edit self) {
+  claim identical(self, old self)
+
+  @spare_ids.reserve(@slab_count())
+}
 
 pub fn Directory.set_owner(edit self, id: SlabId, heap: u32) {
   require @owners[id] is not none

@@ -10,7 +10,7 @@
 
 pub module
 
-part auto_block, locked_heap, making_room, retiring, proofs/heaps
+part auto_block, locked_heap, making_room, retiring, room_for_frees, proofs/heaps
 
 import tasks
 import ./address { Address, Hint, Position }

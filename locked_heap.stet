@@ -143,6 +143,16 @@ spec fn LockedHeap.changed_only_shelves(self, before: LockedHeap) -> Bool {
   identical(self, LockedHeap { ..before, shelves: @shelves })
 }
 
+// Whether only the ledger and the directory have changed, and the room that's kept for frees.
+spec fn LockedHeap.changed_only_books(self, before: LockedHeap) -> Bool {
+  @shelves.changed_only_room(before.shelves) and identical(self, LockedHeap {
+    ..before,
+    shelves: @shelves,
+    ledger: @ledger,
+    directory: @directory,
+  })
+}
+
 spec fn LockedHeap.is_new(self, number: Int, threads: Int, options: Options) -> Bool {
   @number == number
     and @shelves.options == options
@@ -229,7 +239,7 @@ pub LockedHeap is Heaps {
       @large.free(slot)
     } else if @number == common {
       @shelves.free(slot, @number_of(block))
-      if @shelves.slab(slot).used() == 0 { @release(@shelves.remove(slot, keeps_room: true)) }
+      if @shelves.slab(slot).used() == 0 { @release(@shelves.remove(slot)) }
     } else if attempt is :with_common or @shelves.is_within_limits(@shelves.slab(slot).block_size) {
       @shelves.free(slot, @number_of(block))
     } else {
@@ -436,22 +446,14 @@ pub LockedHeap is Heaps {
             and @ledger.gained(class, @ledger.options.slab_size, old @ledger)
             and (old @directory).owner_of(slab.id) is none
             and @directory.changed_only(slab.id, old @directory)
-            and identical(self, LockedHeap { ..old self, ledger: @ledger, directory: @directory })
+            and @changed_only_books(old self)
         }
     } else {
       identical(self, old self)
     }
 
-    if @shelves.fullest_with_room(class) is some(slot) {
-      return @shelves.remove(slot, keeps_room: true)
-    }
-
-    if not @ledger.add_slab(class) { return none }
-    id = @directory.add(common)
-
-    // A free may surrender any slab, and mustn't add to the memory (see `Block.free`).
-    @shelves.reserve(@directory.slab_count(), @directory.owners.size)
-    Slab.new(id, class, @shelves.options.slab_size)
+    slot = @shelves.fullest_with_room(class) else return @make_slab(class)
+    @shelves.remove(slot)
   }
 
   fn record_adoption(edit self, _heap: Int, slab: SlabId, owner: u32) {
@@ -463,7 +465,7 @@ pub LockedHeap is Heaps {
     claim if slab.used() == 0 {
       @directory.owner_of(slab.id) is none
         and @ledger.gained(slab.class(), -@ledger.options.slab_size, old @ledger)
-        and identical(self, LockedHeap { ..old self, ledger: @ledger, directory: @directory })
+        and @changed_only_books(old self)
     } else {
       @directory.owner_of(slab.id) == common
         and @shelves.adds(slab, old @shelves)
@@ -531,13 +533,6 @@ fn LockedHeap.redirect(self, block: Block) -> Reply {
 
 fn LockedHeap.count_call(edit self, attempt: Attempt) {
   if attempt is :first { @calls.one_lock += 1 } else { @calls.more_locks += 1 }
-}
-
-// Returns an empty slab's memory to the runtime.
-fn LockedHeap.release(edit self, take slab: Slab) {
-  @directory.remove(slab.id)
-  @ledger.remove_slab(slab.class())
-  if @directory.should_shrink() { @shelves.shrink_to(@directory.slab_count()) }
 }
 
 fn LockedHeap.is_large(self, size: Size) -> Bool { size > @shelves.options.largest_small_block() }

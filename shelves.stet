@@ -56,8 +56,10 @@ pub type Shelves {
   used_by_class: List<Size>,
   // By slab id. This one never shrinks, as a map in its place would slow every call.
   slots: List<Slot> = [],
+  // The slabs that `entries` keeps room for, however few are here.
+  room_for: Size = 0,
   high_water: HighWater = HighWater.new(),
-  padding: [u8; 40] = [0; 40],
+  padding: [u8; 32] = [0; 32],
   pub readonly usage: Usage = Usage {},
   clock: ProofOnly<Tick> = proof_only(Tick { count: 0 }),
 }
@@ -114,6 +116,11 @@ pub spec fn Shelves.changed_only(self, id: Int, before: Shelves) -> Bool {
   every other: SlabId {
     other == id or identical(@with_id(other), before.with_id(other))
   }
+}
+
+// Whether all that has changed is the room that's kept for slabs that aren't here.
+pub spec fn Shelves.changed_only_room(self, before: Shelves) -> Bool {
+  identical(self, Shelves { ..before, room_for: @room_for, high_water: @high_water })
 }
 
 // Whether these shelves are the others with just this slab added.
@@ -433,8 +440,7 @@ pub fn Shelves.insert(edit self, take slab: Slab) -> Slot {
   slot
 }
 
-// Shelves that `reserve` has made room on have to keep it, until they're told to shrink.
-pub fn Shelves.remove(edit self, slot: Slot, keeps_room: Bool = false) -> Slab {
+pub fn Shelves.remove(edit self, slot: Slot) -> Slab {
   proved require @is_valid()
   claim (old self).adds(result, self) and identical((old self).in_slot(slot), some(result))
 
@@ -442,27 +448,38 @@ pub fn Shelves.remove(edit self, slot: Slot, keeps_room: Bool = false) -> Slab {
   slab = @take_out(slot)
   @count_held(slab.class(), -@options.slab_size)
   @count_use(slab.class(), -slab.used())
-  if not keeps_room and @high_water.should_shrink(@entries.size) { @entries.shrink_to_fit() }
+  @shrink_after_a_rush()
   slab
 }
 
-// Makes room for this many slabs in all, with ids below `ids`, so that inserting them takes no
-// memory.
-pub fn Shelves.reserve(edit self, slabs: Size, ids: Size) {
+// From now on, the shelves can have this many slabs in all, with ids below `ids`, and take no
+// memory to insert them.
+pub fn Shelves.keep_room_for(edit self, slabs: Size, ids: Size) {
   proved require @is_valid()
-  claim identical(self, old self)
+  claim @changed_only_room(old self)
 
+  @room_for = slabs
   @entries.reserve(slabs - @entries.size)
   @slots.reserve(ids - @slots.size)
 }
 
-// Hands back the room for any more slabs than this.
-pub fn Shelves.shrink_to(edit self, slabs: Size) {
+// Lowers that number of slabs. The shelves never end up with more memory for it.
+pub fn Shelves.keep_less_room(edit self, slabs: Size) {
   proved require @is_valid()
-  claim identical(self, old self)
+  claim @changed_only_room(old self)
 
+  @room_for = slabs
+  @shrink_after_a_rush()
+}
+
+// Hands back the room in `entries` that isn't needed, once that's most of it.
+inline fn Shelves.shrink_after_a_rush(edit self) {
+  claim identical(self, Shelves { ..old self, high_water: @high_water })
+
+  needed = max(@entries.size, @room_for)
+  if not @high_water.should_shrink(needed) { return }
   @entries.shrink_to_fit()
-  @entries.reserve_exact(slabs - @entries.size)
+  @entries.reserve_exact(needed - @entries.size)
 }
 
 // Returns a slab from the emptiest group, if more than the permitted fraction of it is unused.
