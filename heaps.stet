@@ -103,7 +103,8 @@ pub fn new(threads: Size, options: Options = Options {}) -> List<LockedHeap> use
 // of this size, and releasing every empty slab wouldn't make room.
 pub fn allocate(thread: Size, size: Size) -> Block fails NoSuchThread | OverCap uses Heaps {
   // It asks the thread's own heap, and only looks for another slab if that has no room.
-  claim before Heaps.allocate(heap, wanted, _) {
+  claim before Heaps.allocate(heap, wanted) { heap == thread + 1 and wanted == size }
+  claim before Heaps.take_block(heap, wanted) {
     wanted == size
       and (heap == thread + 1
         or (heap == common and last Heaps.would_give_up returned true)
@@ -124,19 +125,16 @@ pub fn allocate(thread: Size, size: Size) -> Block fails NoSuchThread | OverCap 
 
   // Under a cap, a large block has its room before it has its memory.
   claim before Heaps.keep_large(_, _) {
-    Heaps.allocate returned :too_large_for_a_slab(false)
+    Heaps.allocate returned :large
       or (last Heaps.add_large(_, counted) returned some(_) and counted == size)
   }
 
   heap = thread + 1
-  match Heaps.allocate(heap, size, :first) {
+  match Heaps.allocate(heap, size) {
     :done(block) => block
     :no_room => allocate_with_more_locks(heap, size)
-    :too_large_for_a_slab(has_cap) => if has_cap {
-      allocate_large_under_cap(heap, size)
-    } else {
-      Heaps.keep_large(hint_for(heap), List.filled(size, 0))
-    }
+    :large => Heaps.keep_large(hint_for(heap), List.filled(size, 0))
+    :large_under_cap => allocate_large_under_cap(heap, size)
     :no_such_heap => fail NoSuchThread { thread }
   }
 }
@@ -349,18 +347,17 @@ fn restock_and_allocate(heap: Int, size: Size) -> Block? {
   claim after restock(stocked, _) returned true { surrender_one(stocked) returned false }
 
   // Another thread may have freed a block since the first try, so this tries again first.
-  if take Heaps.allocate(heap, size, :with_common) is :done(block) { return block }
+  if take Heaps.take_block(heap, size) is some(block) { return block }
 
   // Moving a slab may copy it, so one that would come straight back stays in the common heap.
   class = size_class.of(size)
   if Heaps.used_in_fullest(common, class) is some(used)
       and Heaps.would_give_up(heap, class, used + size_class.block_size(class)) {
-    :done(block) = take Heaps.allocate(common, size, :with_common) else panic("that slab has room")
-    return block
+    return Heaps.take_block(common, size) else panic("that slab has room")
   }
 
   if not restock(heap, class) { return none }
-  :done(block) = take Heaps.allocate(heap, size, :with_common) else panic("the new slab has room")
+  block = Heaps.take_block(heap, size) else panic("the new slab has room")
   surrender_excess(heap)
   block
 }

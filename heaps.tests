@@ -169,19 +169,24 @@ test "a large block holds just its size, until it's freed" with Heaps = new(2, t
   expect report().held() == 0
 }
 
+fn count_tries() -> Size {
+  Heaps.allocate.calls.size + Heaps.take_block.calls.size + Heaps.free.calls.size
+}
+
 test "a thread that stays within its allowance soon needs only its own lock" with Heaps = new(2) {
   for round in 0..3 {
-    (before, asked_before) = (report().calls, Heaps.allocate.calls.size + Heaps.free.calls.size)
+    (before, asked_before) = (report().calls, count_tries())
     for block in take List.filled_by(400, n => allocate(1, 20 * n)) { block.free() }
     after = report().calls
     expect after.one_lock + after.more_locks == 800 * (round + 1)
     if round > 0 {
       expect after.more_locks == before.more_locks
-      expect Heaps.allocate.calls.size + Heaps.free.calls.size == asked_before + 800
+      expect count_tries() == asked_before + 800
     }
   }
 
   expect Heaps.allocate.calls.all(call => call.args.heap == 2)
+  expect Heaps.take_block.calls.all(call => call.args.heap == 2)
   expect Heaps.free.calls.all(call => call.args.heap == 2)
 }
 
@@ -235,6 +240,7 @@ fn Dodger.dodge(edit self, asked: Int) {
 
 Dodger is Heaps {
   forward allocate,
+    take_block,
     usage,
     calls,
     used_in_class,

@@ -12,7 +12,8 @@ const bytes_per_loan = 4096
 // starts the threads.
 pub port Heaps {
   // An operation's first argument is the position in the list of the heap that answers it.
-  internal allocate(heap: Int, size: Size, attempt: Attempt) -> Allocation
+  internal allocate(heap: Int, size: Size) -> Allocation
+  internal take_block(heap: Int, size: Size) -> Block?
   internal free(heap: Int, block: Block, attempt: Attempt) -> Reply
   internal read(heap: Int, block: Block, at: Size, edit into: [u8]) -> Reply
 
@@ -56,8 +57,9 @@ pub port Heaps {
 internal type Allocation =
   | done(Block)
   | no_room
-  // True if there's a cap, so that the common heap's ledger has to count the block.
-  | too_large_for_a_slab(Bool)
+  // The block is too large for a slab. Under a cap, the common heap's ledger has to count it first.
+  | large
+  | large_under_cap
   | no_such_heap
 
 // The answer to a request about a block. Nothing has changed unless it's `done`.
@@ -118,6 +120,25 @@ spec fn LockedHeap.has_free_block(self, size: Size) -> Bool {
   8 * size <= @shelves.options.slab_size and @shelves.has_room(size_class.of(size))
 }
 
+// The handle names a block that was free and is large enough, in the fullest group with room.
+spec fn LockedHeap.handed_out(
+  self,
+  block: Block,
+  heap: Int,
+  size: Size,
+  before: LockedHeap,
+) -> Bool {
+  block.size == size
+    and @is_small(block)
+    and block.address.hint() == hint_for(heap)
+    and before.slab_for(block) is some(was)
+    and @slab_for(block) is some(now)
+    and now.handed_out(@number_in(block), was)
+    and was.class() == size_class.of(size)
+    and before.shelves.has_none_fuller(was)
+    and @changed_only(block, before)
+}
+
 // A heap sends a caller on just when it doesn't have the slab. The common heap sends it to the
 // owner.
 spec fn LockedHeap.answers(self, block: Block, reply: Reply) -> Bool {
@@ -167,25 +188,17 @@ spec fn LockedHeap.is_new(self, number: Int, threads: Int, options: Options) -> 
 }
 
 pub LockedHeap is Heaps {
-  fn allocate(edit self, heap: Int, size: Size, attempt: Attempt) -> Allocation {
-    // The handle names a block that was free and is large enough, in the fullest group with room.
+  // A thread's first try, at its own heap and with no other lock.
+  fn allocate(edit self, heap: Int, size: Size) -> Allocation {
     claim if result is :done(block) {
-      block.size == size
-        and @is_small(block)
-        and block.address.hint() == hint_for(heap)
-        and (old self).slab_for(block) is some(was)
-        and @slab_for(block) is some(now)
-        and now.handed_out(@number_in(block), was)
-        and was.class() == size_class.of(size)
-        and (old @shelves).has_none_fuller(was)
-        and @changed_only(block, old self)
+      @handed_out(block, heap, size, old self)
     } else {
       identical(self, old self)
     }
 
     claim (result is :no_such_heap) == (heap != @number)
-    claim if result is :too_large_for_a_slab(is_capped) {
-      8 * size > @shelves.options.slab_size and is_capped == @has_cap()
+    claim if result is :large | :large_under_cap {
+      8 * size > @shelves.options.slab_size and (result is :large_under_cap) == @has_cap()
     }
 
     claim if result is :no_room {
@@ -194,14 +207,31 @@ pub LockedHeap is Heaps {
 
     // A position that's past the end of the list wraps around to another heap.
     if heap != @number { return :no_such_heap }
-    if @is_large(size) { return :too_large_for_a_slab(@has_cap()) }
+    if @is_large(size) {
+      return if @has_cap() { :large_under_cap } else { :large }
+    }
+
     class = size_class.of(size)
     slot = @shelves.fullest_with_room(class) else return :no_room
-    (slab, number) = @shelves.allocate(slot)
-    if @has_cap() and attempt is :first { @loans[class] = 0 }
-    @count_call(attempt)
-    address = Address.new(pack(slab, number, @number_bits), hint_for(heap))
-    :done(Block { size, allocator: @allocator, address })
+
+    // The owner still draws on this size, so borrowers start again before they can adopt a slab.
+    if @has_cap() { @loans[class] = 0 }
+    @count_call(:first)
+    :done(@hand_out(slot, heap, size))
+  }
+
+  // Any later try, at whichever heap has a slab with room. Returns none if this one hasn't.
+  fn take_block(edit self, heap: Int, size: Size) -> Block? {
+    claim if result is some(block) {
+      @handed_out(block, heap, size, old self)
+    } else {
+      identical(self, old self) and not @has_free_block(size)
+    }
+
+    if @is_large(size) { return none }
+    slot = try @shelves.fullest_with_room(size_class.of(size))
+    @count_call(:later)
+    @hand_out(slot, heap, size)
   }
 
   fn free(edit self, _heap: Int, block: Block, attempt: Attempt) -> Reply {
@@ -516,6 +546,12 @@ pub LockedHeap is Heaps {
   }
 
   fn ledger(self, _heap: Int) -> Ledger { @ledger }
+}
+
+inline fn LockedHeap.hand_out(edit self, slot: Slot, heap: Int, size: Size) -> Block {
+  (slab, number) = @shelves.allocate(slot)
+  address = Address.new(pack(slab, number, @number_bits), hint_for(heap))
+  Block { size, allocator: @allocator, address }
 }
 
 // Returns the slot of the block's slab, or of the large block, if this heap owns it.

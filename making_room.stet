@@ -46,9 +46,7 @@ fn allocate_from_another_thread(heap: Int, size: Size) -> Block {
     find_fullest(fullest_groups(size)) else panic("a request that isn't refused has a free block")
   class = size_class.of(size)
   if Heaps.agree_to_lend(other, class) {
-    :done(borrowed) =
-      take Heaps.allocate(other, size, :with_common) else panic("that slab has room")
-    return borrowed
+    return Heaps.take_block(other, size) else panic("that slab has room")
   }
 
   _ = hand_over_one(other, class)

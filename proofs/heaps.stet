@@ -11,9 +11,9 @@ part of heaps
 type Held { heap: LockedHeap }
 
 Held is Heaps {
-  fn allocate(edit self, heap: Int, size: Size, attempt: Attempt) -> Allocation {
-    @heap.allocate(heap, size, attempt)
-  }
+  fn allocate(edit self, heap: Int, size: Size) -> Allocation { @heap.allocate(heap, size) }
+
+  fn take_block(edit self, heap: Int, size: Size) -> Block? { @heap.take_block(heap, size) }
 
   fn free(edit self, heap: Int, block: Block, attempt: Attempt) -> Reply {
     @heap.free(heap, block, attempt)
@@ -197,13 +197,22 @@ fn first_step(threads: Size, options: Options) -> List<Held> {
   all
 }
 
-fn allocate_step(edit all: List<Held>, heap: Int, size: Size, attempt: Attempt) {
+fn allocate_step(edit all: List<Held>, heap: Int, size: Size) {
   proved require books_agree(all) and 0 <= heap
   claim books_agree(all) and others_keep_limits(all, common, old all)
   claim keeps_peaks(all, old all)
   claim keeps_count(all, old all, 0)
 
-  with Heaps = edit all { _ = Heaps.allocate(heap, size, attempt) }
+  with Heaps = edit all { _ = Heaps.allocate(heap, size) }
+}
+
+fn take_block_step(edit all: List<Held>, heap: Int, size: Size) {
+  proved require books_agree(all) and 0 <= heap
+  claim books_agree(all) and others_keep_limits(all, common, old all)
+  claim keeps_peaks(all, old all)
+  claim keeps_count(all, old all, 0)
+
+  with Heaps = edit all { _ = Heaps.take_block(heap, size) }
 }
 
 fn free_step(edit all: List<Held>, heap: Int, block: Block, attempt: Attempt) {
