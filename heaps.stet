@@ -46,7 +46,7 @@ claim never uses Heaps.accept except [surrender_one, cut_back_one, release_one, 
 claim never uses Heaps.record_use except [count_use]
 
 claim never uses Heaps.add_large except [grant_large]
-claim never uses Heaps.remove_large except [free_with_common]
+claim never uses Heaps.remove_large except [free_large_under_cap]
 
 // Losing its fullest slab can take a thread over its limits, and this one caller brings it back.
 claim never uses hand_over_one except [allocate_from_another_thread]
@@ -142,14 +142,21 @@ pub fn allocate(thread: Size, size: Size) -> Block fails NoSuchThread | OverCap 
 // Gives the block's memory back to the heap that now owns its slab.
 pub fn Block.free(take self) uses Heaps {
   // It's freed exactly once, however many heaps it has to ask.
-  claim Heaps.free returned :done
-  claim before Heaps.free(_, block, _) { identical(block, self) and not Heaps.free returned :done }
+  claim was_freed()
+  claim before Heaps.free(_, block, _) { identical(block, self) and not was_freed() }
+  claim before Heaps.force_free(_, block) { identical(block, self) and not was_freed() }
   claim before Heaps.free(heap, _, _) { Heaps.free called or heap == @address.hint() }
 
-  // A free that could take a thread over its limits is followed by surrendering its excess.
-  claim after Heaps.free(heap, _, attempt) returned _ {
-    attempt is not :with_common or surrender_one(heap) returned false
+  // A free that could take a thread over its limits is followed by surrendering its excess. The
+  // only other that's forced is a large block's.
+  claim before Heaps.force_free(heap, _) {
+    last Heaps.free(asked, _, _) returned reply
+      and asked == heap
+      and reply is :needs_surrender | :needs_ledger
   }
+
+  claim after Heaps.free(heap, _, _) returned :needs_surrender { free_and_surrender(heap) called }
+  claim before free_large_under_cap(_, _) { last Heaps.free returned :needs_ledger }
 
   // Near the process's memory limit, the runtime stops an isolated call that edits shared state. It
   // spares an edit that's in an `atomic` block, is part of a cleanup, and has never added to the
@@ -157,17 +164,22 @@ pub fn Block.free(take self) uses Heaps {
   as_cleanup(() => {
     // Only a heap that owns the slab acts, and it looks under its own lock. So if the slab moves on
     // between two steps, the free just goes around again.
-    var heap = Int(@address.hint()), attempt = Attempt.first
+    var heap = Int(@address.hint()), locks = Locks.one_lock
     loop {
-      invariant attempt is not :with_common
+      var reply = atomic Heaps[heap] { Heaps.free(heap, self, locks) }
+      if reply is :needs_surrender {
+        reply = free_and_surrender(heap, self)
+      } else if reply is :needs_ledger {
+        reply = free_large_under_cap(heap, self)
+      }
 
-      var reply = atomic Heaps[heap] { Heaps.free(heap, self, attempt) }
-      if reply is :needs_common(is_large) { reply = free_with_common(heap, self, is_large) }
       if reply is :done { return }
-      (heap, attempt) = (reply.next_heap(), :later)
+      (heap, locks) = (reply.next_heap(), :more_locks)
     }
   })
 }
+
+spec fn was_freed() -> Bool { Heaps.free returned :done or Heaps.force_free returned :done }
 
 // Fills `into` with the block's bytes from `at` on.
 pub fn Block.read(self, at: Size, edit into: [u8]) uses Heaps {
@@ -292,19 +304,21 @@ fn grant_large(size: Size) -> Grant? {
   Grant { size, most_held_before: try Heaps.add_large(common, size) }
 }
 
-// Frees a large block under a cap, or a small one that takes its thread over its limits. They share
-// one call of `Heaps.free`, since a call for each made other frees up to a fifth slower.
-fn free_with_common(heap: Int, block: Block, is_large: Bool) -> Reply {
-  claim after Heaps.free(asked, _, _) returned _ { is_large or surrender_one(asked) returned false }
+fn free_large_under_cap(heap: Int, block: Block) -> Reply {
+  atomic Heaps[common, heap] {
+    reply = Heaps.force_free(heap, block)
+    if reply is :done { Heaps.remove_large(common, block.size) }
+    reply
+  }
+}
+
+// Frees a small block that takes its thread over its limits.
+fn free_and_surrender(heap: Int, block: Block) -> Reply {
+  claim after Heaps.force_free(asked, _) returned _ { surrender_one(asked) returned false }
 
   atomic Heaps[common, heap] {
-    reply = Heaps.free(heap, block, if is_large { :with_ledger } else { :with_common })
-    if not is_large {
-      surrender_excess(heap)
-    } else if reply is :done {
-      Heaps.remove_large(common, block.size)
-    }
-
+    reply = Heaps.force_free(heap, block)
+    surrender_excess(heap)
     reply
   }
 }

@@ -170,7 +170,10 @@ test "a large block holds just its size, until it's freed" with Heaps = new(2, t
 }
 
 fn count_tries() -> Size {
-  Heaps.allocate.calls.size + Heaps.take_block.calls.size + Heaps.free.calls.size
+  Heaps.allocate.calls.size
+    + Heaps.take_block.calls.size
+    + Heaps.free.calls.size
+    + Heaps.force_free.calls.size
 }
 
 test "a thread that stays within its allowance soon needs only its own lock" with Heaps = new(2) {
@@ -187,7 +190,7 @@ test "a thread that stays within its allowance soon needs only its own lock" wit
 
   expect Heaps.allocate.calls.all(call => call.args.heap == 2)
   expect Heaps.take_block.calls.all(call => call.args.heap == 2)
-  expect Heaps.free.calls.all(call => call.args.heap == 2)
+  expect Heaps.free.calls.all(call => call.args.heap == 2) and Heaps.force_free never called
 }
 
 test "a free that has to find its slab is counted as taking more locks" with Heaps = new(1, tiny) {
@@ -270,9 +273,14 @@ Dodger is Heaps {
     thread_count,
     ledger
 
-  fn free(edit self, heap: Int, block: Block, attempt: Attempt) -> Reply {
+  fn free(edit self, heap: Int, block: Block, locks: Locks) -> Reply {
     @dodge(heap)
-    Heaps.free(heap, block, attempt)
+    Heaps.free(heap, block, locks)
+  }
+
+  fn force_free(edit self, heap: Int, block: Block) -> Reply {
+    @dodge(heap)
+    Heaps.force_free(heap, block)
   }
 
   fn read(edit self, heap: Int, block: Block, at: Size, edit into: [u8]) -> Reply {

@@ -14,7 +14,8 @@ pub port Heaps {
   // An operation's first argument is the position in the list of the heap that answers it.
   internal allocate(heap: Int, size: Size) -> Allocation
   internal take_block(heap: Int, size: Size) -> Block?
-  internal free(heap: Int, block: Block, attempt: Attempt) -> Reply
+  internal free(heap: Int, block: Block, locks: Locks) -> Reply
+  internal force_free(heap: Int, block: Block) -> Reply
   internal read(heap: Int, block: Block, at: Size, edit into: [u8]) -> Reply
 
   internal write(heap: Int, block: Block, at: Size, bytes: [u8]) -> Reply
@@ -67,14 +68,14 @@ internal type Reply =
   | done
   // The slab isn't here. A thread's heap names the common heap, which names the slab's owner.
   | ask(u32)
-  // Try the free again while holding the common heap too. It's true for a large block that a cap
-  // counts, and false for a small one that would leave this heap too empty.
-  | needs_common(Bool)
+  // The free would take this thread over its limits.
+  | needs_surrender
+  // The block is large, and the common heap's ledger counts it for the cap.
+  | needs_ledger
   | other_allocator
 
-// Whether this is the first lock that a call has taken, a later one, or a later one that's held
-// together with the common heap's, to surrender slabs or to change the ledger.
-internal type Attempt = first | later | with_common | with_ledger
+// How many times a call has taken a lock. This only decides how the report counts it.
+internal type Locks = one_lock | more_locks
 
 pub locked type LockedHeap {
   // The same in all of one allocator's heaps, and different in every other allocator's.
@@ -137,6 +138,25 @@ spec fn LockedHeap.handed_out(
     and was.class() == size_class.of(size)
     and before.shelves.has_none_fuller(was)
     and @changed_only(block, before)
+}
+
+// This block and no other has been freed, in the slab that the handle names. Only the common heap
+// lets a slab go, and only with its last block.
+spec fn LockedHeap.freed(self, block: Block, before: LockedHeap) -> Bool {
+  if @is_small(block) {
+    before.slab_for(block) is some(was)
+      and @changed_only(block, before)
+      and if @slab_for(block) is some(now) {
+        now.took_back(@number_in(block), was)
+      } else {
+        @number == common and was.is_live(@number_in(block)) and was.used() == was.block_size
+      }
+  } else {
+    before.large_for(block) is not none
+      and @large_for(block) is none
+      and identical(@ledger, before.ledger)
+      and @changed_only_large(block, before)
+  }
 }
 
 // A heap sends a caller on just when it doesn't have the slab. The common heap sends it to the
@@ -216,7 +236,7 @@ pub LockedHeap is Heaps {
 
     // The owner still draws on this size, so borrowers start again before they can adopt a slab.
     if @has_cap() { @loans[class] = 0 }
-    @count_call(:first)
+    @count_call(:one_lock)
     :done(@hand_out(slot, heap, size))
   }
 
@@ -230,53 +250,44 @@ pub LockedHeap is Heaps {
 
     if @is_large(size) { return none }
     slot = try @shelves.fullest_with_room(size_class.of(size))
-    @count_call(:later)
+    @count_call(:more_locks)
     @hand_out(slot, heap, size)
   }
 
-  fn free(edit self, _heap: Int, block: Block, attempt: Attempt) -> Reply {
-    // It frees this block and no other, in the slab that the handle names. Only the common heap
-    // lets a slab go, and only with its last block.
-    claim if result is :done and @is_small(block) {
-      (old self).slab_for(block) is some(was)
-        and @changed_only(block, old self)
-        and if @slab_for(block) is some(now) {
-          now.took_back(@number_in(block), was)
-        } else {
-          @number == common and was.is_live(@number_in(block)) and was.used() == was.block_size
-        }
-    }
-
-    claim if result is :done and not @is_small(block) {
-      (old self).large_for(block) is not none
-        and @large_for(block) is none
-        and identical(@ledger, old @ledger)
-        and @changed_only_large(block, old self)
-    }
-
-    claim if result is :needs_common(false) { @number != common and attempt is not :with_common }
-    claim (result is :needs_common(true))
-      == (block.allocator == @allocator
-        and not @is_small(block)
-        and @has_cap()
-        and attempt is not :with_ledger)
-    claim result is :done or identical(self, old self)
+  // Frees the block, unless that leaves work to do that needs the common heap's lock too.
+  fn free(edit self, _heap: Int, block: Block, locks: Locks) -> Reply {
+    claim if result is :done { @freed(block, old self) } else { identical(self, old self) }
     claim (old self).answers(block, result)
+    claim if result is :needs_surrender { @is_small(block) and @number != common }
+    claim (result is :needs_ledger)
+      == (block.allocator == @allocator and not @is_small(block) and @has_cap())
 
     slot = @find(block) else return @redirect(block)
     if @is_large(block.size) {
-      if @has_cap() and attempt is not :with_ledger { return :needs_common(true) }
+      if @has_cap() { return :needs_ledger }
       @large.free(slot)
     } else if @number == common {
       @shelves.free(slot, @number_of(block))
       if @shelves.slab(slot).used() == 0 { @release(@shelves.remove(slot)) }
-    } else if attempt is :with_common or @shelves.is_within_limits(@shelves.slab(slot).block_size) {
+    } else if @shelves.is_within_limits(after_freeing: @shelves.slab(slot).block_size) {
       @shelves.free(slot, @number_of(block))
     } else {
-      return :needs_common(false)
+      return :needs_surrender
     }
 
-    @count_call(attempt)
+    @count_call(locks)
+    :done
+  }
+
+  // Frees a block that `free` turned down. The caller holds the common heap too, and does that
+  // work.
+  fn force_free(edit self, _heap: Int, block: Block) -> Reply {
+    claim if result is :done { @freed(block, old self) } else { identical(self, old self) }
+    claim (old self).answers(block, result) and result is not :needs_surrender | :needs_ledger
+
+    slot = @find(block) else return @redirect(block)
+    if @is_large(block.size) { @large.free(slot) } else { @shelves.free(slot, @number_of(block)) }
+    @count_call(:more_locks)
     :done
   }
 
@@ -290,7 +301,7 @@ pub LockedHeap is Heaps {
       @large_for(block) is some(kept) and into == kept[at..at + into.size]
     }
 
-    claim @answers(block, result) and result is not :needs_common(_)
+    claim @answers(block, result) and result is not :needs_surrender | :needs_ledger
 
     slot = @find(block) else return @redirect(block)
     if @is_large(block.size) {
@@ -318,7 +329,7 @@ pub LockedHeap is Heaps {
     }
 
     claim result is :done or identical(self, old self)
-    claim (old self).answers(block, result) and result is not :needs_common(_)
+    claim (old self).answers(block, result) and result is not :needs_surrender | :needs_ledger
 
     slot = @find(block) else return @redirect(block)
     if @is_large(block.size) {
@@ -348,7 +359,7 @@ pub LockedHeap is Heaps {
     claim @changed_only_large(result, old self)
     claim @large.total_size == old @large.total_size + bytes.size
 
-    @count_call(:later)
+    @count_call(:more_locks)
     size = bytes.size
     Block { size, allocator: @allocator, address: Address.new(@large.insert(bytes), Hint(@number)) }
   }
@@ -550,6 +561,10 @@ pub LockedHeap is Heaps {
 
 inline fn LockedHeap.hand_out(edit self, slot: Slot, heap: Int, size: Size) -> Block {
   (slab, number) = @shelves.allocate(slot)
+  prove @shelves.in_slot(slot) is some(now)
+    and now.size() == 16 << @number_bits
+    and number < now.count()
+    and 16 * now.count() <= now.size()
   address = Address.new(pack(slab, number, @number_bits), hint_for(heap))
   Block { size, allocator: @allocator, address }
 }
@@ -567,8 +582,8 @@ fn LockedHeap.redirect(self, block: Block) -> Reply {
   :ask(if @number == common { @directory.owner(@slab_of(block)) } else { common })
 }
 
-fn LockedHeap.count_call(edit self, attempt: Attempt) {
-  if attempt is :first { @calls.one_lock += 1 } else { @calls.more_locks += 1 }
+fn LockedHeap.count_call(edit self, locks: Locks) {
+  if locks is :one_lock { @calls.one_lock += 1 } else { @calls.more_locks += 1 }
 }
 
 fn LockedHeap.is_large(self, size: Size) -> Bool { size > @shelves.options.largest_small_block() }
@@ -602,6 +617,6 @@ fn Reply.next_heap(self) -> Int {
   match self {
     :ask(heap) => heap
     :other_allocator => panic("the block came from another allocator")
-    :done | :needs_common(_) => panic("the reply is from the block's own heap")
+    :done | :needs_surrender | :needs_ledger => panic("the reply is from the block's own heap")
   }
 }

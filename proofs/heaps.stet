@@ -15,9 +15,11 @@ Held is Heaps {
 
   fn take_block(edit self, heap: Int, size: Size) -> Block? { @heap.take_block(heap, size) }
 
-  fn free(edit self, heap: Int, block: Block, attempt: Attempt) -> Reply {
-    @heap.free(heap, block, attempt)
+  fn free(edit self, heap: Int, block: Block, locks: Locks) -> Reply {
+    @heap.free(heap, block, locks)
   }
+
+  fn force_free(edit self, heap: Int, block: Block) -> Reply { @heap.force_free(heap, block) }
 
   fn read(self, heap: Int, block: Block, at: Size, edit into: [u8]) -> Reply {
     @heap.read(heap, block, at, edit into)
@@ -215,14 +217,27 @@ fn take_block_step(edit all: List<Held>, heap: Int, size: Size) {
   with Heaps = edit all { _ = Heaps.take_block(heap, size) }
 }
 
-fn free_step(edit all: List<Held>, heap: Int, block: Block, attempt: Attempt) {
+fn free_step(edit all: List<Held>, heap: Int, block: Block, locks: Locks) {
   proved require books_agree(all) and 0 <= heap < all.size
   claim books_agree(all)
-  claim others_keep_limits(all, if attempt is :with_common { heap } else { common }, old all)
+  claim others_keep_limits(all, common, old all)
   claim keeps_peaks(all, old all)
-  claim attempt is :with_ledger or keeps_count(all, old all, 0)
+  claim keeps_count(all, old all, 0)
 
-  with Heaps = edit all { _ = Heaps.free(heap, block, attempt) }
+  with Heaps = edit all { _ = Heaps.free(heap, block, locks) }
+}
+
+// `free_large_step` has the rest of a large block's free under a cap.
+fn force_free_step(edit all: List<Held>, heap: Int, block: Block) {
+  proved require books_agree(all) and 0 <= heap < all.size
+
+  spec is_small = (old all)[heap].heap.is_small(block)
+  claim books_agree(all)
+  claim others_keep_limits(all, if is_small { heap } else { common }, old all)
+  claim keeps_peaks(all, old all)
+  claim (not is_small and all[heap].heap.has_cap()) or keeps_count(all, old all, 0)
+
+  with Heaps = edit all { _ = Heaps.force_free(heap, block) }
 }
 
 fn write_step(edit all: List<Held>, heap: Int, block: Block, at: Size, bytes: [u8]) {
@@ -402,7 +417,7 @@ fn free_large_step(edit all: List<Held>, heap: Int, block: Block) {
   claim keeps_peaks(all, old all)
   claim keeps_count(all, old all, 0)
 
-  with Heaps = edit all { _ = free_with_common(heap, block, is_large: true) }
+  with Heaps = edit all { _ = free_large_under_cap(heap, block) }
 }
 
 // No heap has a free block of this size, and there'd be no room even with every empty slab gone.
