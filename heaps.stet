@@ -7,10 +7,15 @@
 //         block.free()
 //       })
 //     }
+//
+// This file, auto_block.stet and retiring.stet have the public calls. When one heap's lock isn't
+// enough, they go on in more_locks.stet and cap.stet. A private function that calls `Heaps` says
+// which locks its caller has to hold, if any.
 
 pub module
 
-part auto_block, locked_heap, making_room, retiring, room_for_frees, proofs/heaps
+part auto_block, bound, cap, locked_heap, more_locks, moving_slabs, retiring, room_for_frees
+part proofs/heaps
 
 import tasks
 import ./address { Address, Hint, Position }
@@ -32,30 +37,6 @@ pub type Calls = reports.Calls
 pub type BlockSizeUsage = reports.BlockSizeUsage
 pub type CapReport = reports.CapReport
 pub type Report = reports.Report
-
-// A slab only moves, and the ledger only changes, by the steps that proofs/heaps.stet covers.
-claim never uses Heaps.supply except [restock]
-claim never uses Heaps.record_adoption except [restock, pass_on_one]
-claim never uses Heaps.adopt except [restock, pass_on_one]
-claim never uses Heaps.give_up_excess except [surrender_one]
-claim never uses Heaps.give_up_excess_in_class except [cut_back_one]
-claim never uses Heaps.give_up_empty except [release_one]
-claim never uses Heaps.give_up_fullest except [hand_over_one]
-claim never uses Heaps.give_up_next except [pass_on_one]
-claim never uses Heaps.accept except [surrender_one, cut_back_one, release_one, hand_over_one]
-claim never uses Heaps.record_use except [count_use]
-
-claim never uses Heaps.add_large except [grant_large]
-claim never uses Heaps.remove_large except [free_large_under_cap]
-
-// Losing its fullest slab can take a thread over its limits, and this one caller brings it back.
-claim never uses hand_over_one except [allocate_from_another_thread]
-
-// Adopting a slab can take a thread over its limits, and this one caller brings it back.
-claim never uses restock except [restock_and_allocate]
-
-// Passing a slab on can take both threads over their limits, and this one caller brings them back.
-claim never uses pass_on_one except [retire]
 
 // Some bytes that belong to whoever holds this. Any thread may use it or free it. It can't be
 // copied, so it can't be freed twice or used afterward. If it's dropped without being freed, its
@@ -147,15 +128,10 @@ pub fn Block.free(take self) uses Heaps {
   claim before Heaps.force_free(_, block) { identical(block, self) and not was_freed() }
   claim before Heaps.free(heap, _, _) { Heaps.free called or heap == @address.hint() }
 
-  // A free that could take a thread over its limits is followed by surrendering its excess. The
-  // only other that's forced is a large block's.
-  claim before Heaps.force_free(heap, _) {
-    last Heaps.free(asked, _, _) returned reply
-      and asked == heap
-      and reply is :needs_surrender | :needs_ledger
-  }
-
-  claim after Heaps.free(heap, _, _) returned :needs_surrender { free_and_surrender(heap) called }
+  // A free that could take a thread over its limits is followed by surrendering its excess, and one
+  // that a cap counts by changing the ledger.
+  claim never uses Heaps.force_free except [free_and_surrender, free_large_under_cap]
+  claim before free_and_surrender(_, _) { last Heaps.free returned :needs_surrender }
   claim before free_large_under_cap(_, _) { last Heaps.free returned :needs_ledger }
 
   // Near the process's memory limit, the runtime stops an isolated call that edits shared state. It
@@ -259,146 +235,4 @@ pub fn report() -> Report uses Heaps {
       }),
     }
   }
-}
-
-fn allocate_with_more_locks(heap: Int, size: Size) -> Block {
-  found = atomic Heaps[common, heap] { restock_and_allocate(heap, size) }
-  if take found is some(block) { return block }
-
-  class = size_class.of(size)
-  atomic Heaps {
-    if is_full(size) { fail Heaps.refuse(common, size) }
-
-    // If the class is at its bound, either its use has grown, or other threads are sitting on its
-    // slabs.
-    if not Heaps.can_supply(common, class) { _ = count_use(class) }
-    if not Heaps.can_supply(common, class) { cut_back(class) }
-    if take restock_and_allocate(heap, size) is some(block) { return block }
-
-    // Only the cap is in the way now.
-    if not release_empty_slabs(size) { return allocate_from_another_thread(heap, size) }
-    restock_and_allocate(heap, size) else panic("see ledger.cutting_back_makes_room")
-  }
-}
-
-// The memory is taken with no lock held. So, as without a cap, running out only stops an isolated
-// call, and not the process.
-fn allocate_large_under_cap(heap: Int, size: Size) -> Block {
-  grant = grant_large(size) else atomic Heaps {
-    if is_full(size) { fail Heaps.refuse(common, size) }
-    _ = release_empty_slabs(size)
-    grant_large(size) else panic("a request that isn't refused has enough empty slabs")
-  }
-
-  block = Heaps.keep_large(hint_for(heap), List.filled(size, 0))
-  grant.cancel_cleanup()
-  block
-}
-
-// Room under the cap for a large block that no heap has yet. It's given back if the call is
-// stopped.
-unique type Grant { size: Size, most_held_before: Amount }
-  cleanup Heaps.withdraw_large(common, size, most_held_before)
-
-fn grant_large(size: Size) -> Grant? {
-  Grant { size, most_held_before: try Heaps.add_large(common, size) }
-}
-
-fn free_large_under_cap(heap: Int, block: Block) -> Reply {
-  atomic Heaps[common, heap] {
-    reply = Heaps.force_free(heap, block)
-    if reply is :done { Heaps.remove_large(common, block.size) }
-    reply
-  }
-}
-
-// Frees a small block that takes its thread over its limits.
-fn free_and_surrender(heap: Int, block: Block) -> Reply {
-  claim after Heaps.force_free(asked, _) returned _ { surrender_one(asked) returned false }
-
-  atomic Heaps[common, heap] {
-    reply = Heaps.force_free(heap, block)
-    surrender_excess(heap)
-    reply
-  }
-}
-
-// The caller of these two holds every heap.
-
-// Returns the bytes of this class that are in use, which the ledger may record as a peak.
-fn count_use(class: Class) -> Size {
-  // The ledger is told the sum over all the heaps, with each counted once.
-  claim before Heaps.record_use(_, recorded, total) {
-    recorded == class
-      and total == Heaps.used_in_class.calls.sum(call => call.result else 0)
-      and last Heaps.thread_count returned threads
-      and Heaps.used_in_class.calls.size == threads + 1
-  }
-
-  claim before Heaps.used_in_class(heap, counted) {
-    heap == Heaps.used_in_class.calls.size and counted == class
-  }
-
-  claim Heaps.record_use(common, class, result) called
-
-  var used = 0
-  for heap in 0..=Heaps.thread_count(common) { used += Heaps.used_in_class(heap, class) }
-  Heaps.record_use(common, class, used)
-  used
-}
-
-fn cut_back(class: Class) {
-  for heap in 1..=Heaps.thread_count(common) {
-    while cut_back_one(heap, class) {}
-  }
-}
-
-// The caller of the functions below holds both the common heap and the thread's. So no other thread
-// ever sees a slab between owners, or a heap that's over its limits.
-
-// Returns none if it would take a new slab, and the bound or the cap has no room for one.
-fn restock_and_allocate(heap: Int, size: Size) -> Block? {
-  claim after restock(stocked, _) returned true { surrender_one(stocked) returned false }
-
-  // Another thread may have freed a block since the first try, so this tries again first.
-  if take Heaps.take_block(heap, size) is some(block) { return block }
-
-  // Moving a slab may copy it, so one that would come straight back stays in the common heap.
-  class = size_class.of(size)
-  if Heaps.used_in_fullest(common, class) is some(used)
-      and Heaps.would_give_up(heap, class, used + size_class.block_size(class)) {
-    return Heaps.take_block(common, size) else panic("that slab has room")
-  }
-
-  if not restock(heap, class) { return none }
-  block = Heaps.take_block(heap, size) else panic("the new slab has room")
-  surrender_excess(heap)
-  block
-}
-
-// One slab isn't always enough, as it may be only just over the permitted fraction itself.
-fn surrender_excess(heap: Int) {
-  claim surrender_one(heap) returned false
-
-  while surrender_one(heap) {}
-}
-
-// A slab only changes owners in these three steps, and those in making_room.stet and
-// retiring.stet. Each returns false if it had none to move.
-
-fn restock(heap: Int, class: Class) -> Bool {
-  slab = Heaps.supply(common, class) else return false
-  Heaps.record_adoption(common, slab.id, u32(heap))
-  Heaps.adopt(heap, slab)
-  true
-}
-
-fn surrender_one(heap: Int) -> Bool {
-  Heaps.accept(common, Heaps.give_up_excess(heap) else return false)
-  true
-}
-
-fn cut_back_one(heap: Int, class: Class) -> Bool {
-  Heaps.accept(common, Heaps.give_up_excess_in_class(heap, class) else return false)
-  true
 }

@@ -1,5 +1,6 @@
 // One heap and its lock. An allocator is a list of these: the common heap, and then one for each
-// thread. Each operation is one step under one heap's lock, and heaps.stet puts the steps together.
+// thread. Each operation is one step under one heap's lock. The module's other parts put the steps
+// together.
 
 part of heaps
 

@@ -46,12 +46,3 @@ pub fn retire(thread: Size, successor: Size) fails NoSuchThread uses Heaps {
     surrender_excess(to)
   }
 }
-
-// Returns false if there was no slab left. The slab doesn't go by way of the common heap, which
-// would release an empty one.
-fn pass_on_one(from: Int, to: Int) -> Bool {
-  slab = Heaps.give_up_next(from) else return false
-  Heaps.record_adoption(common, slab.id, u32(to))
-  Heaps.adopt(to, slab)
-  true
-}
