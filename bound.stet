@@ -23,7 +23,7 @@ fn count_use(class: Class) -> Size {
   claim Heaps.record_use(common, class, result) called
 
   var used = 0
-  for heap in 0..=Heaps.thread_count(common) { used += Heaps.used_in_class(heap, class) }
+  for heap in 0..heap_count(Heaps.thread_count(common)) { used += Heaps.used_in_class(heap, class) }
   Heaps.record_use(common, class, used)
   used
 }
@@ -31,7 +31,7 @@ fn count_use(class: Class) -> Size {
 // Takes the sparse slabs of this class that threads are sitting on.
 // The caller holds every lock.
 fn cut_back(class: Class) {
-  for heap in 1..=Heaps.thread_count(common) {
-    while cut_back_one(heap, class) {}
+  for thread in 0..Heaps.thread_count(common) {
+    while cut_back_one(heap_of(thread), class) {}
   }
 }

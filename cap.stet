@@ -114,11 +114,11 @@ fn find_fullest(groups: [Size?]) -> Int? {
 // By heap, the fullest group that has room for a block of this size.
 // The caller holds every lock.
 fn fullest_groups(size: Size) -> List<Size?> {
-  List.filled_by(Heaps.thread_count(common) + 1, heap => Heaps.fullest_group(heap, size))
+  List.filled_by(heap_count(Heaps.thread_count(common)), heap => Heaps.fullest_group(heap, size))
 }
 
 // By heap. The common heap has none.
 // The caller holds every lock.
 fn count_empty_slabs() -> List<Size> {
-  List.filled_by(Heaps.thread_count(common) + 1, heap => Heaps.empty_slab_count(heap))
+  List.filled_by(heap_count(Heaps.thread_count(common)), heap => Heaps.empty_slab_count(heap))
 }

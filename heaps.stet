@@ -67,7 +67,7 @@ pub fn new(threads: Size, options: Options = Options {}) -> List<LockedHeap> use
   }
 
   allocator = tasks.Notify.new()
-  List.filled_by(threads + 1, number => {
+  List.filled_by(heap_count(threads), number => {
     LockedHeap {
       allocator,
       number: u32(number),
@@ -84,10 +84,10 @@ pub fn new(threads: Size, options: Options = Options {}) -> List<LockedHeap> use
 // of this size, and releasing every empty slab wouldn't make room.
 pub fn allocate(thread: Size, size: Size) -> Block fails NoSuchThread | OverCap uses Heaps {
   // It asks the thread's own heap, and only looks for another slab if that has no room.
-  claim before Heaps.allocate(heap, wanted) { heap == thread + 1 and wanted == size }
+  claim before Heaps.allocate(heap, wanted) { heap == heap_of(thread) and wanted == size }
   claim before Heaps.take_block(heap, wanted) {
     wanted == size
-      and (heap == thread + 1
+      and (heap == heap_of(thread)
         or (heap == common and last Heaps.would_give_up returned true)
         or (last Heaps.agree_to_lend(lender, _) returned true and heap == lender))
   }
@@ -110,7 +110,7 @@ pub fn allocate(thread: Size, size: Size) -> Block fails NoSuchThread | OverCap 
       or (last Heaps.add_large(_, counted) returned some(_) and counted == size)
   }
 
-  heap = thread + 1
+  heap = heap_of(thread)
   match Heaps.allocate(heap, size) {
     :done(block) => block
     :no_room => allocate_with_more_locks(heap, size)
@@ -213,14 +213,14 @@ pub fn report() -> Report uses Heaps {
 
     // A cap counts a large block from when it's granted, which is before any heap has it.
     large = if ledger.options.cap is none {
-      List.filled_by(ledger.threads + 1, heap => Heaps.large_size(heap)).sum()
+      List.filled_by(heap_count(ledger.threads), heap => Heaps.large_size(heap)).sum()
     } else {
       ledger.large
     }
 
-    calls = List.filled_by(ledger.threads + 1, heap => Heaps.calls(heap))
+    calls = List.filled_by(heap_count(ledger.threads), heap => Heaps.calls(heap))
     Report {
-      threads: List.filled_by(ledger.threads, thread => Heaps.usage(thread + 1)),
+      threads: List.filled_by(ledger.threads, thread => Heaps.usage(heap_of(thread))),
       common: Heaps.usage(common),
       large,
       peak_used: ledger.accounts.sum(account => account.peak_used),

@@ -6,6 +6,17 @@ part of heaps
 
 const common = 0
 
+// The position in that list of a thread's heap.
+fn heap_of(thread: Size) -> Int {
+  // The claims about the public calls name heaps by this, so it has a claim of its own.
+  claim result == thread + 1
+
+  thread + 1
+}
+
+// The size of that list.
+fn heap_count(threads: Size) -> Int { threads + 1 }
+
 // An isolated call copies about this much of a slab in the time that it takes to borrow a block.
 const bytes_per_loan = 4096
 

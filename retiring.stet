@@ -16,7 +16,7 @@ pub fn retire(thread: Size, successor: Size) fails NoSuchThread uses Heaps {
     }
 
   claim before pass_on_one(giver, taker) {
-    (giver, taker) == (thread + 1, successor + 1)
+    (giver, taker) == (heap_of(thread), heap_of(successor))
       and giver != taker
       and last Heaps.thread_count returned count
       and max(giver, taker) <= count
@@ -30,7 +30,10 @@ pub fn retire(thread: Size, successor: Size) fails NoSuchThread uses Heaps {
     pass_on_one never called and surrender_one never called
   }
 
-  claim before surrender_one(heap) { heap == successor + 1 and last pass_on_one returned false }
+  claim before surrender_one(heap) {
+    heap == heap_of(successor) and last pass_on_one returned false
+  }
+
   claim before pass_on_one(_, _) { surrender_one never called }
   claim never uses Heaps except [Heaps.thread_count, pass_on_one, surrender_one]
 
@@ -40,7 +43,7 @@ pub fn retire(thread: Size, successor: Size) fails NoSuchThread uses Heaps {
   if thread == successor { return }
 
   // The limits are on the whole heap, so nothing is given up until every slab has arrived.
-  (from, to) = (thread + 1, successor + 1)
+  (from, to) = (heap_of(thread), heap_of(successor))
   atomic Heaps[common, from, to] {
     while pass_on_one(from, to) {}
     surrender_excess(to)
