@@ -13,7 +13,7 @@ claim never uses Heaps.remove_large except [free_large_under_cap]
 // The caller holds no lock.
 fn allocate_large_under_cap(heap: Int, size: Size) -> Block {
   grant = grant_large(size) else atomic Heaps {
-    if is_full(size) { fail Heaps.refuse(common, size) }
+    if must_refuse(size) { fail Heaps.refuse(common, size) }
     _ = release_empty_slabs(size)
     grant_large(size) else panic("a request that isn't refused has enough empty slabs")
   }
@@ -44,7 +44,7 @@ fn free_large_under_cap(heap: Int, block: Block) -> Reply {
 
 // Whether a request of this size has to be refused.
 // The caller holds every lock.
-fn is_full(size: Size) -> Bool {
+fn must_refuse(size: Size) -> Bool {
   claim Heaps.slabs_in_the_way(common, size) called
   claim last Heaps.slabs_in_the_way returned needed
     and if needed == 0 {

@@ -95,9 +95,9 @@ pub fn allocate(thread: Size, size: Size) -> Block fails NoSuchThread | OverCap 
   claim before allocate_with_more_locks(_, _) { Heaps.allocate returned :no_room }
   claim before Heaps.keep_large(_, bytes) { bytes.size == size }
 
-  // It's only refused if the allocator is full, and then no slab moves and no large block is kept.
+  // It's only refused if it has to be, and then no slab moves and no large block is kept.
   claim before Heaps.refuse(_, refused) {
-    refused == size and last is_full(asked) returned true and asked == size
+    refused == size and last must_refuse(asked) returned true and asked == size
   }
 
   claim (fails OverCap) == Heaps.refuse called

@@ -259,7 +259,7 @@ Dodger is Heaps {
     agree_to_lend,
     give_up_fullest,
     give_up_next,
-    can_supply,
+    bound_is_in_the_way,
     used_in_fullest,
     supply,
     record_adoption,

@@ -61,7 +61,8 @@ pub fn Ledger.new(threads: Size, options: Options) -> Ledger {
   Ledger { options, threads, accounts: List.filled(options.class_count(), Account {}) }
 }
 
-pub fn Ledger.has_room(self, class: Class) -> Bool {
+// Whether the class could have one more slab within its bound. `shortfall` answers for the cap.
+pub fn Ledger.bound_has_room(self, class: Class) -> Bool {
   account = @accounts[class]
   account.held + @options.slab_size <= class_bound(account.peak_used, @threads, @options)
 }
@@ -76,12 +77,13 @@ pub fn Ledger.shortfall(self, bytes: Size) -> Size {
 
 // Counts a new slab, or returns false if the bound or the cap has no room for one.
 pub fn Ledger.add_slab(edit self, class: Class) -> Bool {
-  claim result == ((old self).has_room(class) and (old self).shortfall(@options.slab_size) == 0)
+  claim result
+    == ((old self).bound_has_room(class) and (old self).shortfall(@options.slab_size) == 0)
   claim @accounts[class].held
     == old @accounts[class].held + if result { @options.slab_size } else { 0 }
   claim @gained(class, if result { @options.slab_size } else { 0 }, old self)
 
-  if not @has_room(class) or @shortfall(@options.slab_size) > 0 { return false }
+  if not @bound_has_room(class) or @shortfall(@options.slab_size) > 0 { return false }
   @accounts[class].held += @options.slab_size
   if @options.cap is not none { @most_held = max(@most_held, total_of(@accounts, @large)) }
   true
@@ -160,7 +162,7 @@ pub proof fn cutting_back_makes_room(ledger: Ledger, class: Class, caller: Usage
 
   require ledger.accounts[class].held == caller.held + others.sum(other => other.held)
   require ledger.accounts[class].peak_used >= caller.used + others.sum(other => other.used)
-  claim ledger.has_room(class)
+  claim ledger.bound_has_room(class)
 
   limits_add_up(others, ledger.options)
 }

@@ -26,11 +26,6 @@ pub data Usage { held: Size = 0, used: Size = 0 }
 
 pub fn Usage.unused(self) -> Int { @held - @used }
 
-pub fn Usage.add(edit self, held: Int, used: Int) {
-  @held += held
-  @used += used
-}
-
 // Whether the unused space is within either the allowance or the permitted fraction.
 pub fn Usage.is_within(self, allowance: Size, unused_eighths: Eighths) -> Bool {
   // A heap that passes holds no more than its allowance, on top of a multiple of what it uses.

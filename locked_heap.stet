@@ -52,7 +52,7 @@ pub port Heaps {
   internal give_up_next(heap: Int) -> Slab?
 
   // These are for the common heap alone.
-  internal can_supply(heap: Int, class: Class) -> Bool
+  internal bound_is_in_the_way(heap: Int, class: Class) -> Bool
   internal used_in_fullest(heap: Int, class: Class) -> Size?
   internal supply(heap: Int, class: Class) -> Slab?
   internal record_adoption(heap: Int, slab: SlabId, owner: u32)
@@ -475,8 +475,10 @@ pub LockedHeap is Heaps {
     @shelves.remove(try @shelves.next_to_pass_on())
   }
 
-  fn can_supply(self, _heap: Int, class: Class) -> Bool {
-    @shelves.fullest_with_room(class) is not none or @ledger.has_room(class)
+  // Whether `supply` would need a new slab that the bound has no room for. The cap can be in the
+  // way when the bound isn't.
+  fn bound_is_in_the_way(self, _heap: Int, class: Class) -> Bool {
+    @shelves.fullest_with_room(class) is none and not @ledger.bound_has_room(class)
   }
 
   fn used_in_fullest(self, _heap: Int, class: Class) -> Size? {

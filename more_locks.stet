@@ -11,12 +11,12 @@ fn allocate_with_more_locks(heap: Int, size: Size) -> Block {
 
   class = size_class.of(size)
   atomic Heaps {
-    if is_full(size) { fail Heaps.refuse(common, size) }
+    if must_refuse(size) { fail Heaps.refuse(common, size) }
 
     // If the class is at its bound, either its use has grown, or other threads are sitting on its
     // slabs.
-    if not Heaps.can_supply(common, class) { _ = count_use(class) }
-    if not Heaps.can_supply(common, class) { cut_back(class) }
+    if Heaps.bound_is_in_the_way(common, class) { _ = count_use(class) }
+    if Heaps.bound_is_in_the_way(common, class) { cut_back(class) }
     if take restock_and_allocate(heap, size) is some(block) { return block }
 
     // Only the cap is in the way now.

@@ -67,7 +67,9 @@ Held is Heaps {
 
   fn give_up_next(edit self, heap: Int) -> Slab? { @heap.give_up_next(heap) }
 
-  fn can_supply(self, heap: Int, class: Class) -> Bool { @heap.can_supply(heap, class) }
+  fn bound_is_in_the_way(self, heap: Int, class: Class) -> Bool {
+    @heap.bound_is_in_the_way(heap, class)
+  }
 
   fn used_in_fullest(self, heap: Int, class: Class) -> Size? { @heap.used_in_fullest(heap, class) }
 
@@ -421,7 +423,7 @@ fn free_large_step(edit all: List<Held>, heap: Int, block: Block) {
 }
 
 // No heap has a free block of this size, and there'd be no room even with every empty slab gone.
-spec fn must_refuse(all: [Held], size: Size) -> Bool {
+spec fn has_no_room_for(all: [Held], size: Size) -> Bool {
   first = all.get(common) else return false
   options = first.heap.shelves.options
   held = all.sum(one => one.heap.shelves.usage.held)
@@ -433,10 +435,10 @@ spec fn must_refuse(all: [Held], size: Size) -> Bool {
     and held - empty * options.slab_size + large + wanted > cap
 }
 
-// `is_full` claims to be made of these same calls, which are proved here one at a time.
-fn is_full_step(edit all: List<Held>, size: Size) -> Bool {
+// `must_refuse` claims to be made of these same calls, which are proved here one at a time.
+fn must_refuse_step(edit all: List<Held>, size: Size) -> Bool {
   proved require books_agree(all)
-  claim result == must_refuse(old all, size) and identical(all, old all)
+  claim result == has_no_room_for(old all, size) and identical(all, old all)
 
   proof ledger_counts_every_slab(all)
   needed = with Heaps = edit all { Heaps.slabs_in_the_way(common, size) }
