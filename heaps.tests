@@ -1,4 +1,5 @@
 import sim
+import /test/helpers { Marked, allocate_marked }
 
 test "a block keeps what's written to it" with Heaps = new(2) {
   var first = allocate(0, 5), second = allocate(0, 5)
@@ -54,17 +55,9 @@ test "a block can't be freed into another allocator" with Heaps = new(1) {
 // A slab holds eight blocks of 16 bytes, and a thread may leave one slab's worth unused.
 const tiny = Options { slab_size: 128, allowance: 128 }
 
-fn allocate_marked(thread: Size, size: Size, mark: u8) -> Block {
-  var block = allocate(thread, size)
-  block.write(0, List.filled(size, mark))
-  block
-}
-
-fn Block.is_marked(self, mark: u8) -> Bool { @contents() == List.filled(@size, mark) }
-
 // Fills some slabs with blocks of 16 bytes, and frees all but the first block in each.
-fn leave_one_block_in_each(thread: Size, slabs: Size) -> List<Block> {
-  var kept = List<Block>()
+fn leave_one_block_in_each(thread: Size, slabs: Size) -> List<Marked<Block>> {
+  var kept = List<Marked<Block>>()
   for n, block in take List.filled_by(8 * slabs, n => allocate_marked(thread, 16, u8(n / 8))) {
     if n % 8 == 0 { kept.push(block) } else { block.free() }
   }
@@ -77,15 +70,15 @@ test "a sparse slab goes to the common heap, and on to another thread, with its 
     var kept = leave_one_block_in_each(0, 3)
     expect Heaps.usage(1) == Usage { held: 128, used: 16 }
     expect Heaps.usage(common) == Usage { held: 256, used: 32 }
-    for n, block in kept { expect block.is_marked(u8(n)) }
+    expect kept.all(Marked.is_intact)
 
     // Thread 1 fills the gaps, and needs no new memory.
     others = List.filled_by(14, _ => allocate_marked(1, 16, 9))
     expect Heaps.usage(2) == Usage { held: 256, used: 256 } and Heaps.usage(common).held == 0
-    for n, block in kept { expect block.is_marked(u8(n)) }
+    expect kept.all(Marked.is_intact)
 
-    for edit block in kept { block.write(0, [7; 16]) }
-    expect kept.all(block => block.is_marked(7)) and others.all(block => block.is_marked(9))
+    for edit block in kept { block.mark_again(7) }
+    expect kept.all(Marked.is_intact) and others.all(Marked.is_intact)
     for block in take kept { block.free() }
     expect Heaps.usage(1).used == 0 and Heaps.usage(2).used == 14 * 16
   }
@@ -124,7 +117,7 @@ test "blocks keep their bytes when an isolated call moves their slabs" with Heap
     for block in take leave_one_block_in_each(1, 4) { block.free() }
   })
 
-  for n, block in kept { expect block.is_marked(u8(n)) }
+  expect kept.all(Marked.is_intact)
   expect report().used() == 4 * 16
 }
 
@@ -159,10 +152,10 @@ test "a large block holds just its size, until it's freed" with Heaps = new(2, t
 
   first.free()
   third = allocate_marked(0, 300, 3)
-  second.write(4998, "ok")
+  second.block.write(4998, "ok")
   var end = [u8(0); 3]
-  second.read(4997, edit end)
-  expect end == [2, 'o', 'k'] and third.is_marked(3)
+  second.block.read(4997, edit end)
+  expect end == [2, 'o', 'k'] and third.is_intact()
 
   second.free()
   third.free()
@@ -220,7 +213,7 @@ test "a read or a write takes only the lock of the heap that the block came from
 test "after a write has found a slab's new owner, each call goes straight there"
     with Heaps = new(2, tiny) {
   // The first slab to empty is the one that's surrendered, and thread 1 adopts it.
-  var moved = leave_one_block_in_each(0, 2).remove(0)
+  var moved = take leave_one_block_in_each(0, 2).remove(0).block
   _ = allocate(1, 16)
   expect moved.locks_to_read_and_write() == ([1, common, 2], [1, common, 2])
   expect moved.locks_to_read_and_write() == ([2], [2])
@@ -304,12 +297,12 @@ test "a call follows its slab however often that changes owners" {
     expect restock(1, 0)
 
     var dodger = Dodger { owner: 1, moves }
-    with Heaps = edit dodger { block.write(0, [3; 16]) }
+    with Heaps = edit dodger { block.mark_again(3) }
     expect replace(edit dodger.moves, moves) == 0
-    with Heaps = edit dodger { expect block.is_marked(3) }
+    with Heaps = edit dodger { expect block.is_intact() }
     expect replace(edit dodger.moves, moves) == 0
     with Heaps = edit dodger { block.free() }
-    expect dodger.moves == 0 and report().used() == 16 and neighbor.is_marked(2)
+    expect dodger.moves == 0 and report().used() == 16 and neighbor.is_intact()
   }
 }
 

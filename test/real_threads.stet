@@ -3,28 +3,17 @@ import cores
 import heaps { Block, Heaps, Options, OverCap }
 import random
 import tasks
+import ./helpers { Marked, allocate_marked, check_and_free_each }
 
-type Job { block: Block, mark: u8 }
-type JobPile { jobs: List<Job> = [] }
+type JobPile { jobs: List<Marked<Block>> = [] }
 
-fn JobPile.put(edit self, _pile: Int, take job: Job) { @jobs.push(job) }
+fn JobPile.put(edit self, _pile: Int, take job: Marked<Block>) { @jobs.push(job) }
 
-fn JobPile.pick(edit self, _pile: Int, choice: Size) -> Job? {
+fn JobPile.pick(edit self, _pile: Int, choice: Size) -> Marked<Block>? {
   if @jobs.is_empty() { none } else { @jobs.swap_remove(choice % @jobs.size) }
 }
 
 locked port Piles = JobPile { put, pick }
-
-fn start_job(thread: Size, size: Size, mark: u8) -> Job {
-  var block = heaps.allocate(thread, size)
-  block.write(0, List.filled(size, mark))
-  Job { block, mark }
-}
-
-fn Job.finish(take self) {
-  if @block.contents().any(byte => byte != @mark) { panic("a block lost its bytes") }
-  (take @block).free()
-}
 
 fn check_limits(options: Options) {
   report = heaps.report()
@@ -46,8 +35,8 @@ fn check_nothing_is_used() {
   if report.used() != 0 or report.common.held != 0 { panic("a free was lost") }
 }
 
-// Each thread has spells of mostly starting jobs, and of mostly finishing anyone's.
-fn pass_jobs_around(threads: Size, steps: Size, options: Options) {
+// Each thread has spells of mostly allocating blocks, and of mostly freeing anyone's.
+fn pass_blocks_around(threads: Size, steps: Size, options: Options) {
   with Heaps = heaps.new(threads, options), Piles = List.filled_by(threads, _ => JobPile {}) {
     cores.each(threads, thread => {
       var rng = random.new(u64(thread))
@@ -55,9 +44,12 @@ fn pass_jobs_around(threads: Size, steps: Size, options: Options) {
         is_busy = (step * 10 / steps + thread) % 2 == 0
         pile = rng.below(threads)
         if rng.below(10) < if is_busy { 8 } else { 1 } {
-          Piles.put(pile, start_job(thread, rng.below(140), u8(rng.below(256)))) catch OverCap(_) {}
-        } else if take Piles.pick(pile, rng.below(1 << 30)) is some(job) {
-          job.finish()
+          Piles.put(
+            pile,
+            allocate_marked(thread, rng.below(140), u8(rng.below(256))),
+          ) catch OverCap(_) {}
+        } else if take Piles.pick(pile, rng.below(1 << 30)) is some(marked) {
+          marked.check_and_free()
         }
 
         if step % 500 == 0 { check_limits(options) }
@@ -65,7 +57,7 @@ fn pass_jobs_around(threads: Size, steps: Size, options: Options) {
     })
 
     for pile in 0..threads {
-      while take Piles.pick(pile, 0) is some(job) { job.finish() }
+      while take Piles.pick(pile, 0) is some(marked) { marked.check_and_free() }
     }
 
     check_nothing_is_used()
@@ -76,9 +68,9 @@ fn pass_jobs_around(threads: Size, steps: Size, options: Options) {
 fn use_largest_slabs() {
   options = Options { slab_size: 1 << 30 }
   with Heaps = heaps.new(1, options) {
-    var jobs = List.filled_by(2, n => start_job(0, (1 << 27) + n, u8(1 + n)))
+    blocks = List.filled_by(2, n => allocate_marked(0, (1 << 27) + n, u8(1 + n)))
     check_limits(options)
-    for job in take jobs { job.finish() }
+    check_and_free_each(blocks)
     check_nothing_is_used()
   }
 }
@@ -87,10 +79,10 @@ fn use_largest_slabs() {
 fn use_last_of_many_heaps() {
   options = Options { slab_size: 128, allowance: 0 }
   with Heaps = heaps.new(66_000, options) {
-    var jobs = List.filled_by(300, n => start_job(65_533 + n % 4, n % 20, u8.wrap(n)))
+    blocks = List.filled_by(300, n => allocate_marked(65_533 + n % 4, n % 20, u8.wrap(n)))
     check_limits(options)
     if heaps.report().large != 15 * (17 + 18 + 19) { panic("a large block wasn't counted") }
-    for job in take jobs { job.finish() }
+    check_and_free_each(blocks)
     check_nothing_is_used()
   }
 }
@@ -114,8 +106,8 @@ fn number_many_blocks(count: Size, options: Options) {
 fn fill_large_slab_in_isolated_call() {
   with Heaps = heaps.new(1, Options { slab_size: 1 << 26 }) {
     tasks.isolated(limits: tasks.Limits { cpu: :total(10s) }, () => {
-      var jobs = List.filled_by(100_000, n => start_job(0, 256, u8.wrap(n)))
-      for job in take jobs { job.finish() }
+      blocks = List.filled_by(100_000, n => allocate_marked(0, 256, u8.wrap(n)))
+      check_and_free_each(blocks)
     })
 
     check_nothing_is_used()
@@ -150,7 +142,7 @@ fn share_four_slabs() {
     cores.each(4, thread => {
       var rng = random.new(u64(thread))
       for n in 0..20_000 {
-        start_job(thread, rng.between(0, 65_536), u8.wrap(n)).finish()
+        allocate_marked(thread, rng.between(0, 65_536), u8.wrap(n)).check_and_free()
       }
     })
 
@@ -165,13 +157,13 @@ fn fill_the_last_slab_in_turns() {
   options = Options { slab_size: 4 << 20, allowance: 64 << 20, cap: 4 << 20 }
   with Heaps = heaps.new(2, options), Piles = List.filled_by(1, _ => JobPile {}) {
     tasks.isolated(limits: tasks.Limits { cpu: :total(500ms) }, () => {
-      for n in 0..16_384 { Piles.put(0, start_job(n % 2, 256, u8.wrap(n))) }
+      for n in 0..16_384 { Piles.put(0, allocate_marked(n % 2, 256, u8.wrap(n))) }
     })
 
     check_cap_is_just_full(4_194_304)
     was_refused = (heaps.allocate(0, 256).size == 0) catch OverCap(_) { true }
     if not was_refused { panic("a full cap let a block in") }
-    while take Piles.pick(0, 0) is some(job) { job.finish() }
+    while take Piles.pick(0, 0) is some(marked) { marked.check_and_free() }
   }
 }
 
@@ -181,7 +173,7 @@ fn fill_the_last_slab_at_once() {
     _ = heaps.allocate(0, 480 << 20)
     cores.each(2, thread => tasks.isolated(limits: tasks.Limits { cpu: :total(5s) }, () => {
       for n in 0..65_536 {
-        _ = start_job(thread, 256, u8.wrap(n))
+        _ = allocate_marked(thread, 256, u8.wrap(n))
         start = Clock.monotonic()
         while Clock.monotonic() - start < 10us {}
       }
@@ -217,19 +209,19 @@ fn release_many_empty_slabs() {
 fn retire_while_working(threads: Size, steps: Size, options: Options) {
   with Heaps = heaps.new(threads, options) {
     cores.each(threads, thread => {
-      var rng = random.new(u64(thread)), jobs = List<Job>()
+      var rng = random.new(u64(thread)), blocks = List<Marked<Block>>()
       for step in 1..=steps {
-        if jobs.is_empty() or (jobs.size < 100 and rng.below(2) == 0) {
-          jobs.push(start_job(thread, rng.between(0, 128), u8(rng.below(256))))
+        if blocks.is_empty() or (blocks.size < 100 and rng.below(2) == 0) {
+          blocks.push(allocate_marked(thread, rng.between(0, 128), u8(rng.below(256))))
         } else {
-          jobs.swap_remove(rng.below(jobs.size)).finish()
+          blocks.swap_remove(rng.below(blocks.size)).check_and_free()
         }
 
         if step % 100 == 0 { heaps.retire(rng.below(threads), rng.below(threads)) }
         if step % 500 == 0 { check_limits(options) }
       }
 
-      for job in take jobs { job.finish() }
+      check_and_free_each(blocks)
     })
 
     check_nothing_is_used()
@@ -239,7 +231,7 @@ fn retire_while_working(threads: Size, steps: Size, options: Options) {
 // Two threads keep naming each other, and a third looks for a moment when each has some slabs.
 fn watch_retirements() {
   with Heaps = heaps.new(2, Options { slab_size: 128 }) {
-    jobs = List.filled_by(8 * 50, n => start_job(0, 16, u8.wrap(n)))
+    blocks = List.filled_by(8 * 50, n => allocate_marked(0, 16, u8.wrap(n)))
     cores.each(3, thread => {
       for _ in 0..5000 {
         if thread < 2 {
@@ -250,7 +242,7 @@ fn watch_retirements() {
       }
     })
 
-    for job in take jobs { job.finish() }
+    check_and_free_each(blocks)
     check_nothing_is_used()
   }
 }
@@ -260,25 +252,25 @@ fn watch_retirements() {
 fn retire_many_slabs() {
   slabs = 400_000
   with Heaps = heaps.new(66_000, Options { slab_size: 128 }) {
-    jobs = List.filled_by(8 * slabs, n => start_job(0, 16, u8.wrap(n)))
+    blocks = List.filled_by(8 * slabs, n => allocate_marked(0, 16, u8.wrap(n)))
     tasks.isolated(limits: tasks.Limits { cpu: :total(20s) }, () => {
       heaps.retire(0, 65_998)
       heaps.retire(65_998, 65_999)
     })
 
     if heaps.report().threads[65_999].held != 128 * slabs { panic("a slab wasn't passed on") }
-    for job in take jobs { job.finish() }
+    check_and_free_each(blocks)
     check_nothing_is_used()
   }
 }
 
 fn main() {
-  pass_jobs_around(4, 300_000, Options {})
-  pass_jobs_around(4, 300_000, Options { slab_size: 1024, allowance: 0 })
-  pass_jobs_around(4, 300_000, Options { slab_size: 1024, allowance: 1 << 30, unused_eighths: 1 })
+  pass_blocks_around(4, 300_000, Options {})
+  pass_blocks_around(4, 300_000, Options { slab_size: 1024, allowance: 0 })
+  pass_blocks_around(4, 300_000, Options { slab_size: 1024, allowance: 1 << 30, unused_eighths: 1 })
 
   // Past 128 heaps, some of them share a lock.
-  pass_jobs_around(140, 2000, Options { slab_size: 1024, allowance: 2048 })
+  pass_blocks_around(140, 2000, Options { slab_size: 1024, allowance: 2048 })
   use_largest_slabs()
   fill_large_slab_in_isolated_call()
   use_last_of_many_heaps()
@@ -294,10 +286,10 @@ fn main() {
   fill_the_last_slab_at_once()
   release_many_empty_slabs()
   for allowance in [0, 1 << 30] {
-    pass_jobs_around(4, 100_000, Options { slab_size: 1024, allowance, cap: 100_000 })
+    pass_blocks_around(4, 100_000, Options { slab_size: 1024, allowance, cap: 100_000 })
   }
 
-  pass_jobs_around(140, 500, Options { slab_size: 1024, allowance: 2048, cap: 100_000 })
+  pass_blocks_around(140, 500, Options { slab_size: 1024, allowance: 2048, cap: 100_000 })
 
   retire_while_working(4, 20_000, Options {})
   retire_while_working(4, 200_000, Options { slab_size: 1024, allowance: 4096 })

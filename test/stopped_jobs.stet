@@ -3,13 +3,13 @@ import cores
 import heaps { AutoBlock, Heaps, Options }
 import random
 import tasks
+import ./helpers { Marked }
 
-type Marked { block: AutoBlock, mark: u8 }
-type BlockPile { blocks: List<Marked> = [] }
+type BlockPile { blocks: List<Marked<AutoBlock>> = [] }
 
-fn BlockPile.put(edit self, take marked: Marked) { @blocks.push(marked) }
+fn BlockPile.put(edit self, take marked: Marked<AutoBlock>) { @blocks.push(marked) }
 
-fn BlockPile.pick(edit self) -> Marked? { @blocks.pop() }
+fn BlockPile.pick(edit self) -> Marked<AutoBlock>? { @blocks.pop() }
 
 locked port Pile = BlockPile { put, pick }
 
@@ -32,27 +32,16 @@ fn run_out_under_a_cap(size: Size) {
   }
 }
 
-fn allocate_marked(thread: Size, size: Size, mark: u8) -> Marked {
-  var block = heaps.allocate_auto(thread, size)
-  block.write(0, [mark; 8])
-  Marked { block, mark }
-}
-
-fn Marked.check_and_free(take self) {
-  var bytes = [u8(0); 8]
-  @block.read(0, edit bytes)
-  if bytes != [@mark; 8] { panic("a block lost its bytes") }
-  (take @block).free()
-}
-
-// Spends nearly all of its time in the allocator, so that's where it's stopped.
+// Spends nearly all of its time in the allocator, so that's where it's stopped. That's why only the
+// start of each block is marked.
 fn work_forever(thread: Size, largest: Size, seed: u64) {
-  var rng = random.new(seed), mine = List<Marked>()
+  var rng = random.new(seed), mine = List<Marked<AutoBlock>>()
   loop {
     if mine.size < rng.between(1, 20) {
       if take Pile.pick() is some(marked) { mine.push(marked) }
       (size, mark) = (rng.between(8, largest), u8(rng.below(256)))
-      mine.push(allocate_marked(thread, size, mark)) catch heaps.OverCap(_) {}
+      block = heaps.allocate_auto(thread, size) catch heaps.OverCap(_) { continue }
+      mine.push(Marked.new(block, mark, length: 8))
       continue
     }
 

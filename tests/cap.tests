@@ -1,15 +1,12 @@
 // What a cap grants and refuses, and how it makes room, as a user sees it.
 import heaps { Block, BlockSizeUsage, CapReport, Heaps, NoSuchThread, Options, OverCap, Usage }
 import random
+import /test/helpers { allocate_many }
 
 const absurd = 1 << 40
 
 // A block of over 128 bytes is large.
 fn capped_at(cap: Int) -> Options { Options { slab_size: 1024, cap } }
-
-fn allocate_many(thread: Size, size: Size, count: Size) -> List<Block> {
-  List.filled_by(count, _ => heaps.allocate(thread, size))
-}
 
 test "slabs and large blocks fill the cap to the byte" with Heaps = heaps.new(1, capped_at(3071)) {
   var blocks = allocate_many(0, 128, 16)

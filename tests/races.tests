@@ -1,30 +1,25 @@
 // Has several threads act at once. A simulation may switch between them at every lock.
 import cores
 import heaps { Block, Heaps, Options, OverCap }
+import /test/helpers { Marked, allocate_marked }
 
 // A slab holds eight blocks of 16 bytes. With no allowance, slabs change owners all the time.
 const restless = Options { slab_size: 128, allowance: 0 }
 
-type Job { block: Block, mark: u8 }
-type JobPile { jobs: Deque<Job> = Deque() }
+type JobPile { jobs: Deque<Marked<Block>> = Deque() }
 
-fn JobPile.put(edit self, take job: Job) { @jobs.push_back(job) }
+fn JobPile.put(edit self, take job: Marked<Block>) { @jobs.push_back(job) }
 
-fn JobPile.next(edit self) -> Job? { @jobs.pop_front() }
+fn JobPile.next(edit self) -> Marked<Block>? { @jobs.pop_front() }
 
 locked port Pile = JobPile { put, next }
 
-fn start_job(thread: Size, mark: u8) {
-  var block = heaps.allocate(thread, 16)
-  block.write(0, [mark; 16])
-  Pile.put(Job { block, mark })
-}
+fn put_block(thread: Size, mark: u8) { Pile.put(allocate_marked(thread, 16, mark)) }
 
-// Returns false if there was no job to finish.
-fn finish_job() -> Bool {
-  Job { block, mark } = Pile.next() else return false
-  expect block.contents() == List.filled(16, mark)
-  block.free()
+// Returns false if the pile was empty.
+fn free_oldest() -> Bool {
+  marked = Pile.next() else return false
+  marked.check_and_free()
   true
 }
 
@@ -39,24 +34,24 @@ fn expect_limits_in(report: heaps.Report, options: Options) {
   }
 }
 
-fn finish_all_and_expect(jobs_left: Int) {
-  expect heaps.report().used() == 16 * jobs_left
-  for _ in 0..jobs_left { expect finish_job() }
-  expect not finish_job() and heaps.report().used() == 0 and heaps.report().common.held == 0
+fn expect_to_free_all(blocks_left: Int) {
+  expect heaps.report().used() == 16 * blocks_left
+  for _ in 0..blocks_left { expect free_oldest() }
+  expect not free_oldest() and heaps.report().used() == 0 and heaps.report().common.held == 0
 }
 
 test "a free reaches its slab while other threads adopt and surrender it" {
   with Heaps = heaps.new(3, restless), Pile = JobPile {} {
     // With six blocks, thread 0 owns the slab. One free surrenders it, and one more block adopts
     // it.
-    for mark in 0..6 { start_job(0, u8(mark)) }
+    for mark in 0..6 { put_block(0, u8(mark)) }
     _ = simulate(only: [], () => cores.map([0, 1, 2], thread => {
-      if thread > 0 { start_job(thread, u8(10 + thread)) }
-      expect finish_job()
+      if thread > 0 { put_block(thread, u8(10 + thread)) }
+      expect free_oldest()
       expect_limits(restless)
     }))
 
-    finish_all_and_expect(5)
+    expect_to_free_all(5)
   }
 }
 
@@ -64,21 +59,21 @@ test "threads that reach the bound together all get their blocks" {
   options = Options { slab_size: 128, allowance: 1 << 20 }
   with Heaps = heaps.new(3, options), Pile = JobPile {} {
     // Thread 0 sits on most of the slabs that the bound allows, and the others each need one more.
-    for _ in 0..8 * 3 { start_job(0, 0) }
-    for _ in 0..8 * 3 { _ = finish_job() }
-    for mark in 0..16 { start_job(1 + mark % 2, u8(mark)) }
+    for _ in 0..8 * 3 { put_block(0, 0) }
+    for _ in 0..8 * 3 { _ = free_oldest() }
+    for mark in 0..16 { put_block(1 + mark % 2, u8(mark)) }
     _ = simulate(only: [], () => cores.map([0, 1, 2], thread => {
-      for n in 0..9 { start_job(thread, u8(20 + 10 * thread + n)) }
-      expect finish_job()
+      for n in 0..9 { put_block(thread, u8(20 + 10 * thread + n)) }
+      expect free_oldest()
       expect_limits(options)
     }))
 
-    finish_all_and_expect(16 + 27 - 3)
+    expect_to_free_all(16 + 27 - 3)
   }
 }
 
 type Thread = Int where 0 <= it < 3
-type Action = start | finish | look | retire(Thread, Thread)
+type Action = allocate | free | look | retire(Thread, Thread)
 type Script = List<Action> where it.size <= 12
 type Stock = Int where 0 <= it <= 24
 
@@ -92,16 +87,16 @@ test "any mix of calls at once keeps every block and limit" (
   options = Options { slab_size: 128, allowance: if has_allowance { 256 } else { 0 } }
   scripts = [first, second, third]
   with Heaps = heaps.new(3, options), Pile = JobPile {} {
-    for mark in 0..stock { start_job(mark / 12, u8(mark)) }
+    for mark in 0..stock { put_block(mark / 12, u8(mark)) }
     changes = simulate(only: [], () => cores.map([0, 1, 2], thread => {
       var change = 0
       for n, action in scripts[thread] {
         match action {
-          :start => {
-            start_job(thread, u8(100 + 20 * thread + n))
+          :allocate => {
+            put_block(thread, u8(100 + 20 * thread + n))
             change += 1
           }
-          :finish => if finish_job() { change -= 1 }
+          :free => if free_oldest() { change -= 1 }
           :look => expect_limits(options)
           :retire(retiring, successor) => heaps.retire(retiring, successor)
         }
@@ -111,7 +106,7 @@ test "any mix of calls at once keeps every block and limit" (
     }))
 
     expect_limits(options)
-    finish_all_and_expect(stock + changes.sum())
+    expect_to_free_all(stock + changes.sum())
   }
 }
 
@@ -132,20 +127,20 @@ fn watch(options: Options, change: Int, call: concurrent fn()) {
 
 test "a free and the surrender that it causes are seen as one" {
   with Heaps = heaps.new(1, restless), Pile = JobPile {} {
-    for mark in 0..6 { start_job(0, u8(mark)) }
+    for mark in 0..6 { put_block(0, u8(mark)) }
     expect heaps.report().threads[0].held == 128
-    watch(restless, -16, () => expect finish_job())
+    watch(restless, -16, () => expect free_oldest())
     expect heaps.report().threads[0].held == 0
-    finish_all_and_expect(5)
+    expect_to_free_all(5)
   }
 }
 
 test "an adoption and the surrender that it causes are seen as one" {
   with Heaps = heaps.new(1, restless), Pile = JobPile {} {
-    start_job(0, 1)
-    watch(restless, 16, () => start_job(0, 2))
+    put_block(0, 1)
+    watch(restless, 16, () => put_block(0, 2))
     expect heaps.report().threads[0].held == 0
-    finish_all_and_expect(2)
+    expect_to_free_all(2)
   }
 }
 
@@ -159,9 +154,9 @@ test "cutting other threads back and taking their slabs are seen as one" {
       if n % 8 > 0 { block.free() }
     }
 
-    for mark in 0..24 { start_job(1, u8(mark)) }
+    for mark in 0..24 { put_block(1, u8(mark)) }
     expect heaps.report().threads[0].held == 3 * 128
-    watch(options, 16, () => start_job(1, 24))
+    watch(options, 16, () => put_block(1, 24))
     expect heaps.report().threads[0].held == 128
   }
 }
@@ -170,16 +165,16 @@ test "adopting another thread's slab and both surrenders are seen as one" {
   options = Options { ..restless, cap: 256 }
   with Heaps = heaps.new(2, options), Pile = JobPile {} {
     // Thread 0 has one slab with five blocks, and can only keep it beside the other, with seven.
-    for mark in 0..16 { start_job(0, u8(mark)) }
+    for mark in 0..16 { put_block(0, u8(mark)) }
     for n in 0..16 {
-      job = Pile.next() else panic("there are 16")
-      if n < 3 or n == 8 { (take job.block).free() } else { Pile.put(job) }
+      marked = Pile.next() else panic("there are 16")
+      if n < 3 or n == 8 { marked.free() } else { Pile.put(marked) }
     }
 
     expect heaps.report().threads.map(heap => heap.held) == [256, 0]
-    watch(options, 16, () => start_job(1, 16))
+    watch(options, 16, () => put_block(1, 16))
     expect heaps.report().threads.map(heap => heap.held) == [0, 128]
-    finish_all_and_expect(13)
+    expect_to_free_all(13)
   }
 }
 
@@ -202,28 +197,28 @@ test "releasing empty slabs and granting a large block are seen as one" {
 test "a free reaches its slab while other threads take it from each other" {
   options = Options { slab_size: 128, cap: 128 }
   with Heaps = heaps.new(3, options), Pile = JobPile {} {
-    for mark in 0..5 { start_job(0, u8(mark)) }
+    for mark in 0..5 { put_block(0, u8(mark)) }
     _ = simulate(only: [], () => cores.map([0, 1, 2], thread => {
-      start_job(thread, u8(10 + thread))
-      expect finish_job()
+      put_block(thread, u8(10 + thread))
+      expect free_oldest()
       expect_limits(options)
     }))
 
-    finish_all_and_expect(5)
+    expect_to_free_all(5)
   }
 }
 
 test "a free reaches its slab while other threads borrow from it and adopt it" {
   options = Options { slab_size: 8192, cap: 8192 }
   with Heaps = heaps.new(3, options), Pile = JobPile {} {
-    for mark in 0..5 { start_job(0, u8(mark)) }
+    for mark in 0..5 { put_block(0, u8(mark)) }
     _ = simulate(only: [], () => cores.map([0, 1, 2], thread => {
-      for n in 0..2 { start_job(thread, u8(10 + 2 * thread + n)) }
-      expect finish_job()
+      for n in 0..2 { put_block(thread, u8(10 + 2 * thread + n)) }
+      expect free_oldest()
       expect_limits(options)
     }))
 
-    finish_all_and_expect(8)
+    expect_to_free_all(8)
   }
 }
 
@@ -264,11 +259,9 @@ test "threads that the cap has room for are never refused" (
     _ = simulate(only: [], () => cores.map([0, 1, 2], thread => {
       for drawn in [first, second, third][thread] {
         size = if drawn % 2 == 0 { drawn } else { drawn / 8 }
-        var block = heaps.allocate(thread, size)
-        block.write(0, List.filled(size, u8(thread)))
+        marked = allocate_marked(thread, size, u8(thread))
         expect_limits(options)
-        expect block.contents() == List.filled(size, u8(thread))
-        block.free()
+        marked.check_and_free()
       }
     }))
 
@@ -280,7 +273,7 @@ test "a retirement and the surrender that it causes are seen as one" {
   options = Options { slab_size: 128, allowance: 128 }
   with Heaps = heaps.new(2, options), Pile = JobPile {} {
     // Thread 0 has a full slab and a sparse one. Thread 1 can't keep that beside its own.
-    for mark in 0..10 { start_job(mark / 9, u8(mark)) }
+    for mark in 0..10 { put_block(mark / 9, u8(mark)) }
     before = heaps.report()
     seen = simulate(only: [], () => cores.map([false, true], is_watcher => {
       if not is_watcher { heaps.retire(0, 1) }
@@ -290,30 +283,30 @@ test "a retirement and the surrender that it causes are seen as one" {
     after = heaps.report()
     expect after.threads.map(heap => heap.held) == [0, 256] and after.common.held == 128
     expect seen.all(report => report == before or report == after)
-    finish_all_and_expect(10)
+    expect_to_free_all(10)
   }
 }
 
 test "two threads that name each other at once leave one of them with every slab" {
   with Heaps = heaps.new(2, Options { slab_size: 128 }), Pile = JobPile {} {
-    for mark in 0..20 { start_job(mark % 2, u8(mark)) }
+    for mark in 0..20 { put_block(mark % 2, u8(mark)) }
     _ = simulate(only: [], () => cores.map([0, 1], thread => heaps.retire(thread, 1 - thread)))
     expect heaps.report().threads.map(heap => heap.held).sorted() == [0, 4 * 128]
-    finish_all_and_expect(20)
+    expect_to_free_all(20)
   }
 }
 
 test "blocks are allocated, written, read and freed while their thread retires and comes back" {
   options = Options { slab_size: 128, allowance: each(0, 1024), cap: each(none, some(256)) }
   with Heaps = heaps.new(2, options), Pile = JobPile {} {
-    for mark in 0..14 { start_job(0, u8(mark)) }
+    for mark in 0..14 { put_block(0, u8(mark)) }
     _ = simulate(only: [], () => cores.map([0, 1, 2], thread => {
       if thread == 2 {
         heaps.retire(0, 1)
         heaps.retire(1, 0)
       } else {
-        start_job(thread, u8(20 + thread))
-        expect finish_job()
+        put_block(thread, u8(20 + thread))
+        expect free_oldest()
       }
 
       expect_limits(options)
@@ -321,6 +314,6 @@ test "blocks are allocated, written, read and freed while their thread retires a
 
     calls = heaps.report().calls
     expect calls.one_lock + calls.more_locks == 14 + 4
-    finish_all_and_expect(14)
+    expect_to_free_all(14)
   }
 }

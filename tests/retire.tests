@@ -1,29 +1,15 @@
 // What a retirement passes on and what it leaves alone, as a user sees it.
-import heaps { Block, Heaps, NoSuchThread, Options, OverCap, Usage }
+import heaps { Heaps, NoSuchThread, Options, OverCap, Usage }
+import /test/helpers { allocate_many, check_and_free_each, mark_each }
 
 // A block of over 128 bytes is large.
 const small = Options { slab_size: 1024 }
-
-fn allocate_many(thread: Size, size: Size, count: Size) -> List<Block> {
-  List.filled_by(count, _ => heaps.allocate(thread, size))
-}
-
-fn mark_each(edit blocks: [Block]) {
-  for n, edit block in blocks { block.write(0, List.filled(block.size, u8(1 + n))) }
-}
-
-fn check_and_free_each(take blocks: List<Block>) {
-  for n, block in take blocks {
-    expect block.contents() == List.filled(block.size, u8(1 + n))
-    block.free()
-  }
-}
 
 test "a successor takes over full, partly used and empty slabs" with Heaps = heaps.new(2, small) {
   var blocks = allocate_many(0, 128, 10)
   heaps.allocate(0, 16).free()
   blocks.append(allocate_many(1, 64, 3))
-  mark_each(edit blocks)
+  marked = mark_each(blocks)
   before = heaps.report()
   expect before.threads[0] == Usage { held: 3072, used: 1280 }
   expect before.calls.one_lock + before.calls.more_locks == 15
@@ -32,7 +18,7 @@ test "a successor takes over full, partly used and empty slabs" with Heaps = hea
   expect heaps.report()
     == heaps.Report { ..before, threads: [Usage {}, Usage { held: 4096, used: 1472 }] }
 
-  check_and_free_each(blocks)
+  check_and_free_each(marked)
   expect heaps.report().used() == 0
 }
 
@@ -53,14 +39,13 @@ test "a successor allocates from the fullest slab, whoever's it was" {
 
 test "a large block stays as it is, and the retired number can allocate again" {
   with Heaps = heaps.new(2, small) {
-    var blocks: List<Block> = [heaps.allocate(0, 129), heaps.allocate(0, 16)]
-    mark_each(edit blocks)
+    marked = mark_each([heaps.allocate(0, 129), heaps.allocate(0, 16)])
     heaps.retire(0, 1)
     _ = heaps.allocate(0, 16)
     expect heaps.report().threads == List.filled(2, Usage { held: 1024, used: 16 })
     expect heaps.report().large == 129
 
-    check_and_free_each(blocks)
+    check_and_free_each(marked)
     expect heaps.report().large == 0
   }
 }
@@ -133,17 +118,14 @@ test "a retirement records no peak" with Heaps = heaps.new(2, small) {
 test "a successor gives up what it can't keep, even a slab of its own" {
   with Heaps = heaps.new(2, Options { ..small, allowance: 2048 }) {
     heaps.allocate(0, 16).free()
-    var blocks = allocate_many(0, 128, 1)
-    blocks.append(allocate_many(1, 32, 1))
-    blocks.append(allocate_many(1, 64, 1))
-    mark_each(edit blocks)
+    marked = mark_each([heaps.allocate(0, 128), heaps.allocate(1, 32), heaps.allocate(1, 64)])
 
     // The empty slab is released, and the slab of 32 is surrendered.
     heaps.retire(0, 1)
     report = heaps.report()
     expect report.threads == [Usage {}, Usage { held: 2048, used: 192 }]
     expect report.common == Usage { held: 1024, used: 32 }
-    check_and_free_each(blocks)
+    check_and_free_each(marked)
   }
 }
 
@@ -158,11 +140,10 @@ test "a successor keeps a sparse slab that the full ones make up for" {
 
 test "two heaps that are each within their limits can be over them together" {
   with Heaps = heaps.new(2, Options { ..small, allowance: 1024 }) {
-    var blocks = List.filled_by(2, thread => heaps.allocate(thread, 16))
-    mark_each(edit blocks)
+    marked = mark_each(List.filled_by(2, thread => heaps.allocate(thread, 16)))
     heaps.retire(0, 1)
     (report, one_block) = (heaps.report(), Usage { held: 1024, used: 16 })
     expect report.threads == [Usage {}, one_block] and report.common == one_block
-    check_and_free_each(blocks)
+    check_and_free_each(marked)
   }
 }

@@ -4,25 +4,23 @@ import cores
 import heaps { AutoBlock, Heaps, Options }
 import sim
 import tasks
+import /test/helpers { Marked, allocate_auto_marked }
 
-type Marked { block: AutoBlock, mark: u8 }
-type BlockPile { blocks: List<Marked> = [] }
+type BlockPile { blocks: List<Marked<AutoBlock>> = [] }
 
-fn BlockPile.put(edit self, take marked: Marked) { @blocks.push(marked) }
+fn BlockPile.put(edit self, take marked: Marked<AutoBlock>) { @blocks.push(marked) }
 
-fn BlockPile.pick(edit self) -> Marked? { @blocks.pop() }
+fn BlockPile.pick(edit self) -> Marked<AutoBlock>? { @blocks.pop() }
 
 locked port Pile = BlockPile { put, pick }
 
-fn allocate_marked(thread: Size, size: Size, mark: u8) -> Marked {
-  var block = heaps.allocate_auto(thread, size)
-  block.write(0, List.filled(size, mark))
-  Marked { block, mark }
+test "an AutoBlock keeps what's written to it" with Heaps = heaps.new(1) {
+  var block = heaps.allocate_auto(0, 5), middle = [u8(0); 3]
+  block.write(0, "hello")
+  block.write(1, "ipp")
+  block.read(1, edit middle)
+  expect block.contents() == "hippo".bytes and middle == "ipp".bytes
 }
-
-fn Marked.is_intact(self) -> Bool { @block.contents() == List.filled(@block.size, @mark) }
-
-fn Marked.free(take self) { (take @block).free() }
 
 test "jobs that panic don't use up the cap" with Heaps = heaps.new(1, Options { cap: 4 << 20 }) {
   sim.allow_panics(20)
@@ -41,10 +39,10 @@ test "jobs that panic don't use up the cap" with Heaps = heaps.new(1, Options { 
 test "blocks that a stopped job had passed on, or was only lent, stay live" {
   sim.allow_panics(1)
   with Heaps = heaps.new(1), Pile = BlockPile {} {
-    lent = allocate_marked(0, 16, 9)
+    lent = allocate_auto_marked(0, 16, 9)
     expect tasks.isolated(() => {
       if not lent.is_intact() { return }
-      var blocks = List.filled_by(3, n => allocate_marked(0, 100, u8(1 + n)))
+      var blocks = List.filled_by(3, n => allocate_auto_marked(0, 100, u8(1 + n)))
       blocks.remove(0).free()
       Pile.put(blocks.remove(0))
       panic("the job went wrong")
@@ -66,7 +64,7 @@ test "an AutoBlock that's dropped is freed, and a Block isn't" with Heaps = heap
 }
 
 test "an AutoBlock that's dropped reaches its slab's new owner" with Heaps = heaps.new(2) {
-  var marked = allocate_marked(0, 16, 1)
+  var marked = allocate_auto_marked(0, 16, 1)
   heaps.retire(0, 1)
   if each(false, true) { marked.block.write(0, [2]) }
   _ = take marked
@@ -113,12 +111,12 @@ type Request = Int where 0 <= it <= 24
 type Action = allocate(Request) | free | drop | pass_on | take_over
 type Job = List<Action> where it.size <= 10
 
-fn run_and_panic(thread: Size, job: Job, lent: Marked) {
-  var mine = List<Marked>()
+fn run_and_panic(thread: Size, job: Job, lent: Marked<AutoBlock>) {
+  var mine = List<Marked<AutoBlock>>()
   for n, action in job {
     match action {
       :allocate(size) => {
-        mine.push(allocate_marked(thread, size, u8(20 * thread + n))) catch heaps.OverCap(_) {}
+        mine.push(allocate_auto_marked(thread, size, u8(20 * thread + n))) catch heaps.OverCap(_) {}
       }
       :free => if take mine.pop() is some(marked) { marked.free() }
       :drop => _ = mine.pop()
@@ -146,14 +144,14 @@ test "whatever jobs do before they're stopped, just the blocks that others have 
   }
 
   with Heaps = heaps.new(3, options), Pile = BlockPile {} {
-    lent = allocate_marked(0, 16, 99)
+    lent = allocate_auto_marked(0, 16, 99)
     _ = simulate(only: [], () => cores.map([0, 1, 2], thread => {
       expect tasks.isolated(
         () => run_and_panic(thread, [first, second, third][thread], lent)
       ) fails tasks.StopReport { reason: :panic, .. }
     }))
 
-    var live: List<Marked> = [lent]
+    var live: List<Marked<AutoBlock>> = [lent]
     while take Pile.pick() is some(marked) { live.push(marked) }
     expect heaps.report().used() == live.sum(marked => max(marked.block.size, 16))
     expect live.all(Marked.is_intact)

@@ -1,0 +1,75 @@
+// What the tests and the scripts share. It isn't a .tests file, since a script can't import one.
+import heaps { AutoBlock, Block }
+
+pub fn allocate_many(thread: Size, size: Size, count: Size) -> List<Block> {
+  List.filled_by(count, _ => heaps.allocate(thread, size))
+}
+
+// A Block or an AutoBlock.
+pub trait AnyBlock {
+  read_start(self, edit into: [u8])
+  write_start(edit self, bytes: [u8])
+  give_back(take self)
+}
+
+pub Block is AnyBlock {
+  fn read_start(self, edit into: [u8]) { @read(0, edit into) }
+  fn write_start(edit self, bytes: [u8]) { @write(0, bytes) }
+  fn give_back(take self) { @free() }
+}
+
+pub AutoBlock is AnyBlock {
+  fn read_start(self, edit into: [u8]) { @read(0, edit into) }
+  fn write_start(edit self, bytes: [u8]) { @write(0, bytes) }
+  fn give_back(take self) { @free() }
+}
+
+// A block whose first `length` bytes were all set to `mark`, so that a change to any would show.
+pub data Marked<B: Owned + AnyBlock> { block: B, mark: u8, length: Size }
+
+pub fn Marked.new(take block: B, mark: u8, length: Size) -> Marked<B> {
+  var marked = Marked { block, mark, length }
+  marked.mark_again(mark)
+  marked
+}
+
+pub fn allocate_marked(thread: Size, size: Size, mark: u8) -> Marked<Block> {
+  Marked.new(heaps.allocate(thread, size), mark, length: size)
+}
+
+pub fn allocate_auto_marked(thread: Size, size: Size, mark: u8) -> Marked<AutoBlock> {
+  Marked.new(heaps.allocate_auto(thread, size), mark, length: size)
+}
+
+pub fn Marked.mark_again(edit self, mark: u8) {
+  @mark = mark
+  @block.write_start(List.filled(@length, mark))
+}
+
+pub fn Marked.is_intact(self) -> Bool {
+  var bytes = List.filled(@length, ~@mark)
+  @block.read_start(edit bytes)
+  bytes.all(byte => byte == @mark)
+}
+
+pub fn Marked.free(take self) { (take @block).give_back() }
+
+pub fn Marked.check_and_free(take self) {
+  if not @is_intact() { panic("a block lost its bytes") }
+  @free()
+}
+
+// Gives each block a mark of its own.
+pub fn mark_each(take blocks: List<Block>) -> List<Marked<Block>> {
+  var all = List<Marked<Block>>()
+  for n, block in take blocks {
+    size = block.size
+    all.push(Marked.new(block, u8(1 + n), length: size))
+  }
+
+  all
+}
+
+pub fn check_and_free_each(take all: List<Marked<Block>>) {
+  for marked in take all { marked.check_and_free() }
+}
