@@ -1,5 +1,5 @@
 // What the tests and the scripts share. It isn't a .tests file, since a script can't import one.
-import heaps { AutoBlock, Block }
+import heaps { AutoBlock, Block, Options, Report }
 
 pub fn allocate_many(thread: Size, size: Size, count: Size) -> List<Block> {
   List.filled_by(count, _ => heaps.allocate(thread, size))
@@ -72,4 +72,47 @@ pub fn mark_each(take blocks: List<Block>) -> List<Marked<Block>> {
 
 pub fn check_and_free_each(take all: List<Marked<Block>>) {
   for marked in take all { marked.check_and_free() }
+}
+
+// Where threads and jobs leave blocks for each other. Each test makes a locked port of it. `Any`
+// says that it drops no item, which a locked type may not do to an AutoBlock.
+pub type Pile<T: Owned + Any> { items: List<T> = [] }
+
+pub fn Pile.new() -> Pile<T> { Pile {} }
+
+pub fn Pile.put(edit self, take item: T) { @items.push(item) }
+
+pub fn Pile.pick(edit self, at: Size) -> T { @items.swap_remove(at) }
+
+pub fn Pile.pick_newest(edit self) -> T? { @items.pop() }
+
+pub fn Pile.pick_oldest(edit self) -> T? {
+  if @items.is_empty() { none } else { @items.remove(0) }
+}
+
+// With a list of piles, a port's first argument says which one.
+pub fn Pile.put_on(edit self, _pile: Int, take item: T) { @put(item) }
+
+// Any choice will do, since it wraps around.
+pub fn Pile.pick_from(edit self, _pile: Int, choice: Size) -> T? {
+  if @items.is_empty() { none } else { @pick(choice % @items.size) }
+}
+
+pub fn check_limits(options: Options) { check_limits_in(heaps.report(), options) }
+
+// This does its own arithmetic, so that a slip in the package's can't hide.
+pub fn check_limits_in(report: Report, options: Options) {
+  held = report.threads.sum(heap => heap.held) + report.common.held + report.large
+  if held > report.bound { panic("the total is over its bound") }
+  if options.cap is some(cap)
+      and not (report.cap?.most_held is some(most) and held <= most <= cap) {
+    panic("the total is over its cap, or over the most ever held")
+  }
+
+  for heap in report.threads {
+    unused = heap.held - heap.used
+    if unused > options.allowance and 8 * unused > options.unused_eighths * heap.held {
+      panic("a thread is over its limits")
+    }
+  }
 }

@@ -3,32 +3,9 @@ import cores
 import heaps { Block, Heaps, Options, OverCap }
 import random
 import tasks
-import ./helpers { Marked, allocate_marked, check_and_free_each }
+import ./helpers { Marked, Pile, allocate_marked, check_and_free_each, check_limits }
 
-type JobPile { jobs: List<Marked<Block>> = [] }
-
-fn JobPile.put(edit self, _pile: Int, take job: Marked<Block>) { @jobs.push(job) }
-
-fn JobPile.pick(edit self, _pile: Int, choice: Size) -> Marked<Block>? {
-  if @jobs.is_empty() { none } else { @jobs.swap_remove(choice % @jobs.size) }
-}
-
-locked port Piles = JobPile { put, pick }
-
-fn check_limits(options: Options) {
-  report = heaps.report()
-  if report.held() > report.bound { panic("the total is over its bound") }
-  if report.cap is some(cap) and not (report.held() <= cap.most_held <= cap.size) {
-    panic("the total is over its cap, or over the most ever held")
-  }
-
-  for heap in report.threads {
-    unused = heap.held - heap.used
-    if unused > options.allowance and unused * 8 > heap.held * options.unused_eighths {
-      panic("a thread is over its limits")
-    }
-  }
-}
+locked port Piles = Pile<Marked<Block>> { put_on, pick_from }
 
 fn check_nothing_is_used() {
   report = heaps.report()
@@ -37,18 +14,19 @@ fn check_nothing_is_used() {
 
 // Each thread has spells of mostly allocating blocks, and of mostly freeing anyone's.
 fn pass_blocks_around(threads: Size, steps: Size, options: Options) {
-  with Heaps = heaps.new(threads, options), Piles = List.filled_by(threads, _ => JobPile {}) {
+  with Heaps = heaps.new(threads, options),
+      Piles = List.filled_by(threads, _ => Pile<Marked<Block>>()) {
     cores.each(threads, thread => {
       var rng = random.new(u64(thread))
       for step in 0..steps {
         is_busy = (step * 10 / steps + thread) % 2 == 0
         pile = rng.below(threads)
         if rng.below(10) < if is_busy { 8 } else { 1 } {
-          Piles.put(
+          Piles.put_on(
             pile,
             allocate_marked(thread, rng.below(140), u8(rng.below(256))),
           ) catch OverCap(_) {}
-        } else if take Piles.pick(pile, rng.below(1 << 30)) is some(marked) {
+        } else if take Piles.pick_from(pile, rng.below(1 << 30)) is some(marked) {
           marked.check_and_free()
         }
 
@@ -57,7 +35,7 @@ fn pass_blocks_around(threads: Size, steps: Size, options: Options) {
     })
 
     for pile in 0..threads {
-      while take Piles.pick(pile, 0) is some(marked) { marked.check_and_free() }
+      while take Piles.pick_from(pile, 0) is some(marked) { marked.check_and_free() }
     }
 
     check_nothing_is_used()
@@ -155,15 +133,15 @@ fn share_four_slabs() {
 // milliseconds, and would take many seconds if each allocation moved the slab.
 fn fill_the_last_slab_in_turns() {
   options = Options { slab_size: 4 << 20, allowance: 64 << 20, cap: 4 << 20 }
-  with Heaps = heaps.new(2, options), Piles = List.filled_by(1, _ => JobPile {}) {
+  with Heaps = heaps.new(2, options), Piles = List.filled_by(1, _ => Pile<Marked<Block>>()) {
     tasks.isolated(limits: tasks.Limits { cpu: :total(500ms) }, () => {
-      for n in 0..16_384 { Piles.put(0, allocate_marked(n % 2, 256, u8.wrap(n))) }
+      for n in 0..16_384 { Piles.put_on(0, allocate_marked(n % 2, 256, u8.wrap(n))) }
     })
 
     check_cap_is_just_full(4_194_304)
     was_refused = (heaps.allocate(0, 256).size == 0) catch OverCap(_) { true }
     if not was_refused { panic("a full cap let a block in") }
-    while take Piles.pick(0, 0) is some(marked) { marked.check_and_free() }
+    while take Piles.pick_from(0, 0) is some(marked) { marked.check_and_free() }
   }
 }
 

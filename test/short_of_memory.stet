@@ -4,23 +4,19 @@ import heaps { AutoBlock, Block, Heaps, Options }
 import random
 import runtime
 import tasks
+import ./helpers { Pile, check_limits }
 
 const megabyte = 1 << 20
 
-type BlockPile { blocks: List<Block> = [] }
-
-fn BlockPile.put(edit self, take block: Block) { @blocks.push(block) }
-
-fn BlockPile.pick(edit self, at: Size) -> Block { @blocks.swap_remove(at) }
-
-locked port Pile = BlockPile { put, pick }
+locked port Blocks = Pile<Block> { put, pick }
+locked port AutoBlocks = Pile<AutoBlock> { put, pick }
 
 // Has each job store one block until a job is stopped, and returns how many were stored.
 fn rush(thread_and_size: fn() -> (Size, Size)) -> Size {
   var stored = 0
   loop {
     (thread, size) = thread_and_size()
-    tasks.isolated(() => Pile.put(heaps.allocate(thread, size))) catch tasks.StopReport(_) {
+    tasks.isolated(() => Blocks.put(heaps.allocate(thread, size))) catch tasks.StopReport(_) {
       return stored
     }
 
@@ -30,11 +26,11 @@ fn rush(thread_and_size: fn() -> (Size, Size)) -> Size {
 
 fn recover_from_a_rush(size: Size) {
   var rng = random.new(1)
-  with Heaps = heaps.new(1), Pile = BlockPile {} {
+  with Heaps = heaps.new(1), Blocks = Pile<Block>() {
     stored = rush(() => (0, size))
     for left in reverse 1..=stored {
       at = rng.below(left)
-      tasks.isolated(() => Pile.pick(at).free()) catch _ { panic("a free was stopped") }
+      tasks.isolated(() => Blocks.pick(at).free()) catch _ { panic("a free was stopped") }
     }
 
     // The job that was turned away may have had its block.
@@ -55,7 +51,7 @@ fn fill_memory(edit ballast: List<List<u8>>, thousandths: Int) {
 // The runtime lets this through for as long as it would a free, so that it's the free that's
 // tested.
 fn pick_at_any_level(at: Size) -> Block {
-  as_cleanup(() => atomic Pile { Pile.pick(at) })
+  as_cleanup(() => atomic Blocks { Blocks.pick(at) })
 }
 
 // Whatever the options and the sizes, every free takes effect, though the rest of the program takes
@@ -71,7 +67,7 @@ fn free_while_short(seed: u64, thousandths: Int) {
   }
 
   (largest, is_in_order) = (max(slab_size >> rng.between(2, 4), 16), rng.below(3) == 0)
-  with Heaps = heaps.new(threads, options), Pile = BlockPile {} {
+  with Heaps = heaps.new(threads, options), Blocks = Pile<Block>() {
     fill_memory(edit ballast, 800)
     stored = rush(() => (rng.below(threads), rng.between(0, largest)))
     if rng.below(2) == 0 { heaps.retire(0, threads - 1) }
@@ -91,22 +87,14 @@ fn free_while_short(seed: u64, thousandths: Int) {
   }
 }
 
-type AutoBlockPile { blocks: List<AutoBlock> = [] }
-
-fn AutoBlockPile.put(edit self, take block: AutoBlock) { @blocks.push(block) }
-
-fn AutoBlockPile.pick(edit self, at: Size) -> AutoBlock { @blocks.swap_remove(at) }
-
-locked port AutoPile = AutoBlockPile { put, pick }
-
 // The job that's turned away keeps nothing, and nor does one that panics while memory is short.
 fn stop_while_short(slab_size: heaps.SlabSize, thousandths: Int) {
   var rng = random.new(1), ballast = List<List<u8>>(), stored = 0
-  with Heaps = heaps.new(1, Options { slab_size, allowance: 0 }), AutoPile = AutoBlockPile {} {
+  with Heaps = heaps.new(1, Options { slab_size, allowance: 0 }), AutoBlocks = Pile<AutoBlock>() {
     fill_memory(edit ballast, 800)
     loop {
       size = rng.between(0, slab_size / 4)
-      tasks.isolated(() => AutoPile.put(heaps.allocate_auto(0, size))) catch tasks.StopReport(_) {
+      tasks.isolated(() => AutoBlocks.put(heaps.allocate_auto(0, size))) catch tasks.StopReport(_) {
         break
       }
 
@@ -117,7 +105,7 @@ fn stop_while_short(slab_size: heaps.SlabSize, thousandths: Int) {
       fill_memory(edit ballast, thousandths)
       at = rng.below(left)
       tasks.isolated(() => {
-        _block = as_cleanup(() => atomic AutoPile { AutoPile.pick(at) })
+        _block = as_cleanup(() => atomic AutoBlocks { AutoBlocks.pick(at) })
         panic("the job went wrong")
       }) catch _ {}
     }
@@ -129,14 +117,6 @@ fn stop_while_short(slab_size: heaps.SlabSize, thousandths: Int) {
 fn count_calls() -> Int {
   calls = heaps.report().calls
   calls.one_lock + calls.more_locks
-}
-
-fn check_limits(options: Options) {
-  report = heaps.report()
-  if not report.is_within_bound() { panic("the total is over its bound") }
-  if report.threads.any(heap => not heap.is_within(options.allowance, options.unused_eighths)) {
-    panic("a thread is over its limits")
-  }
 }
 
 // The limit can only be lowered.

@@ -3,15 +3,9 @@ import cores
 import heaps { AutoBlock, Heaps, Options }
 import random
 import tasks
-import ./helpers { Marked }
+import ./helpers { Marked, Pile }
 
-type BlockPile { blocks: List<Marked<AutoBlock>> = [] }
-
-fn BlockPile.put(edit self, take marked: Marked<AutoBlock>) { @blocks.push(marked) }
-
-fn BlockPile.pick(edit self) -> Marked<AutoBlock>? { @blocks.pop() }
-
-locked port Pile = BlockPile { put, pick }
+locked port Blocks = Pile<Marked<AutoBlock>> { put, pick_newest }
 
 // Runs a job that never ends by itself.
 fn run_out(cpu: Duration, job: concurrent fn() fails heaps.NoSuchThread | heaps.OverCap) {
@@ -38,7 +32,7 @@ fn work_forever(thread: Size, largest: Size, seed: u64) {
   var rng = random.new(seed), mine = List<Marked<AutoBlock>>()
   loop {
     if mine.size < rng.between(1, 20) {
-      if take Pile.pick() is some(marked) { mine.push(marked) }
+      if take Blocks.pick_newest() is some(marked) { mine.push(marked) }
       (size, mark) = (rng.between(8, largest), u8(rng.below(256)))
       block = heaps.allocate_auto(thread, size) catch heaps.OverCap(_) { continue }
       mine.push(Marked.new(block, mark, length: 8))
@@ -47,7 +41,7 @@ fn work_forever(thread: Size, largest: Size, seed: u64) {
 
     marked = mine.swap_remove(rng.below(mine.size))
     match rng.below(4) {
-      0 => Pile.put(marked)
+      0 => Blocks.put(marked)
       1 => _ = take marked
       else => marked.check_and_free()
     }
@@ -66,14 +60,14 @@ fn run_out_anywhere(seed: u64) {
   }
 
   largest = slab_size >> rng.between(1, 3)
-  with Heaps = heaps.new(4, options), Pile = BlockPile {} {
+  with Heaps = heaps.new(4, options), Blocks = Pile<Marked<AutoBlock>>() {
     cores.each(4, thread => {
       for job in 0..10 {
         run_out(5ms, () => work_forever(thread, largest, u64(10 * thread + job)))
       }
     })
 
-    while take Pile.pick() is some(marked) { marked.check_and_free() }
+    while take Blocks.pick_newest() is some(marked) { marked.check_and_free() }
     if heaps.report().used() != 0 { panic("a stopped job kept a block") }
   }
 }

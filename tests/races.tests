@@ -1,37 +1,20 @@
 // Has several threads act at once. A simulation may switch between them at every lock.
 import cores
 import heaps { Block, Heaps, Options, OverCap }
-import /test/helpers { Marked, allocate_marked }
+import /test/helpers { Marked, Pile, allocate_marked, check_limits, check_limits_in }
 
 // A slab holds eight blocks of 16 bytes. With no allowance, slabs change owners all the time.
 const restless = Options { slab_size: 128, allowance: 0 }
 
-type JobPile { jobs: Deque<Marked<Block>> = Deque() }
+locked port Blocks = Pile<Marked<Block>> { put, pick_oldest }
 
-fn JobPile.put(edit self, take job: Marked<Block>) { @jobs.push_back(job) }
-
-fn JobPile.next(edit self) -> Marked<Block>? { @jobs.pop_front() }
-
-locked port Pile = JobPile { put, next }
-
-fn put_block(thread: Size, mark: u8) { Pile.put(allocate_marked(thread, 16, mark)) }
+fn put_block(thread: Size, mark: u8) { Blocks.put(allocate_marked(thread, 16, mark)) }
 
 // Returns false if the pile was empty.
 fn free_oldest() -> Bool {
-  marked = Pile.next() else return false
+  marked = Blocks.pick_oldest() else return false
   marked.check_and_free()
   true
-}
-
-fn expect_limits(options: Options) { expect_limits_in(heaps.report(), options) }
-
-fn expect_limits_in(report: heaps.Report, options: Options) {
-  expect report.held() <= report.bound
-  if report.cap is some(cap) { expect report.held() <= cap.most_held <= cap.size }
-  for heap in report.threads {
-    unused = heap.held - heap.used
-    expect unused <= options.allowance or unused * 4 <= heap.held
-  }
 }
 
 fn expect_to_free_all(blocks_left: Int) {
@@ -41,14 +24,14 @@ fn expect_to_free_all(blocks_left: Int) {
 }
 
 test "a free reaches its slab while other threads adopt and surrender it" {
-  with Heaps = heaps.new(3, restless), Pile = JobPile {} {
+  with Heaps = heaps.new(3, restless), Blocks = Pile<Marked<Block>>() {
     // With six blocks, thread 0 owns the slab. One free surrenders it, and one more block adopts
     // it.
     for mark in 0..6 { put_block(0, u8(mark)) }
     _ = simulate(only: [], () => cores.map([0, 1, 2], thread => {
       if thread > 0 { put_block(thread, u8(10 + thread)) }
       expect free_oldest()
-      expect_limits(restless)
+      check_limits(restless)
     }))
 
     expect_to_free_all(5)
@@ -57,7 +40,7 @@ test "a free reaches its slab while other threads adopt and surrender it" {
 
 test "threads that reach the bound together all get their blocks" {
   options = Options { slab_size: 128, allowance: 1 << 20 }
-  with Heaps = heaps.new(3, options), Pile = JobPile {} {
+  with Heaps = heaps.new(3, options), Blocks = Pile<Marked<Block>>() {
     // Thread 0 sits on most of the slabs that the bound allows, and the others each need one more.
     for _ in 0..8 * 3 { put_block(0, 0) }
     for _ in 0..8 * 3 { _ = free_oldest() }
@@ -65,7 +48,7 @@ test "threads that reach the bound together all get their blocks" {
     _ = simulate(only: [], () => cores.map([0, 1, 2], thread => {
       for n in 0..9 { put_block(thread, u8(20 + 10 * thread + n)) }
       expect free_oldest()
-      expect_limits(options)
+      check_limits(options)
     }))
 
     expect_to_free_all(16 + 27 - 3)
@@ -86,7 +69,7 @@ test "any mix of calls at once keeps every block and limit" (
 ) {
   options = Options { slab_size: 128, allowance: if has_allowance { 256 } else { 0 } }
   scripts = [first, second, third]
-  with Heaps = heaps.new(3, options), Pile = JobPile {} {
+  with Heaps = heaps.new(3, options), Blocks = Pile<Marked<Block>>() {
     for mark in 0..stock { put_block(mark / 12, u8(mark)) }
     changes = simulate(only: [], () => cores.map([0, 1, 2], thread => {
       var change = 0
@@ -97,7 +80,7 @@ test "any mix of calls at once keeps every block and limit" (
             change += 1
           }
           :free => if free_oldest() { change -= 1 }
-          :look => expect_limits(options)
+          :look => check_limits(options)
           :retire(retiring, successor) => heaps.retire(retiring, successor)
         }
       }
@@ -105,7 +88,7 @@ test "any mix of calls at once keeps every block and limit" (
       change
     }))
 
-    expect_limits(options)
+    check_limits(options)
     expect_to_free_all(stock + changes.sum())
   }
 }
@@ -118,7 +101,7 @@ fn watch(options: Options, change: Int, call: concurrent fn()) {
   _ = simulate(only: [], () => cores.map([false, true], is_watcher => {
     if not is_watcher { return call() }
     report = heaps.report()
-    expect_limits_in(report, options)
+    check_limits_in(report, options)
     expect report.used() == before or report.used() == before + change
   }))
 
@@ -126,7 +109,7 @@ fn watch(options: Options, change: Int, call: concurrent fn()) {
 }
 
 test "a free and the surrender that it causes are seen as one" {
-  with Heaps = heaps.new(1, restless), Pile = JobPile {} {
+  with Heaps = heaps.new(1, restless), Blocks = Pile<Marked<Block>>() {
     for mark in 0..6 { put_block(0, u8(mark)) }
     expect heaps.report().threads[0].held == 128
     watch(restless, -16, () => expect free_oldest())
@@ -136,7 +119,7 @@ test "a free and the surrender that it causes are seen as one" {
 }
 
 test "an adoption and the surrender that it causes are seen as one" {
-  with Heaps = heaps.new(1, restless), Pile = JobPile {} {
+  with Heaps = heaps.new(1, restless), Blocks = Pile<Marked<Block>>() {
     put_block(0, 1)
     watch(restless, 16, () => put_block(0, 2))
     expect heaps.report().threads[0].held == 0
@@ -146,7 +129,7 @@ test "an adoption and the surrender that it causes are seen as one" {
 
 test "cutting other threads back and taking their slabs are seen as one" {
   options = Options { slab_size: 128, allowance: 1 << 20 }
-  with Heaps = heaps.new(2, options), Pile = JobPile {} {
+  with Heaps = heaps.new(2, options), Blocks = Pile<Marked<Block>>() {
     // Thread 0 keeps one block in each of three slabs, and thread 1 takes the rest of the bound.
     blocks = List.filled_by(24, _ => heaps.allocate(0, 16))
     expect heaps.report().bound == 6 * 128
@@ -163,12 +146,12 @@ test "cutting other threads back and taking their slabs are seen as one" {
 
 test "adopting another thread's slab and both surrenders are seen as one" {
   options = Options { ..restless, cap: 256 }
-  with Heaps = heaps.new(2, options), Pile = JobPile {} {
+  with Heaps = heaps.new(2, options), Blocks = Pile<Marked<Block>>() {
     // Thread 0 has one slab with five blocks, and can only keep it beside the other, with seven.
     for mark in 0..16 { put_block(0, u8(mark)) }
     for n in 0..16 {
-      marked = Pile.next() else panic("there are 16")
-      if n < 3 or n == 8 { marked.free() } else { Pile.put(marked) }
+      marked = Blocks.pick_oldest() else panic("there are 16")
+      if n < 3 or n == 8 { marked.free() } else { Blocks.put(marked) }
     }
 
     expect heaps.report().threads.map(heap => heap.held) == [256, 0]
@@ -196,12 +179,12 @@ test "releasing empty slabs and granting a large block are seen as one" {
 
 test "a free reaches its slab while other threads take it from each other" {
   options = Options { slab_size: 128, cap: 128 }
-  with Heaps = heaps.new(3, options), Pile = JobPile {} {
+  with Heaps = heaps.new(3, options), Blocks = Pile<Marked<Block>>() {
     for mark in 0..5 { put_block(0, u8(mark)) }
     _ = simulate(only: [], () => cores.map([0, 1, 2], thread => {
       put_block(thread, u8(10 + thread))
       expect free_oldest()
-      expect_limits(options)
+      check_limits(options)
     }))
 
     expect_to_free_all(5)
@@ -210,12 +193,12 @@ test "a free reaches its slab while other threads take it from each other" {
 
 test "a free reaches its slab while other threads borrow from it and adopt it" {
   options = Options { slab_size: 8192, cap: 8192 }
-  with Heaps = heaps.new(3, options), Pile = JobPile {} {
+  with Heaps = heaps.new(3, options), Blocks = Pile<Marked<Block>>() {
     for mark in 0..5 { put_block(0, u8(mark)) }
     _ = simulate(only: [], () => cores.map([0, 1, 2], thread => {
       for n in 0..2 { put_block(thread, u8(10 + 2 * thread + n)) }
       expect free_oldest()
-      expect_limits(options)
+      check_limits(options)
     }))
 
     expect_to_free_all(8)
@@ -239,7 +222,7 @@ test "threads that race for the last room get all of it, and no more" {
       count
     }))
 
-    expect_limits(options)
+    check_limits(options)
     expect granted.sum() == fitting and heaps.report().cap?.refusals == 3
   }
 }
@@ -260,7 +243,7 @@ test "threads that the cap has room for are never refused" (
       for drawn in [first, second, third][thread] {
         size = if drawn % 2 == 0 { drawn } else { drawn / 8 }
         marked = allocate_marked(thread, size, u8(thread))
-        expect_limits(options)
+        check_limits(options)
         marked.check_and_free()
       }
     }))
@@ -271,7 +254,7 @@ test "threads that the cap has room for are never refused" (
 
 test "a retirement and the surrender that it causes are seen as one" {
   options = Options { slab_size: 128, allowance: 128 }
-  with Heaps = heaps.new(2, options), Pile = JobPile {} {
+  with Heaps = heaps.new(2, options), Blocks = Pile<Marked<Block>>() {
     // Thread 0 has a full slab and a sparse one. Thread 1 can't keep that beside its own.
     for mark in 0..10 { put_block(mark / 9, u8(mark)) }
     before = heaps.report()
@@ -288,7 +271,7 @@ test "a retirement and the surrender that it causes are seen as one" {
 }
 
 test "two threads that name each other at once leave one of them with every slab" {
-  with Heaps = heaps.new(2, Options { slab_size: 128 }), Pile = JobPile {} {
+  with Heaps = heaps.new(2, Options { slab_size: 128 }), Blocks = Pile<Marked<Block>>() {
     for mark in 0..20 { put_block(mark % 2, u8(mark)) }
     _ = simulate(only: [], () => cores.map([0, 1], thread => heaps.retire(thread, 1 - thread)))
     expect heaps.report().threads.map(heap => heap.held).sorted() == [0, 4 * 128]
@@ -298,7 +281,7 @@ test "two threads that name each other at once leave one of them with every slab
 
 test "blocks are allocated, written, read and freed while their thread retires and comes back" {
   options = Options { slab_size: 128, allowance: each(0, 1024), cap: each(none, some(256)) }
-  with Heaps = heaps.new(2, options), Pile = JobPile {} {
+  with Heaps = heaps.new(2, options), Blocks = Pile<Marked<Block>>() {
     for mark in 0..14 { put_block(0, u8(mark)) }
     _ = simulate(only: [], () => cores.map([0, 1, 2], thread => {
       if thread == 2 {
@@ -309,7 +292,7 @@ test "blocks are allocated, written, read and freed while their thread retires a
         expect free_oldest()
       }
 
-      expect_limits(options)
+      check_limits(options)
     }))
 
     calls = heaps.report().calls

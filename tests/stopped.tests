@@ -4,15 +4,9 @@ import cores
 import heaps { AutoBlock, Heaps, Options }
 import sim
 import tasks
-import /test/helpers { Marked, allocate_auto_marked }
+import /test/helpers { Marked, Pile, allocate_auto_marked }
 
-type BlockPile { blocks: List<Marked<AutoBlock>> = [] }
-
-fn BlockPile.put(edit self, take marked: Marked<AutoBlock>) { @blocks.push(marked) }
-
-fn BlockPile.pick(edit self) -> Marked<AutoBlock>? { @blocks.pop() }
-
-locked port Pile = BlockPile { put, pick }
+locked port Blocks = Pile<Marked<AutoBlock>> { put, pick_newest }
 
 test "an AutoBlock keeps what's written to it" with Heaps = heaps.new(1) {
   var block = heaps.allocate_auto(0, 5), middle = [u8(0); 3]
@@ -38,18 +32,18 @@ test "jobs that panic don't use up the cap" with Heaps = heaps.new(1, Options { 
 
 test "blocks that a stopped job had passed on, or was only lent, stay live" {
   sim.allow_panics(1)
-  with Heaps = heaps.new(1), Pile = BlockPile {} {
+  with Heaps = heaps.new(1), Blocks = Pile<Marked<AutoBlock>>() {
     lent = allocate_auto_marked(0, 16, 9)
     expect tasks.isolated(() => {
       if not lent.is_intact() { return }
       var blocks = List.filled_by(3, n => allocate_auto_marked(0, 100, u8(1 + n)))
       blocks.remove(0).free()
-      Pile.put(blocks.remove(0))
+      Blocks.put(blocks.remove(0))
       panic("the job went wrong")
     }) fails tasks.StopReport { reason: :panic, .. }
 
     expect heaps.report().used() == 128
-    passed = Pile.pick() else panic("it's on the pile")
+    passed = Blocks.pick_newest() else panic("it's on the pile")
     expect lent.is_intact() and passed.mark == 2 and passed.is_intact()
     lent.free()
     passed.free()
@@ -109,19 +103,19 @@ test "a job that's stopped by a write past its block's end keeps nothing" {
 // A block of over 16 bytes is large.
 type Request = Int where 0 <= it <= 24
 type Action = allocate(Request) | free | drop | pass_on | take_over
-type Job = List<Action> where it.size <= 10
+type Actions = List<Action> where it.size <= 10
 
-fn run_and_panic(thread: Size, job: Job, lent: Marked<AutoBlock>) {
+fn run_and_panic(thread: Size, actions: Actions, lent: Marked<AutoBlock>) {
   var mine = List<Marked<AutoBlock>>()
-  for n, action in job {
+  for n, action in actions {
     match action {
       :allocate(size) => {
         mine.push(allocate_auto_marked(thread, size, u8(20 * thread + n))) catch heaps.OverCap(_) {}
       }
       :free => if take mine.pop() is some(marked) { marked.free() }
       :drop => _ = mine.pop()
-      :pass_on => if take mine.pop() is some(marked) { Pile.put(marked) }
-      :take_over => if take Pile.pick() is some(marked) { mine.push(marked) }
+      :pass_on => if take mine.pop() is some(marked) { Blocks.put(marked) }
+      :take_over => if take Blocks.pick_newest() is some(marked) { mine.push(marked) }
     }
   }
 
@@ -130,9 +124,9 @@ fn run_and_panic(thread: Size, job: Job, lent: Marked<AutoBlock>) {
 }
 
 test "whatever jobs do before they're stopped, just the blocks that others have stay live" (
-  first: Job,
-  second: Job,
-  third: Job,
+  first: Actions,
+  second: Actions,
+  third: Actions,
   has_allowance: Bool,
   has_cap: Bool,
 ) {
@@ -143,7 +137,7 @@ test "whatever jobs do before they're stopped, just the blocks that others have 
     cap: if has_cap { some(300) } else { none },
   }
 
-  with Heaps = heaps.new(3, options), Pile = BlockPile {} {
+  with Heaps = heaps.new(3, options), Blocks = Pile<Marked<AutoBlock>>() {
     lent = allocate_auto_marked(0, 16, 99)
     _ = simulate(only: [], () => cores.map([0, 1, 2], thread => {
       expect tasks.isolated(
@@ -152,7 +146,7 @@ test "whatever jobs do before they're stopped, just the blocks that others have 
     }))
 
     var live: List<Marked<AutoBlock>> = [lent]
-    while take Pile.pick() is some(marked) { live.push(marked) }
+    while take Blocks.pick_newest() is some(marked) { live.push(marked) }
     expect heaps.report().used() == live.sum(marked => max(marked.block.size, 16))
     expect live.all(Marked.is_intact)
     for marked in take live { marked.free() }
