@@ -116,3 +116,8 @@ pub fn check_limits_in(report: Report, options: Options) {
     }
   }
 }
+
+pub fn check_nothing_is_used() {
+  report = heaps.report()
+  if report.used() != 0 or report.common.held != 0 { panic("a free was lost") }
+}
