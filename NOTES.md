@@ -26,7 +26,7 @@ There are none.
 - A block's handle can name the heaps of the first 65,535 threads. Later threads work the same, but their reads, writes and frees all go through the common heap's lock.
 - A thread's limits are on its whole heap, and not on each block size. They leave out its large blocks. The end of a slab that's too short for a block counts as unused.
 - A heap that's over its limits gives up the emptiest slab of the block size with the most unused space, and repeats that until it's within them. An allocation can cause this, as well as a free. So can a retirement, and the successor may then give up a slab of its own.
-- A thread that's past its allowance and right at its fraction can't keep one more slab. If it then allocates and frees one block over and over, every call takes the common heap's lock.
+- A thread that's past its allowance and right at its fraction can't keep one more slab. If it then allocates and frees one block over and over, every call takes the common heap's lock, and several times as long.
 - A thread adopts the common heap's fullest slab of the size before any new one is made. If that's the first slab that it would then have to give up, it takes its block and leaves the slab there.
 - When a block size is at its bound, other threads lose sparse slabs of that size even if they're within their allowance. Each may keep one slab's worth unused, or its fraction.
 - The common heap keeps no empty slab. Its memory goes straight back to the runtime.
