@@ -210,7 +210,7 @@ These are tested against simple models of the allocator, in simulated races and 
 - A call hands you the block or the bytes that the heap answered with, and `allocate` only fails with `NoSuchThread` for a number with no heap.
 - A request that isn't refused gets its block. That is, taking sparse slabs from other threads always makes room at the bound, which is proved only as arithmetic, and making room under a cap always succeeds. The process would end if either failed.
 - A refusal takes no memory for the block, and a call that's stopped before it has a large block's memory gives the room back.
-- A free takes no memory, and takes effect near the process's memory limit. A stopped job's AutoBlocks are each freed once, with nobody else's. These rest on where the runtime stops a job.
+- A free leaves no more memory in use than it found, and takes effect near the process's memory limit. A stopped job's AutoBlocks are each freed once, with nobody else's. These rest on where the runtime stops a job.
 - A report's numbers are right. So are the choices of which sparse slab is given up, which thread makes room or lends a block under a cap, and how many slabs are released.
 - A cap that's never reached changes nothing for small blocks.
 - Steady work within the allowance takes one lock for each call, and no call moves a slab only to move it back. Both are tested without a cap.
